@@ -1,4 +1,5 @@
 // Short ways to write the values that tests need.
+import ./chart { Chart, Entry, Song }
 import ./figures { Amount, Figures, PerChannel }
 import ./formula { Formula }
 
@@ -12,3 +13,10 @@ pub const sample_formula = Formula {
   caps: PerChannel { plays: :four, sales: :uncapped, concerts: :eight },
   linger: :three_quarters,
 }
+
+// A song in its first week.
+pub fn debut(title: Str, released: Int, figures: Figures) -> Entry {
+  Entry { song: Song { title, artist: "Anon", released }, figures }
+}
+
+pub fn titles(chart: Chart) -> List<Text> { chart.entries.map(entry => entry.song.title) }

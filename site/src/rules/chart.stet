@@ -1,0 +1,77 @@
+// A week's chart: how a formula ranks songs, and how a published ranking can contradict a formula.
+import ./figures { Figures }
+import ./formula { Formula, Score }
+
+pub data Song {
+  title: Text,
+  artist: Text,
+  // The day of release, counted from the start of the year. Older songs have smaller numbers.
+  released: Int,
+  is_ours: Bool = false,
+}
+
+// A song in one week, with its figures for each earlier week since its release.
+pub data Entry { song: Song, earlier: List<Figures> = [], figures: Figures }
+
+pub fn Entry.score(self, formula: Formula) -> Score {
+  formula.next_score(formula.score(@earlier), @figures)
+}
+
+// Whether the formula would put this song above the other. Ties go to the older release.
+pub fn Entry.outranks(self, other: Entry, formula: Formula) -> Bool {
+  (score, other_score) = (@score(formula), other.score(formula))
+  score > other_score or (score == other_score and @song.released < other.song.released)
+}
+
+// The entries start at number one. A chart has no scores, since those are never published.
+pub data Chart { entries: List<Entry> }
+
+// The rule of the brief, written apart from the code that it judges. No song is above one with a
+// higher score, or above an older one with the same score.
+pub spec fn is_in_order(chart: Chart, formula: Formula) -> Bool {
+  every below in 0..chart.entries.size {
+    every above in 0..below {
+      may_be_above(chart.entries[above], chart.entries[below], formula)
+    }
+  }
+}
+
+pub spec fn may_be_above(upper: Entry, lower: Entry, formula: Formula) -> Bool {
+  if upper.score(formula) == lower.score(formula) {
+    upper.song.released <= lower.song.released
+  } else {
+    upper.score(formula) > lower.score(formula)
+  }
+}
+
+pub fn rank(entries: [Entry], formula: Formula) -> Chart {
+  claim is_permutation(result.entries, entries)
+  claim is_in_order(result, formula)
+
+  Chart { entries: entries.sorted_by(entry => (-entry.score(formula), entry.song.released)) }
+}
+
+// Returns the index of a song that the formula would swap with the one just below it. Looking at
+// neighbors is enough, since a list whose neighbors are all in order is in order throughout.
+pub fn Chart.find_swap(self, formula: Formula) -> Int? {
+  claim (result is none) == is_in_order(self, formula)
+  claim if result is some(at) {
+    0 <= at < @entries.size - 1 and not may_be_above(@entries[at], @entries[at + 1], formula)
+  }
+
+  for at in 1..@entries.size {
+    if @entries[at].outranks(@entries[at - 1], formula) { return at - 1 }
+  }
+
+  none
+}
+
+// Positions count from 1.
+pub fn Chart.position_of(self, song: Song) -> Int? {
+  @entries.find_where(entry => entry.song == song).map(at => at + 1)
+}
+
+// Where a song would come among its rivals, worked out without sorting them.
+pub fn Entry.position_among(self, rivals: [Entry], formula: Formula) -> Int {
+  1 + rivals.count(rival => rival.outranks(self, formula))
+}
