@@ -1,0 +1,62 @@
+// The notebook holds the published charts, and the formulas that still fit them all.
+import ./chart { Chart, Entry, is_in_order, may_be_above }
+import ./formula { Formula, all_formulas }
+
+pub type Notebook { pub readonly charts: List<Chart>, pub readonly candidates: List<Formula> }
+  // A formula is dropped if, and only if, it would misorder two songs on a published chart.
+  claim every formula: Formula { @candidates.has(formula) == fits(formula, @charts) }
+
+pub spec fn fits(formula: Formula, charts: [Chart]) -> Bool {
+  every chart in charts { is_in_order(chart, formula) }
+}
+
+pub fn Notebook.new() -> Notebook {
+  claim result.charts.is_empty()
+
+  Notebook { charts: [], candidates: all_formulas() }
+}
+
+pub fn Notebook.record(edit self, chart: Chart) {
+  claim @charts == old @charts + [chart]
+
+  @candidates.retain(formula => chart.find_swap(formula) is none)
+  @charts.push(chart)
+}
+
+// Two songs that a formula would misorder. The chart of `week` had `upper` at `position` and
+// `lower` just below it. Weeks and positions count from 1.
+pub data Objection { week: Int, position: Int, upper: Entry, lower: Entry }
+
+// The two songs really were on that chart, and the formula really would swap them.
+spec fn is_true(objection: Objection, formula: Formula, charts: [Chart]) -> Bool {
+  chart = charts.get(objection.week - 1) else return false
+  chart.entries.get(objection.position - 1) == objection.upper
+    and chart.entries.get(objection.position) == objection.lower
+    and not may_be_above(objection.upper, objection.lower, formula)
+}
+
+// Names two songs for every formula that was dropped, from the chart that dropped it.
+pub fn Notebook.objection_to(self, formula: Formula) -> Objection? {
+  claim (result is none) == @candidates.has(formula)
+  claim if result is some(objection) { is_true(objection, formula, @charts) }
+
+  for week, chart in @charts {
+    at = chart.find_swap(formula) else continue
+    (upper, lower) = (chart.entries[at], chart.entries[at + 1])
+    return Objection { week: week + 1, position: at + 1, upper, lower }
+  }
+
+  none
+}
+
+// How many formulas were left at the start, and after each chart.
+pub fn Notebook.counts_by_week(self) -> List<Int> {
+  var replayed = Notebook()
+  var counts: List<Int> = [replayed.candidates.size]
+  for chart in @charts {
+    replayed.record(chart)
+    counts.push(replayed.candidates.size)
+  }
+
+  counts
+}
