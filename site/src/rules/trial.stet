@@ -1,0 +1,46 @@
+// The first single's run, in which each week is an experiment on the chart.
+import ./chart { is_in_order, rank }
+import ./figures { Figures }
+import ./formula { Formula }
+import ./notebook { Notebook }
+import ./plan { Plan }
+import ./puzzle { spring_weeks }
+import ./season { Season }
+
+// The secret is private, so that whatever is given a Trial has only the charts to go on.
+pub type Trial {
+  secret: Formula,
+  pub readonly season: Season,
+  pub readonly spent: List<Figures>,
+  pub readonly notebook: Notebook,
+}
+  // One formula orders every song on every chart.
+  claim every chart in @notebook.charts { is_in_order(chart, @secret) }
+  // So the notebook can never lose the right answer, however the money is spent.
+  claim @notebook.candidates.has(@secret)
+  claim @notebook.charts.size == @spent.size <= spring_weeks
+
+pub fn Trial.new(secret: Formula, season: Season) -> Trial {
+  Trial { secret, season, spent: [], notebook: Notebook() }
+}
+
+pub fn Trial.weeks_left(self) -> Int { spring_weeks - @spent.size }
+
+// Spends a week's budget and publishes its chart. After the last week, this does nothing.
+pub fn Trial.publish(edit self, plan: Plan) {
+  claim @secret == old @secret
+  claim if old @weeks_left() == 0 {
+    identical(self, old self)
+  } else {
+    @spent == old @spent + [plan]
+  }
+
+  if @weeks_left() == 0 { return }
+  @spent.push(plan)
+  @notebook.record(rank(@season.entries_after(@spent), @secret))
+}
+
+// Once one formula is left, it's the secret.
+pub proof fn last_candidate_is_the_secret(trial: Trial) {
+  claim if trial.notebook.candidates.size == 1 { trial.notebook.candidates[0] == trial.secret }
+}

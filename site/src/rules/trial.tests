@@ -1,0 +1,26 @@
+import ./figures { silence }
+import ./helpers { did }
+import ./plan { even_plan }
+import ./puzzle { PuzzleNumber, deal }
+
+test "a week's chart has every song that's out, with the figures that we paid for" {
+  puzzle = deal(1)
+  var trial = Trial(puzzle.secret, puzzle.spring)
+  for plan in [did(12, 0, 0), did(0, 0, 0), did(1, 2, 3)] { trial.publish(plan) }
+
+  expect trial.notebook.charts.map(chart => chart.entries.size) == [6, 6, 7]
+  ours = trial.notebook.charts[2].entries.filter(entry => entry.song.is_ours)
+  expect ours.map(entry => entry.earlier + [entry.figures])
+    == [[did(12, 0, 0), silence, did(1, 2, 3)]]
+}
+
+test "the run ends after eight weeks, with the secret still in the notebook" (
+  number: PuzzleNumber,
+) {
+  puzzle = deal(number)
+  var trial = Trial(puzzle.secret, puzzle.spring)
+  for _ in 0..9 { trial.publish(even_plan) }
+
+  expect trial.notebook.charts.size == 8 and trial.weeks_left() == 0
+  expect trial.notebook.candidates.has(puzzle.secret)
+}
