@@ -1,0 +1,46 @@
+import ./campaign { cost }
+import ./formula { Score }
+import ./helpers { did }
+import ./puzzle { deal, last_puzzle }
+
+test "every puzzle has a campaign that keeps all five promises" {
+  set_time_limit(120s)
+  for number in 1..=last_puzzle {
+    puzzle = deal(number)
+    found = cheapest_campaign(puzzle.autumn, puzzle.secret)
+    expect promises_kept(puzzle.autumn, found, puzzle.secret) == 5
+  }
+}
+
+// This tries all 2,197 sets of figures in every week, and keeps the least cost of each exact score.
+// It doesn't assume that a higher score is better, or that the heaviest channel comes first.
+fn least_cost_by_brute_force(season: Season, formula: Formula) -> Int? {
+  var cost_by_score = Map<Score, Int>()
+  cost_by_score[0] = 0
+  for week, promise in [5, 4, 3, 2, 1] {
+    rivals = season.rivals_in(week + 1).map(rival => (rival.score(formula), -rival.song.released))
+    var next = Map<Score, Int>()
+    for last_week, spent in cost_by_score {
+      for code in 0..13 * 13 * 13 {
+        figures = did(code % 13, code / 13 % 13, code / 169)
+        score = formula.next_score(last_week, figures)
+        if rivals.count(rival => rival > (score, -season.single.released)) >= promise { continue }
+        total = spent + figures.plays + figures.sales + figures.concerts
+        next[score] = min(total, next.get(score) else total)
+      }
+    }
+
+    cost_by_score = next
+  }
+
+  cost_by_score.values().min()
+}
+
+test "no campaign is cheaper than the one that's found" {
+  set_time_limit(120s)
+  for number in 1..=40 {
+    puzzle = deal(number)
+    found = cheapest_campaign(puzzle.autumn, puzzle.secret)
+    expect cost(found) == least_cost_by_brute_force(puzzle.autumn, puzzle.secret)
+  }
+}
