@@ -1,5 +1,6 @@
 // The first single's run, in which each week is an experiment on the chart.
 import ./chart { is_in_order, rank }
+import ./climb { Climb }
 import ./figures { Figures }
 import ./formula { Formula }
 import ./notebook { Notebook }
@@ -24,7 +25,7 @@ pub fn Trial.new(secret: Formula, season: Season) -> Trial {
   Trial { secret, season, spent: [], notebook: Notebook() }
 }
 
-pub fn Trial.weeks_left(self) -> Int { spring_weeks - @spent.size }
+pub fn Trial.weeks_left(self) -> Size { spring_weeks - @spent.size }
 
 // Spends a week's budget and publishes its chart. After the last week, this does nothing.
 pub fn Trial.publish(edit self, plan: Plan) {
@@ -38,6 +39,15 @@ pub fn Trial.publish(edit self, plan: Plan) {
   if @weeks_left() == 0 { return }
   @spent.push(plan)
   @notebook.record(rank(@season.entries_after(@spent), @secret))
+}
+
+// Ends the experiments. The label accepts any formula that the notebook hasn't dropped.
+pub fn Trial.file(self, formula: Formula, autumn: Season) -> Climb? {
+  claim (result is not none) == @notebook.candidates.has(formula)
+  claim if result is some(climb) { climb.filed == formula }
+
+  if not @notebook.candidates.has(formula) { return none }
+  Climb(@secret, autumn, formula, @weeks_left())
 }
 
 // Once one formula is left, it's the secret.

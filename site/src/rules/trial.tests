@@ -1,5 +1,5 @@
 import ./figures { silence }
-import ./helpers { did }
+import ./helpers { did, sample_formula }
 import ./plan { even_plan }
 import ./puzzle { PuzzleNumber, deal }
 
@@ -23,4 +23,14 @@ test "the run ends after eight weeks, with the secret still in the notebook" (
 
   expect trial.notebook.charts.size == 8 and trial.weeks_left() == 0
   expect trial.notebook.candidates.has(puzzle.secret)
+}
+
+test "filing early adds to the budget, and a dropped formula can't be filed" {
+  puzzle = deal(1)
+  var trial = Trial(puzzle.secret, puzzle.spring)
+  for _ in 0..3 { trial.publish(even_plan) }
+
+  climb = trial.file(puzzle.secret, puzzle.autumn) else panic("the secret is never dropped")
+  expect climb.least_cost() == 46 and climb.budget == 46 + 2 + 5
+  expect trial.file(sample_formula, puzzle.autumn) is none
 }

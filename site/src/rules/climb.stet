@@ -1,0 +1,65 @@
+// The second single's climb, which is planned with the player's formula and judged by the secret.
+import ./campaign { Campaign, cost, promises_kept }
+import ./cheapest { cheapest_campaign }
+import ./formula { Formula }
+import ./puzzle { autumn_weeks }
+import ./season { Season }
+
+// The budget is this many bookings more than the cheapest campaign, and one more for each week that
+// the first single didn't need.
+pub const cushion = 2
+
+pub type Climb {
+  secret: Formula,
+  cheapest: Campaign,
+  pub readonly season: Season,
+  pub readonly filed: Formula,
+  pub readonly weeks_saved: Size,
+  pub readonly budget: Int,
+}
+  // Every promise can be kept within the budget.
+  claim cost(@cheapest) <= @budget and promises_kept(@season, @cheapest, @secret) == autumn_weeks
+
+pub fn Climb.new(secret: Formula, season: Season, filed: Formula, weeks_saved: Size) -> Climb {
+  claim result.secret == secret and result.filed == filed
+
+  cheapest = cheapest_campaign(season, secret)
+  budget = cost(cheapest) + cushion + weeks_saved
+  Climb { secret, cheapest, season, filed, weeks_saved, budget }
+}
+
+pub fn Climb.least_cost(self) -> Int { cost(@cheapest) }
+
+// Everything is revealed once the second single has run.
+pub data Outcome {
+  secret: Formula,
+  filed: Formula,
+  season: Season,
+  campaign: Campaign,
+  cheapest: Campaign,
+}
+
+pub fn Climb.release(self, campaign: Campaign) -> Outcome? {
+  claim (result is none) == (cost(campaign) > @budget)
+  claim if result is some(outcome) { outcome.secret == @secret and outcome.campaign == campaign }
+
+  if cost(campaign) > @budget { return none }
+  Outcome { secret: @secret, filed: @filed, season: @season, campaign, cheapest: @cheapest }
+}
+
+pub fn Outcome.is_cracked(self) -> Bool { @filed == @secret }
+
+pub fn Outcome.promises_kept(self) -> Int { promises_kept(@season, @campaign, @secret) }
+
+pub type Award = platinum | gold | silver | bargain_bin
+
+pub fn Outcome.award(self) -> Award {
+  award_for(@promises_kept(), @is_cracked(), cost(@campaign) <= cost(@cheapest))
+}
+
+table award_for(promises_kept: Int, is_cracked: Bool, is_cheapest: Bool) -> Award {
+  5      | true | true => :platinum
+  5      | _    | _    => :gold
+  3 or 4 | _    | _    => :silver
+  _      | _    | _    => :bargain_bin
+}
