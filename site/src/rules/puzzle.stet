@@ -21,8 +21,8 @@ pub data Puzzle { secret: Formula, spring: Season, autumn: Season }
 data Calendar { first_day: Int, weeks: Int, rival_days: List<Int> }
 
 const our_day = 3
-const spring = Calendar { first_day: 59, weeks: spring_weeks, rival_days: [0, 1, 2, 4, 5, 15, 29] }
-const autumn = Calendar { first_day: 243, weeks: autumn_weeks, rival_days: [0, 1, 2, 4, 5, 8, 15] }
+const spring = Calendar { first_day: 59, weeks: spring_weeks, rival_days: [0, 1, 2, 4, 5, 15, 30] }
+const autumn = Calendar { first_day: 243, weeks: autumn_weeks, rival_days: [0, 1, 2, 4, 5, 11, 15] }
 
 pub fn deal(number: PuzzleNumber) -> Puzzle {
   var rng = random.new(number)

@@ -1,0 +1,48 @@
+// The game that's being played. It's saved after every change, and is the same in every tab.
+import storage
+import ./rules/figures { Amount, Channel }
+import ./rules/plan { Plan, rebalance }
+import ./rules/progress { Progress }
+import ./rules/puzzle { Puzzle, deal }
+import ./rules/trial { Trial }
+
+live saved = storage.slot("weekly-chart", Progress {}, on.outside_change: @picked_week = none)
+
+pub live number = @saved.value.puzzle
+pub live plan = @saved.value.plan
+live published = @saved.value.published
+
+live puzzle = deal(@number)
+pub live trial = replay(@puzzle, @published)
+
+// The week that's being planned, and its songs.
+pub live week = @trial.spent.size + 1
+pub live single = @trial.season.single_after(@trial.spent + [@plan])
+pub live rivals = if @trial.weeks_left() > 0 { @trial.season.rivals_in(@week) } else { [] }
+
+// The chart that's on show. It's the latest one unless the player has picked another.
+var picked_week: Int? = none
+pub live shown_week = @picked_week else max(@trial.spent.size, 1)
+
+pub fn show_week(picked: Int) { @picked_week = picked }
+
+fn replay(puzzle: Puzzle, plans: [Plan]) -> Trial {
+  var replayed = Trial(puzzle.secret, puzzle.spring)
+  for each_plan in plans { replayed.publish(each_plan) }
+  replayed
+}
+
+pub fn book(channel: Channel, amount: Amount) {
+  @saved.change(it => it.plan = rebalance(it.plan, channel, amount))
+}
+
+// A week can't be taken back, so a double click mustn't spend two. The pause also lets the chart
+// finish its countdown.
+pub action publish() {
+  skip if running
+
+  if @trial.weeks_left() == 0 { return }
+  @saved.change(it => it.published.push(it.plan))
+  @picked_week = none
+  await sleep(700ms)
+}

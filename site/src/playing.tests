@@ -1,0 +1,19 @@
+// Steps that the page tests share. They play the first puzzle, whose secret weights plays by 2,
+// sales by 6 and concerts by 2, caps sales at 6 and concerts at 4, and keeps a quarter of a score.
+import test_tabs { BrowserTab, wait }
+
+// The plan has to fit the budget. Clearing the faders first stops one from pulling another down.
+pub fn book(tab: BrowserTab, plays: Int, sales: Int, concerts: Int) {
+  for label in ["Radio plays this week", "Shop sales this week", "Concerts this week"] {
+    tab.type(label, "0")
+  }
+
+  tab.type("Radio plays this week", "{plays}")
+  tab.type("Shop sales this week", "{sales}")
+  tab.type("Concerts this week", "{concerts}")
+}
+
+pub fn publish(tab: BrowserTab, week: Int) {
+  tab.click("Publish week {week}")
+  wait(1s)
+}

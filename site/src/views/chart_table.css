@@ -1,0 +1,68 @@
+.chart-table {
+  --background: var(--paper);
+}
+
+.chart-table :global(tr:has(.ours)) {
+  --row-background: var(--ours-soft);
+}
+
+.chart-table :global(td),
+.chart-table :global(th) {
+  padding-inline: 0.45rem;
+}
+
+.chart-table :global(td) {
+  padding-block: 0.35rem;
+}
+
+.place,
+.billing {
+  display: flex;
+  align-items: center;
+  gap: 0.6rem;
+}
+
+.place {
+  gap: 0.35rem;
+}
+
+.position {
+  font: 700 1.7rem/1 var(--font-heading);
+}
+
+.unknown {
+  color: var(--input);
+}
+
+.movement {
+  font-size: 0.7rem;
+  font-weight: 700;
+}
+
+.up {
+  color: var(--success);
+}
+
+.new {
+  color: var(--primary-text);
+  text-transform: uppercase;
+}
+
+.title {
+  display: block;
+  line-height: 1.2;
+}
+
+.released {
+  white-space: nowrap;
+}
+
+.figure {
+  display: inline-block;
+  width: 3.2rem;
+  padding-bottom: 6px;
+  background: linear-gradient(to left, var(--channel) var(--filled), var(--border) var(--filled))
+    bottom / 100% 4px no-repeat;
+  font-weight: 700;
+  text-align: end;
+}

@@ -1,0 +1,43 @@
+// Where the player spends the week's budget on the first single.
+import ../game
+import ../rules/figures { Channel, bookings, pounds }
+import ../rules/plan { weekly_budget }
+import ../rules/puzzle { spring_weeks }
+import ./fader { Fader }
+import ./sleeve { Sleeve }
+
+pub view Desk() {
+  <section class="panel desk dark" aria-labelledby="desk-title" tabindex="-1">
+    <header>
+      <h2 id="desk-title">"The desk"</h2>
+      <p>"Week {min(game.week, spring_weeks)} of {spring_weeks}"</p>
+    </header>
+    <div class="single">
+      <Sleeve song={game.single.song} size={52}/>
+      <p><b>{game.single.song.title}</b><small>"Your first single"</small></p>
+    </div>
+    if game.trial.weeks_left() > 0 {
+      <Bookings/>
+    } else {
+      <p>"The single has run its course. File your best formula from the notebook."</p>
+    }
+  </section>
+}
+
+view Bookings() {
+  <div class="faders">
+    for channel in Channel.all {
+      <Fader
+        channel={channel}
+        label="{channel.label} this week"
+        amount={game.plan.get(channel)}
+        on.slide={game.book(channel, value)}
+      />
+    }
+    <p class="spending">
+      <b>"{pounds(bookings(game.plan))} of {pounds(weekly_budget)}"</b>
+      <small>"Each costs {pounds(1)}."</small>
+    </p>
+  </div>
+  <button class="primary big" on.click={game.publish()}>"Publish week {game.week}"</button>
+}

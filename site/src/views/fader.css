@@ -1,0 +1,64 @@
+.fader {
+  display: grid;
+  grid-template-columns: 1fr auto;
+  align-items: center;
+  gap: 0;
+}
+
+span {
+  grid-area: 1 / 1;
+  display: flex;
+  align-items: center;
+  gap: 0.45rem;
+  color: var(--channel);
+  font-weight: 600;
+}
+
+b {
+  grid-area: 1 / 2;
+  font: 700 1.25rem/1 var(--font-heading);
+}
+
+input {
+  grid-column: 1 / -1;
+  width: 100%;
+  height: 1.9rem;
+  min-height: 0;
+  margin: 0;
+  padding: 0;
+  border: 0;
+  appearance: none;
+  background: linear-gradient(to right, var(--channel) var(--filled), #7775 var(--filled))
+    center / 100% 6px no-repeat;
+  cursor: pointer;
+}
+
+input::-webkit-slider-runnable-track {
+  height: 24px;
+  background: none;
+}
+
+input::-moz-range-track,
+input::-moz-range-progress {
+  background: none;
+}
+
+input::-webkit-slider-thumb {
+  appearance: none;
+  margin: 0;
+  border: 0;
+  width: 16px;
+  height: 24px;
+  border-radius: 4px;
+  background: linear-gradient(to right, #f3ede0 7px, #1d1a20 7px 9px, #f3ede0 9px);
+  box-shadow: 0 1px 4px #0009;
+}
+
+input::-moz-range-thumb {
+  width: 16px;
+  height: 24px;
+  border: 0;
+  border-radius: 4px;
+  background: linear-gradient(to right, #f3ede0 7px, #1d1a20 7px 9px, #f3ede0 9px);
+  box-shadow: 0 1px 4px #0009;
+}
