@@ -87,3 +87,22 @@ test "a saved plan that breaks the budget isn't loaded" {
   tab.reload()
   expect tab.is_visible("Week 1 of 8")
 }
+
+test "the drawing follows each song from its first chart" {
+  tab = open_tab("/")
+  expect tab.count(css(".run")) == 0
+  publish(tab, 1)
+  book(tab, 6, 6, 0)
+  publish(tab, 2)
+  book(tab, 0, 0, 0)
+  publish(tab, 3)
+
+  // The weeks are 60 apart from 44, and the positions are 21 apart from 15.
+  expect tab.texts(css(".run.ours text")) == ["3", "1", "7"]
+  expect tab.attribute(css(".run.ours > path"), "d")
+    == "M44 57 C74 57 74 15 104 15 C134 15 134 141 164 141"
+
+  // Velvet Kettle comes in fourth in week 3, with 42 points to the others' 60, 51 and 48.
+  expect tab.count(css(".run")) == 7
+  expect tab.count(css(`.run > path[d="M164 78"]`)) == 1
+}

@@ -75,3 +75,16 @@ pub fn Chart.position_of(self, song: Song) -> Int? {
 pub fn Entry.position_among(self, rivals: [Entry], formula: Formula) -> Int {
   1 + rivals.count(rival => rival.outranks(self, formula))
 }
+
+// A song's position in one week.
+pub data Placing { week: Int, position: Int }
+
+// The song's position on each of the charts that it's on. The first chart is week 1's.
+pub fn placings(song: Song, charts: [Chart]) -> List<Placing> {
+  var found = List<Placing>()
+  for at, chart in charts {
+    if chart.position_of(song) is some(position) { found.push(Placing { week: at + 1, position }) }
+  }
+
+  found
+}

@@ -3,6 +3,7 @@ import widgets/tabs
 import ../game
 import ../rules/puzzle { spring_weeks }
 import ./chart_table { ChartTable, ranked_lines, unranked_lines }
+import ./runs { Runs }
 
 pub view Charts() {
   live charts = game.trial.notebook.charts
@@ -38,5 +39,6 @@ pub view Charts() {
         />
       }
     </tabs.Panel>
+    <Runs charts={@charts} weeks={spring_weeks} shown_week={game.shown_week}/>
   </section>
 }

@@ -4,7 +4,7 @@ import ../rules/chart { Song }
 pub fn hue_of(song: Song) -> Int { 40 + song.released * 47 % 280 }
 
 // This can be drawn in HTML, or placed inside another drawing by `x` and `y`.
-pub view Sleeve(song: Song, size: Int = 36, x: F64 = 0.0, y: F64 = 0.0) {
+pub view Sleeve(song: Song, size: Int = 36, x: Int = 0, y: Int = 0) {
   <svg class="sleeve" viewBox="0 0 36 36" x={x} y={y} width={size} height={size} aria-hidden="true">
     if song.is_ours {
       <rect width="36" height="36" rx="3" fill="#e23d28"/>
