@@ -7,11 +7,11 @@ test "the first screen shows what every song has booked, with no positions yet" 
   tab = open_tab("/")
   book(tab, 1, 7, 3)
   expect tab.is_visible("£110 of £120")
-  expect tab.texts(css(".position")) == ["?", "?", "?", "?", "?", "?"]
-  expect tab.texts(css(".released"))[2..4] == ["out 3 Mar", "out 4 Mar"]
-  expect tab.texts(css(".figure.channel-plays")) == ["3", "7", "5", "1", "2", "0"]
-  expect tab.texts(css(".figure.channel-sales")) == ["1", "5", "6", "7", "2", "3"]
-  expect tab.texts(css(".figure.channel-concerts")) == ["3", "1", "0", "3", "2", "7"]
+  expect tab.texts(css(".position")) == ["?", "?", "?", "?"]
+  expect tab.texts(css(".released")) == ["out 1 Mar", "out 3 Mar", "out 4 Mar", "out 5 Mar"]
+  expect tab.texts(css(".figure.channel-plays")) == ["3", "7", "1", "5"]
+  expect tab.texts(css(".figure.channel-sales")) == ["1", "5", "7", "6"]
+  expect tab.texts(css(".figure.channel-concerts")) == ["3", "1", "3", "0"]
 }
 
 test "a fader that goes over the budget pulls the others down" {
@@ -24,15 +24,12 @@ test "a fader that goes over the budget pulls the others down" {
 test "a tie with our single goes to the older release" {
   tab = open_tab("/")
 
-  // Launderette Waltz, Glitter Tax and our single all score 46, and came out in that order.
+  // Launderette Waltz, our single and Glitter Tax all score 46, and came out in that order.
   book(tab, 5, 6, 0)
   publish(tab, 1)
-  expect tab.texts(css(".title")) == [
-    "Launderette Waltz", "Glitter Tax", "Test Pressing", "Polite Thunder", "Postcard Weather",
-    "Wrong Platform",
-  ]
-
-  expect tab.texts(css(".position")) == ["1", "2", "3", "4", "5", "6"]
+  expect tab.texts(css(".title"))
+    == ["Launderette Waltz", "Test Pressing", "Glitter Tax", "Wrong Platform"]
+  expect tab.texts(css(".position")) == ["1", "2", "3", "4"]
 }
 
 test "each week's chart shows how the songs moved, and stays on its tab" {
@@ -41,16 +38,16 @@ test "each week's chart shows how the songs moved, and stays on its tab" {
   book(tab, 6, 6, 0)
   publish(tab, 2)
 
-  // The scores are 58, 49, 41, 36, 26 and 19.
+  // The scores are 58, 49, 41, 26 and 20.
   expect tab.texts(css(".title"))[..3] == ["Test Pressing", "Launderette Waltz", "Glitter Tax"]
-  expect tab.texts(css(".movement")) == ["▲2", "▼1", "▼1", "=", "▲1", "▼1"]
+  expect tab.texts(css(".movement")) == ["▲2", "▼1", "▼1", "=", "new"]
 
   tab.click(role(:tab, "Wk 1"))
   expect tab.texts(css(".title"))[2] == "Test Pressing"
   expect tab.texts(css(".movement")).all(movement => movement == "new")
 
   tab.click("Coming up")
-  expect tab.texts(css(".title")).last() == "Velvet Kettle"
+  expect tab.texts(css(".title")).last() == "Polite Thunder"
   publish(tab, 3)
   expect tab.attribute(role(:tab, "Wk 3"), "aria-selected") == "true"
 }
@@ -98,11 +95,11 @@ test "the drawing follows each song from its first chart" {
   publish(tab, 3)
 
   // The weeks are 60 apart from 44, and the positions are 21 apart from 15.
-  expect tab.texts(css(".run.ours text")) == ["3", "1", "7"]
+  expect tab.texts(css(".run.ours text")) == ["3", "1", "6"]
   expect tab.attribute(css(".run.ours > path"), "d")
-    == "M44 57 C74 57 74 15 104 15 C134 15 134 141 164 141"
+    == "M44 57 C74 57 74 15 104 15 C134 15 134 120 164 120"
 
-  // Velvet Kettle comes in fourth in week 3, with 42 points to the others' 60, 51 and 48.
-  expect tab.count(css(".run")) == 7
-  expect tab.count(css(`.run > path[d="M164 78"]`)) == 1
+  // Polite Thunder comes in third in week 3, with 30 points behind 60 and 48.
+  expect tab.count(css(".run")) == 6
+  expect tab.count(css(`.run > path[d="M164 57"]`)) == 1
 }

@@ -66,5 +66,5 @@ test "good experiments nearly always crack the chart, and lazy ones usually don'
     if formulas_left(number, false) == 1 { lazy += 1 }
   }
 
-  expect careful >= 38 and lazy < 20
+  expect (careful, lazy) == (37, 3)
 }

@@ -16,13 +16,28 @@ pub const autumn_weeks = 5
 // The first single comes out in spring, and the second in autumn. Both charts use the secret.
 pub data Puzzle { secret: Formula, spring: Season, autumn: Season }
 
+// `effort` is how much a typical rival books in its first week.
+data Calendar { first_day: Int, weeks: Int, rival_days: List<Int>, effort: Int }
+
 // Each release is on its own day of the season, so of any two songs, one is older. Our single comes
 // out in the middle of the first week, so it wins some ties and loses others.
-data Calendar { first_day: Int, weeks: Int, rival_days: List<Int> }
-
 const our_day = 3
-const spring = Calendar { first_day: 59, weeks: spring_weeks, rival_days: [0, 1, 2, 4, 5, 15, 30] }
-const autumn = Calendar { first_day: 243, weeks: autumn_weeks, rival_days: [0, 1, 2, 4, 5, 11, 15] }
+
+// The first charts are short, since a long one would give most of the secret away in a week.
+const spring = Calendar {
+  first_day: 59,
+  weeks: spring_weeks,
+  rival_days: [0, 2, 4, 9, 15, 22, 29],
+  effort: 10,
+}
+
+// These rivals are stronger, so that beating them runs into the caps.
+const autumn = Calendar {
+  first_day: 243,
+  weeks: autumn_weeks,
+  rival_days: [0, 1, 2, 4, 5, 11, 15],
+  effort: 13,
+}
 
 pub fn deal(number: PuzzleNumber) -> Puzzle {
   var rng = random.new(number)
@@ -58,7 +73,8 @@ fn deal_season(edit rng: Rng, edit cast: List<Billing>, calendar: Calendar, sing
     Billing { title, artist } = cast.pop() else panic("there are more names than rivals")
     debut = day / 7 + 1
     song = Song { title, artist, released: calendar.first_day + day }
-    rivals.push(Rival { song, debut, figures: deal_campaign(edit rng, calendar.weeks - debut + 1) })
+    figures = deal_figures(edit rng, calendar.weeks - debut + 1, calendar.effort)
+    rivals.push(Rival { song, debut, figures })
   }
 
   released = calendar.first_day + our_day
@@ -71,12 +87,12 @@ fn deal_season(edit rng: Rng, edit cast: List<Billing>, calendar: Calendar, sing
 // A rival favors one channel and neglects another, and its effort rises, holds or fades. The
 // neglected one stays below the lowest cap, so a single that does the most of everything beats
 // every rival under every formula. That's why the second single can always reach number one.
-fn deal_campaign(edit rng: Rng, weeks: Int) -> List<Figures> {
+fn deal_figures(edit rng: Rng, weeks: Int, typical_effort: Int) -> List<Figures> {
   var channels = List.filled_by(Channel.all.size, i => Channel.all[i])
   rng.shuffle(edit channels)
-  (start, trend) = (rng.between(7, 13), rng.between(-1, 1))
+  (start, trend) = (typical_effort + rng.between(-3, 3), rng.between(-1, 1))
 
-  var campaign = List<Figures>()
+  var run = List<Figures>()
   for week in 0..weeks {
     effort = (start + trend * week + rng.between(-1, 1)).clamp(5, 16)
     neglected = rng.below(Cap.four.limit)
@@ -85,8 +101,8 @@ fn deal_campaign(edit rng: Rng, weeks: Int) -> List<Figures> {
     figures.set(channels[0], favored)
     figures.set(channels[1], effort - neglected - favored)
     figures.set(channels[2], neglected)
-    campaign.push(figures)
+    run.push(figures)
   }
 
-  campaign
+  run
 }

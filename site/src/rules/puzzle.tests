@@ -21,9 +21,9 @@ test "every puzzle caps something, and its songs have their own titles and relea
 
 test "a rival joins the chart in the week of its release, with no past" {
   season = deal(1).spring
-  expect List.filled_by(8, i => season.rivals_in(i + 1).size) == [5, 5, 6, 6, 7, 7, 7, 7]
+  expect List.filled_by(8, i => season.rivals_in(i + 1).size) == [3, 4, 5, 6, 7, 7, 7, 7]
 
-  (debut, next) = (season.rivals_in(3)[5], season.rivals_in(4)[5])
+  (debut, next) = (season.rivals_in(3)[4], season.rivals_in(4)[4])
   expect debut.earlier.is_empty()
   expect next.earlier == [debut.figures]
 }

@@ -8,7 +8,7 @@ test "a week's chart has every song that's out, with the figures that we paid fo
   var trial = Trial(puzzle.secret, puzzle.spring)
   for plan in [did(12, 0, 0), did(0, 0, 0), did(1, 2, 3)] { trial.publish(plan) }
 
-  expect trial.notebook.charts.map(chart => chart.entries.size) == [6, 6, 7]
+  expect trial.notebook.charts.map(chart => chart.entries.size) == [4, 5, 6]
   ours = trial.notebook.charts[2].entries.filter(entry => entry.song.is_ours)
   expect ours.map(entry => entry.earlier + [entry.figures])
     == [[did(12, 0, 0), silence, did(1, 2, 3)]]
@@ -31,6 +31,6 @@ test "filing early adds to the budget, and a dropped formula can't be filed" {
   for _ in 0..3 { trial.publish(even_plan) }
 
   climb = trial.file(puzzle.secret, puzzle.autumn) else panic("the secret is never dropped")
-  expect climb.least_cost() == 46 and climb.budget == 46 + 2 + 5
+  expect climb.least_cost() == 28 and climb.budget == 28 + 2 + 5
   expect trial.file(sample_formula, puzzle.autumn) is none
 }
