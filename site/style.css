@@ -22,6 +22,11 @@
   background: light-dark(#efe5d0, #100e12);
 }
 
+h3 {
+  margin: 0;
+  font: 700 0.9rem var(--font-sans);
+}
+
 p {
   margin: 0;
 }

@@ -36,6 +36,8 @@ pub fn book(channel: Channel, amount: Amount) {
   @saved.change(it => it.plan = rebalance(it.plan, channel, amount))
 }
 
+pub fn use_plan(chosen: Plan) { @saved.change(it => it.plan = chosen) }
+
 // A week can't be taken back, so a double click mustn't spend two. The pause also lets the chart
 // finish its countdown.
 pub action publish() {

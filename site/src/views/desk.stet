@@ -4,6 +4,7 @@ import ../rules/figures { Channel, bookings, pounds }
 import ../rules/plan { weekly_budget }
 import ../rules/puzzle { spring_weeks }
 import ./fader { Fader }
+import ./outlook { Outlook }
 import ./sleeve { Sleeve }
 
 pub view Desk() {
@@ -39,5 +40,6 @@ view Bookings() {
       <small>"Each costs {pounds(1)}."</small>
     </p>
   </div>
+  <Outlook key="{game.number} {game.week}"/>
   <button class="primary big" on.click={game.publish()}>"Publish week {game.week}"</button>
 }
