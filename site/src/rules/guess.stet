@@ -1,0 +1,66 @@
+// The formula as the player has penciled it in so far, and what the notebook makes of it.
+import ./figures { Channel, PerChannel }
+import ./formula { Cap, Formula, Linger, Weights, all_formulas }
+import ./notebook { Notebook, Objection }
+
+// One answer to one of the formula's five blanks.
+pub type Mark = weights(Weights) | cap(Channel, Cap) | linger(Linger)
+
+pub fn Mark.is_true_of(self, formula: Formula) -> Bool {
+  match self {
+    :weights(weights) => formula.weights == weights
+    :cap(channel, cap) => formula.caps.get(channel) == cap
+    :linger(linger) => formula.linger == linger
+  }
+}
+
+// How many of the notebook's formulas agree with the mark.
+pub fn Mark.support(self, notebook: Notebook) -> Int {
+  notebook.candidates.count(formula => @is_true_of(formula))
+}
+
+pub data Guess {
+  weights: Weights? = none,
+  caps: PerChannel<Cap?> = PerChannel { plays: none, sales: none, concerts: none },
+  linger: Linger? = none,
+}
+
+pub fn Guess.pencil_in(edit self, mark: Mark) {
+  match mark {
+    :weights(weights) => @weights = weights
+    :cap(channel, cap) => @caps.set(channel, cap)
+    :linger(linger) => @linger = linger
+  }
+}
+
+pub fn Guess.marks(self) -> List<Mark> {
+  var marks = List<Mark>()
+  if @weights is some(weights) { marks.push(:weights(weights)) }
+  for channel in Channel.all {
+    if @caps.get(channel) is some(cap) { marks.push(:cap(channel, cap)) }
+  }
+
+  if @linger is some(linger) { marks.push(:linger(linger)) }
+  marks
+}
+
+// This is none while any blank is left.
+pub fn Guess.formula(self) -> Formula? {
+  caps = PerChannel { plays: try @caps.plays, sales: try @caps.sales, concerts: try @caps.concerts }
+  Formula { weights: try @weights, caps, linger: try @linger }
+}
+
+// If a guess with blanks is ruled out, `example` is the way to fill them that lasted longest.
+pub type Verdict = possible(count: Int) | ruled_out(example: Formula, objection: Objection)
+
+pub fn Guess.verdict(self, notebook: Notebook) -> Verdict {
+  marks = @marks()
+  count = notebook.candidates.count(formula => marks.all(mark => mark.is_true_of(formula)))
+  if count > 0 { return :possible(count) }
+
+  example = all_formulas()
+      .filter(formula => marks.all(mark => mark.is_true_of(formula)))
+      .max_by(formula => notebook.objection_to(formula)?.week else 0)
+    else panic("any blanks can be filled")
+  :ruled_out(example, notebook.objection_to(example) else panic("the example was dropped"))
+}
