@@ -117,3 +117,17 @@ button.big {
   letter-spacing: 0.04em;
   text-transform: uppercase;
 }
+
+@keyframes stamp {
+  from {
+    scale: 1.4;
+    opacity: 0;
+  }
+}
+
+@media (prefers-reduced-motion: reduce) {
+  * {
+    animation: none !important;
+    transition: none !important;
+  }
+}

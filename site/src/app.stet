@@ -1,5 +1,7 @@
+import widgets/tooltips
 import ./views/charts { Charts }
 import ./views/desk { Desk }
+import ./views/notebook { Notebook }
 
 view Page() {
   <div class="page">
@@ -9,6 +11,8 @@ view Page() {
     <main class="workbench">
       <Desk/>
       <Charts/>
+      <Notebook/>
     </main>
+    <tooltips.Tooltips/>
   </div>
 }

@@ -1,6 +1,7 @@
 // The game that's being played. It's saved after every change, and is the same in every tab.
 import storage
 import ./rules/figures { Amount, Channel }
+import ./rules/guess { Guess, Mark }
 import ./rules/plan { Plan, rebalance }
 import ./rules/progress { Progress }
 import ./rules/puzzle { Puzzle, deal }
@@ -10,10 +11,12 @@ live saved = storage.slot("weekly-chart", Progress {}, on.outside_change: @picke
 
 pub live number = @saved.value.puzzle
 pub live plan = @saved.value.plan
+pub live guess = @saved.value.guess
 live published = @saved.value.published
 
 live puzzle = deal(@number)
 pub live trial = replay(@puzzle, @published)
+pub live counts = @trial.notebook.counts_by_week()
 
 // The week that's being planned, and its songs.
 pub live week = @trial.spent.size + 1
@@ -48,3 +51,7 @@ pub action publish() {
   @picked_week = none
   await sleep(700ms)
 }
+
+pub fn support(mark: Mark) -> Int { mark.support(@trial.notebook) }
+
+pub fn pencil_in(mark: Mark) { @saved.change(it => it.guess.pencil_in(mark)) }

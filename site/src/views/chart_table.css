@@ -1,5 +1,9 @@
-.chart-table {
-  --background: var(--paper);
+.chart-table :global(tr) {
+  --row-background: var(--paper);
+}
+
+.chart-table :global(th) {
+  background: var(--paper);
 }
 
 .chart-table :global(tr:has(.ours)) {

@@ -1,0 +1,42 @@
+import test_tabs { css, open_tab }
+import ../playing { publish }
+
+with test_tabs
+
+// The counts in these tests were worked out by a separate program.
+test "the notebook starts with every formula, and counts them down" {
+  tab = open_tab("/")
+  expect tab.texts(css(".remaining b")) == ["6,912"]
+  expect tab.count(css(".record")) == 36 and tab.count(css(".dropped")) == 0
+
+  for week in 1..=3 { publish(tab, week) }
+  expect tab.texts(css(".remaining b")) == ["18"]
+  expect tab.is_visible("6,912 › 1,368 › 60 › 18")
+}
+
+test "each record and each choice shows how many formulas still have it" {
+  tab = open_tab("/")
+  for week in 1..=2 { publish(tab, week) }
+
+  expect tab.texts(css(".record:not(.dropped) text")) == ["5·3·2", "4·4·2", "3·5·2", "2·6·2"]
+  rim = css(`[aria-label="Plays 2, sales 6, concerts 2"] + svg .rim`)
+  expect tab.attribute(rim, "pathLength") == "192"
+  expect (tab.attribute(rim, "style") else "").replace(",", "").contains("24 192")
+
+  // These are the caps on plays, sales and concerts, and then the lingering.
+  expect tab.texts(css(".left")).join(" ") == "0 36 12 12 0 20 20 20 15 15 15 15 60 0 0"
+  expect tab.texts(css(".choice.dropped b")) == ["4", "4", "½", "¾"]
+}
+
+test "pencil marks fill in the formula, and are kept" {
+  tab = open_tab("/")
+  expect tab.texts(css(".weight")) == ["?", "?", "?"]
+  tab.click("Plays 5, sales 3, concerts 2")
+  tab.click("Cap sales at 4")
+  tab.click("Cap sales at 6")
+  tab.reload()
+
+  expect tab.texts(css(".weight")) == ["5", "3", "2"]
+  expect tab.is_checked("Cap sales at 6") and tab.is_checked("Plays 5, sales 3, concerts 2")
+  expect not tab.is_checked("Cap sales at 4") and not tab.is_checked("Cap plays at 6")
+}
