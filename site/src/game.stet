@@ -17,6 +17,8 @@ live published = @saved.value.published
 live puzzle = deal(@number)
 pub live trial = replay(@puzzle, @published)
 pub live counts = @trial.notebook.counts_by_week()
+pub live verdict = @guess.verdict(@trial.notebook)
+pub live objection = if @verdict is :ruled_out(_, found) { found } else { none }
 
 // The week that's being planned, and its songs.
 pub live week = @trial.spent.size + 1
@@ -55,3 +57,5 @@ pub action publish() {
 pub fn support(mark: Mark) -> Int { mark.support(@trial.notebook) }
 
 pub fn pencil_in(mark: Mark) { @saved.change(it => it.guess.pencil_in(mark)) }
+
+pub fn erase() { @saved.change(it => it.guess = Guess {}) }

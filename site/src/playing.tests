@@ -13,6 +13,15 @@ pub fn book(tab: BrowserTab, plays: Int, sales: Int, concerts: Int) {
   tab.type("Concerts this week", "{concerts}")
 }
 
+// Fills in the first puzzle's secret, apart from the cap on sales.
+pub fn pencil_in(tab: BrowserTab, sales_cap: Str = "Cap sales at 6") {
+  tab.click("Plays 2, sales 6, concerts 2")
+  tab.click("Count all plays")
+  tab.click(sales_cap)
+  tab.click("Cap concerts at 4")
+  tab.click("Keep ¼ of last week")
+}
+
 pub fn publish(tab: BrowserTab, week: Int) {
   tab.click("Publish week {week}")
   wait(1s)

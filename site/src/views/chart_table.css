@@ -52,9 +52,23 @@
   text-transform: uppercase;
 }
 
-.title {
+.billing {
+  line-height: 1.25;
+}
+
+.billing small {
   display: block;
-  line-height: 1.2;
+}
+
+mark {
+  margin-inline-start: 0.4rem;
+  padding: 0 0.3rem;
+  border-radius: 3px;
+  background: var(--gold);
+  color: var(--vinyl);
+  font-size: 0.75rem;
+  font-weight: 700;
+  white-space: nowrap;
 }
 
 .released {

@@ -37,7 +37,8 @@ fn columns() -> List<Column> {
   ]
 }
 
-pub view ChartTable(lines: List<Line>, label: Str) {
+// The `disputed` songs are marked as the ones that the player's formula would swap.
+pub view ChartTable(lines: List<Line>, label: Str, disputed: List<Song> = []) {
   live table = data_table.table(lines, line => line.song.title, columns())
 
   <div class="chart-table">
@@ -45,7 +46,7 @@ pub view ChartTable(lines: List<Line>, label: Str) {
       view cell(line, field) {
         match field {
           "position" => <Position line={line}/>
-          "song.title" => <Billing song={line.song}/>
+          "song.title" => <Billing song={line.song} is_disputed={disputed.has(line.song)}/>
           "figures.plays" => <Figure channel={:plays} line={line}/>
           "figures.sales" => <Figure channel={:sales} line={line}/>
           else => <Figure channel={:concerts} line={line}/>
@@ -75,11 +76,14 @@ view Movement(rise: Int?) {
   }
 }
 
-view Billing(song: Song) {
-  <span class="billing" class.ours={song.is_ours}>
+view Billing(song: Song, is_disputed: Bool) {
+  <span class="billing" class.ours={song.is_ours} class.disputed={is_disputed}>
     <Sleeve song={song}/>
     <span>
       <b class="title">{song.title}</b>
+      if is_disputed {
+        <mark title="Your formula would swap these two">"⇅ swap"</mark>
+      }
       <small>
         <span class="wide-only">"{song.artist} · "</span>
         <span class="released">"out {release_date(song)}"</span>

@@ -1,6 +1,7 @@
 // The first single's charts, with a tab for each week.
 import widgets/tabs
 import ../game
+import ../rules/chart { Song }
 import ../rules/puzzle { spring_weeks }
 import ./chart_table { ChartTable, ranked_lines, unranked_lines }
 import ./runs { Runs }
@@ -8,8 +9,12 @@ import ./runs { Runs }
 pub view Charts() {
   live charts = game.trial.notebook.charts
   live weeks = List.filled_by(min(game.week, spring_weeks), at => at + 1)
+  live disputed: List<Song> = match game.objection {
+    some(found) if found.week == game.shown_week => [found.upper.song, found.lower.song]
+    else => []
+  }
 
-  <section class="panel charts" aria-labelledby="charts-title">
+  <section id="charts" class="panel charts" aria-labelledby="charts-title">
     <header>
       <h2 id="charts-title">"The weekly chart"</h2>
       <p>"Scores are secret. Ties go to the older release."</p>
@@ -31,6 +36,7 @@ pub view Charts() {
           key={game.shown_week}
           lines={ranked_lines(@charts, game.shown_week)}
           label="The chart for week {game.shown_week}"
+          disputed={@disputed}
         />
       } else {
         <ChartTable

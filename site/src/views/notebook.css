@@ -36,3 +36,9 @@
   line-height: 1.2;
   text-align: end;
 }
+
+footer {
+  display: grid;
+  grid-template-columns: auto 1fr;
+  gap: 0.5rem;
+}

@@ -1,10 +1,11 @@
 // The notebook shows what's still possible, and is also the form that the formula is filled in on.
 import ../game
 import ./blanks { Blanks }
+import ./verdict { VerdictNote }
 import ./weights { WeightTriangle }
 
 pub view Notebook() {
-  <section class="panel notebook" aria-labelledby="notebook-title">
+  <section class="panel notebook" aria-labelledby="notebook-title" tabindex="-1">
     <header>
       <h2 id="notebook-title">"The notebook"</h2>
       <p class="trail">{game.counts.map(count => count.with_commas()).join(" › ")}</p>
@@ -15,6 +16,10 @@ pub view Notebook() {
       <WeightTriangle/>
     </div>
     <Blanks/>
+    <VerdictNote/>
+    <footer>
+      <button disabled={game.guess.marks().is_empty()} on.click={game.erase()}>"Erase"</button>
+    </footer>
   </section>
 }
 
