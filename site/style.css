@@ -16,6 +16,7 @@
 .channel-plays { --channel: light-dark(#0b7a86, #4fd0d8) }
 .channel-sales { --channel: light-dark(#a86400, #ffc247) }
 .channel-concerts { --channel: light-dark(#8a3fc0, #d2a0ff) }
+.channel-lingering { --channel: light-dark(#d93a25, #ff7a63) }
 
 .page {
   min-height: 100dvh;

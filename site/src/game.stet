@@ -1,6 +1,7 @@
 // The game that's being played. It's saved after every change, and is the same in every tab.
 import storage
 import ./rules/figures { Amount, Channel }
+import ./rules/formula { Formula }
 import ./rules/guess { Guess, Mark }
 import ./rules/plan { Plan, rebalance }
 import ./rules/progress { Progress }
@@ -12,6 +13,8 @@ live saved = storage.slot("weekly-chart", Progress {}, on.outside_change: @picke
 pub live number = @saved.value.puzzle
 pub live plan = @saved.value.plan
 pub live guess = @saved.value.guess
+pub live campaign = @saved.value.campaign
+live filed = @saved.value.filed
 live published = @saved.value.published
 
 live puzzle = deal(@number)
@@ -19,6 +22,8 @@ pub live trial = replay(@puzzle, @published)
 pub live counts = @trial.notebook.counts_by_week()
 pub live verdict = @guess.verdict(@trial.notebook)
 pub live objection = if @verdict is :ruled_out(_, found) { found } else { none }
+
+pub live climb = if @filed is some(formula) { @trial.file(formula, @puzzle.autumn) } else { none }
 
 // The week that's being planned, and its songs.
 pub live week = @trial.spent.size + 1
@@ -59,3 +64,15 @@ pub fn support(mark: Mark) -> Int { mark.support(@trial.notebook) }
 pub fn pencil_in(mark: Mark) { @saved.change(it => it.guess.pencil_in(mark)) }
 
 pub fn erase() { @saved.change(it => it.guess = Guess {}) }
+
+// The guess, if it's complete and the notebook hasn't dropped it.
+pub live fileable = if @verdict is :possible(_) { @guess.formula() } else { none }
+
+// Another tab may have played on while the player was being asked, so this looks again.
+pub fn file(formula: Formula) {
+  if @climb is none and @fileable == formula { @saved.change(it => it.filed = formula) }
+}
+
+pub fn book_campaign(campaign_week: Int, channel: Channel, amount: Amount) {
+  @saved.change(it => it.campaign[campaign_week - 1].set(channel, amount))
+}

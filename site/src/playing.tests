@@ -26,3 +26,26 @@ pub fn publish(tab: BrowserTab, week: Int) {
   tab.click("Publish week {week}")
   wait(1s)
 }
+
+// Narrows the notebook to one formula in six weeks, and files it.
+pub fn crack(tab: BrowserTab) {
+  for week in 1..=4 { publish(tab, week) }
+  book(tab, 0, 8, 0)
+  publish(tab, 5)
+  book(tab, 0, 6, 4)
+  publish(tab, 6)
+  pencil_in(tab)
+  tab.click("File this formula")
+}
+
+// Files a formula that's wrong only in having no cap on sales, after one week.
+pub fn gamble(tab: BrowserTab) {
+  publish(tab, 1)
+  pencil_in(tab, sales_cap: "Count all sales")
+  tab.click("File this formula")
+  tab.click("File it")
+}
+
+pub fn book_sales(tab: BrowserTab, sales: [Int]) {
+  for at, amount in sales { tab.type("Shop sales in week {at + 1}", "{amount}") }
+}

@@ -32,3 +32,9 @@ pub fn promises_kept(season: Season, campaign: Campaign, formula: Formula) -> In
 pub fn charts_for(season: Season, campaign: Campaign, formula: Formula) -> List<Chart> {
   List.filled_by(autumn_weeks, at => rank(season.entries_after(campaign[..at + 1]), formula))
 }
+
+// The least that the single can score in a week and still keep its promise.
+pub fn score_needed(season: Season, week: Int, formula: Formula) -> Int {
+  rival = rank(season.rivals_in(week), formula).entries[promise_for(week) - 1]
+  rival.score(formula) + if rival.song.released < season.single.released { 1 } else { 0 }
+}

@@ -1,5 +1,6 @@
 // Where the player spends the week's budget on the first single.
 import ../game
+import ../rules/chart { Song }
 import ../rules/figures { Channel, bookings, pounds }
 import ../rules/plan { weekly_budget }
 import ../rules/puzzle { spring_weeks }
@@ -8,21 +9,25 @@ import ./outlook { Outlook }
 import ./sleeve { Sleeve }
 
 pub view Desk() {
-  <section class="panel desk dark" aria-labelledby="desk-title" tabindex="-1">
+  <section class="panel desk dark" aria-labelledby="stage-title" tabindex="-1">
     <header>
-      <h2 id="desk-title">"The desk"</h2>
+      <h2 id="stage-title" tabindex="-1">"The desk"</h2>
       <p>"Week {min(game.week, spring_weeks)} of {spring_weeks}"</p>
     </header>
-    <div class="single">
-      <Sleeve song={game.single.song} size={52}/>
-      <p><b>{game.single.song.title}</b><small>"Your first single"</small></p>
-    </div>
+    <Single song={game.single.song} caption="Your first single"/>
     if game.trial.weeks_left() > 0 {
       <Bookings/>
     } else {
       <p>"The single has run its course. File your best formula from the notebook."</p>
     }
   </section>
+}
+
+pub view Single(song: Song, caption: Str) {
+  <div class="single">
+    <Sleeve song={song} size={52}/>
+    <p><b>{song.title}</b><small>{caption}</small></p>
+  </div>
 }
 
 view Bookings() {

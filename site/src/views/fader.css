@@ -26,7 +26,9 @@ input {
   min-height: 0;
   margin: 0;
   padding: 0;
+  overflow: visible;
   border: 0;
+  border-radius: 0;
   appearance: none;
   background: linear-gradient(to right, var(--channel) var(--filled), #7775 var(--filled))
     center / 100% 6px no-repeat;

@@ -1,4 +1,5 @@
 // The notebook shows what's still possible, and is also the form that the formula is filled in on.
+import widgets/dialog
 import ../game
 import ./blanks { Blanks }
 import ./verdict { VerdictNote }
@@ -19,8 +20,26 @@ pub view Notebook() {
     <VerdictNote/>
     <footer>
       <button disabled={game.guess.marks().is_empty()} on.click={game.erase()}>"Erase"</button>
+      <button class="primary big" disabled={game.fileable is none} on.click={file()}>
+        "File this formula"
+      </button>
     </footer>
   </section>
+}
+
+action file() {
+  skip if running
+
+  formula = game.fileable else return
+  left = game.trial.notebook.candidates.size
+  if left > 1 {
+    detail = "It's one of {left.with_commas()} that still fit. Filing ends the first single's run, "
+      + "and you won't learn if you were right until the second is out."
+    if not await dialog.confirm("Take the gamble?", detail, accept: "File it") { return }
+  }
+
+  game.file(formula)
+  Window.focus("stage-title")
 }
 
 view Remaining(count: Int) {

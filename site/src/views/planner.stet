@@ -1,0 +1,68 @@
+// The second stage, where the player plans the second single's climb with the filed formula.
+import ../game
+import ../rules/campaign { charts_for, cost, promises_kept }
+import ../rules/climb { Climb, cushion }
+import ../rules/figures { Channel, pounds }
+import ../rules/puzzle { autumn_weeks }
+import ./desk { Single }
+import ./formula_text { FormulaText }
+import ./week_card { WeekCard }
+
+pub view Planner(climb: Climb) {
+  live charts = charts_for(climb.season, game.campaign, climb.filed)
+  live top_score = @charts.map(chart => chart.entries[0].score(climb.filed)).max() else 0
+
+  <main class="planner">
+    <Briefing climb={climb}/>
+    <div class="weeks">
+      for at, chart in @charts key at {
+        <WeekCard climb={climb} week={at + 1} chart={chart} top_score={@top_score + 1}/>
+      }
+      <p class="key">
+        "Your tower stacks points from "
+        <b class="channel-lingering">"last week"</b>
+        for channel in Channel.all {
+          if channel == :concerts { " and " } else { ", " }
+          <b class="channel-{channel.name}">{channel.noun}</b>
+        }
+        ". Reach the dashed line to keep that week's promise."
+      </p>
+    </div>
+  </main>
+}
+
+view Briefing(climb: Climb) {
+  live kept = promises_kept(climb.season, game.campaign, climb.filed)
+
+  <section class="panel briefing dark" aria-labelledby="stage-title">
+    <header><h2 id="stage-title" tabindex="-1">"The climb"</h2></header>
+    <Single song={climb.season.single} caption="Your second single"/>
+    <p>
+      "You've promised the band a countdown: top 5, 4, 3, 2, and then No. 1. "
+      "Book all five weeks now, from one pot."
+    </p>
+    <div class="filed">
+      <h3>"Every forecast uses your formula"</h3>
+      <FormulaText formula={climb.filed}/>
+    </div>
+    <Budget climb={climb}/>
+    <p class="forecast" role="status">"You expect to keep {@kept} of {autumn_weeks} promises."</p>
+  </section>
+}
+
+view Budget(climb: Climb) {
+  live spent = cost(game.campaign)
+
+  <div class="budget" class.over={@spent > climb.budget}>
+    <p>
+      <b class="spent">"{pounds(@spent)} of {pounds(climb.budget)}"</b>
+      if @spent > climb.budget { <span>"{pounds(@spent - climb.budget)} over"</span> }
+    </p>
+    <div class="meter" style.--filled="{min(@spent * 100 / climb.budget, 100)}%"></div>
+    <small class="terms">
+      "On the real chart it can be done for {pounds(climb.least_cost())}, which is the price of "
+      "platinum. You have {pounds(cushion)} on top, and {pounds(climb.weeks_saved)} for the weeks "
+      "that you saved."
+    </small>
+  </div>
+}

@@ -1,0 +1,89 @@
+import test_tabs { css, open_tab }
+import ../playing { book_sales, crack, gamble, pencil_in, publish }
+
+with test_tabs
+
+test "only a whole formula that's still in the notebook can be filed" {
+  tab = open_tab("/")
+  publish(tab, 1)
+  tab.click("Plays 2, sales 6, concerts 2")
+  expect tab.is_disabled("File this formula")
+  pencil_in(tab)
+  expect not tab.is_disabled("File this formula")
+
+  tab.click("Keep ½ of last week")
+  publish(tab, 2)
+  expect tab.is_disabled("File this formula")
+}
+
+test "a gamble is asked about first, and can be called off" {
+  tab = open_tab("/")
+  publish(tab, 1)
+  pencil_in(tab)
+  tab.click("File this formula")
+  expect tab.has_text(css("dialog"), "It's one of 1,368 that still fit.")
+  tab.press("escape")
+  expect tab.is_visible("Week 2 of 8")
+
+  tab.click("File this formula")
+  tab.click("File it")
+  expect tab.is_focused(css("h2", text: "The climb"))
+  expect tab.texts(css(".spent")) == ["£0 of £370"]
+}
+
+test "a formula that another tab drops during the question isn't filed" {
+  (tab, other) = (open_tab("/"), open_tab("/"))
+  pencil_in(tab)
+  tab.click("Keep ½ of last week")
+  tab.click("File this formula")
+  for week in 1..=2 { publish(other, week) }
+  tab.click("File it")
+  expect tab.is_visible("Week 3 of 8")
+
+  tab.click("Keep ¼ of last week")
+  tab.click("File this formula")
+  tab.click("File it")
+  expect other.is_visible("The climb")
+}
+
+test "the planner forecasts each week's position and margin" {
+  tab = open_tab("/")
+  crack(tab)
+  expect tab.texts(css(".filed b"))
+    == ["2 × plays", "6 × sales up to 6", "2 × concerts up to 4", "¼ of last week"]
+  expect tab.has_text(css(".terms"), "done for £280") and tab.has_text(css(".terms"), "£20 for the")
+
+  // The single scores 24, 30, 43, 34 and 8, and needs 18, 32, 38, 42 and 53.
+  book_sales(tab, [4, 4, 4, 4])
+  tab.type("Concerts in week 3", "5")
+  tab.type("Radio plays in week 3", "2")
+  expect tab.texts(css(".points.ours")) == ["24", "30", "43", "34", "8"]
+  expect tab.texts(css(".expected")) == ["#5", "#5", "#3", "#6", "#8"]
+  expect tab.texts(css(".margin"))
+    == ["✓ 6 to spare", "2 points short", "✓ 5 to spare", "8 points short", "45 points short"]
+  expect tab.is_visible("You expect to keep 2 of 5 promises.") and tab.count(css(".kept")) == 2
+  expect tab.texts(css(".spent")) == ["£230 of £320"]
+}
+
+test "a tower is stacked to scale" {
+  tab = open_tab("/")
+  crack(tab)
+
+  // The top score is 64, so with a point of headroom each point is 2 high.
+  book_sales(tab, [4])
+  for label in ["Radio plays", "Shop sales", "Concerts"] { tab.type("{label} in week 2", "7") }
+  week = `[aria-label="Week 2"]`
+  for (name, height) in [("lingering", 12), ("plays", 40), ("sales", 112), ("concerts", 128)] {
+    expect tab.attribute(css("{week} .layer.channel-{name}"), "height") == "{height}"
+  }
+
+  expect tab.attribute(css("{week} .needed"), "y1") == "{144 - 2 * 32}"
+  expect tab.texts(css("{week} .points")) == ["38", "26", "48", "64", "57", "32", "30"]
+}
+
+test "the forecast follows the filed formula, even when it's wrong" {
+  tab = open_tab("/")
+  gamble(tab)
+  book_sales(tab, [3, 5, 5, 6, 7])
+  expect tab.texts(css(".expected")) == ["#5", "#4", "#3", "#1", "#1"]
+}

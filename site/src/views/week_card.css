@@ -1,0 +1,63 @@
+.week {
+  --standing: var(--destructive);
+  gap: 0.5rem;
+  padding: 0.8rem;
+  border-top: 4px solid var(--standing);
+}
+
+.kept {
+  --standing: var(--success);
+}
+
+.week > header {
+  flex-direction: column;
+}
+
+.standing {
+  display: flex;
+  align-items: baseline;
+  justify-content: space-between;
+  color: var(--standing);
+  font-weight: 600;
+}
+
+.expected {
+  font: 700 2rem/1 var(--font-heading);
+}
+
+svg {
+  width: 100%;
+  max-height: 13rem;
+}
+
+.tower {
+  transition: translate 0.25s;
+}
+
+.rival {
+  fill: #8884;
+}
+
+.layer {
+  fill: var(--channel);
+}
+
+.needed {
+  stroke: var(--standing);
+  stroke-dasharray: 3 3;
+}
+
+.points {
+  fill: var(--muted-foreground);
+  stroke: var(--paper);
+  stroke-width: 3;
+  paint-order: stroke;
+  font-size: 10px;
+  text-anchor: middle;
+}
+
+.ours {
+  fill: var(--foreground);
+  font-size: 12px;
+  font-weight: 700;
+}
