@@ -30,6 +30,7 @@ test "a tie with our single goes to the older release" {
   expect tab.texts(css(".title"))
     == ["Launderette Waltz", "Test Pressing", "Glitter Tax", "Wrong Platform"]
   expect tab.texts(css(".position")) == ["1", "2", "3", "4"]
+  expect tab.count(css(".score")) == 0
 }
 
 test "each week's chart shows how the songs moved, and stays on its tab" {

@@ -84,3 +84,7 @@ mark {
   font-weight: 700;
   text-align: end;
 }
+
+.score {
+  font: 700 1.25rem var(--font-heading);
+}

@@ -4,20 +4,26 @@ import time
 import extra/data_table { Column }
 import ../rules/chart { Chart, Entry, Song }
 import ../rules/figures { Channel, Figures, max_amount }
+import ../rules/formula { Formula }
 import ./sleeve { Sleeve }
 
-// A song has no position until its chart is published.
-pub data Line { position: Int? = none, last_week: Int? = none, song: Song, figures: Figures }
+// A song has no position until its chart is published, and no score unless a formula is given.
+pub data Line is fields.Fields {
+  position: Int? = none,
+  last_week: Int? = none,
+  song: Song,
+  figures: Figures,
+  score: Int? = none,
+}
 
-pub Line is fields.Fields
-
-pub fn ranked_lines(charts: [Chart], week: Int) -> List<Line> {
+pub fn ranked_lines(charts: [Chart], week: Int, formula: Formula?) -> List<Line> {
   entries = charts[week - 1].entries
   List.filled_by(entries.size, at => Line {
     position: at + 1,
     last_week: charts.get(week - 2)?.position_of(entries[at].song),
     song: entries[at].song,
     figures: entries[at].figures,
+    score: formula.map(known => entries[at].score(known)),
   })
 }
 
@@ -27,19 +33,21 @@ pub fn unranked_lines(entries: [Entry]) -> List<Line> {
     .map(entry => Line { song: entry.song, figures: entry.figures })
 }
 
-fn columns() -> List<Column> {
+fn columns_for(has_scores: Bool) -> List<Column> {
   [
     data_table.column("position", "No."),
     data_table.column("song.title", "Song", cell_class: "wrap"),
     data_table.column("figures.plays", "Plays"),
     data_table.column("figures.sales", "Sales"),
     data_table.column("figures.concerts", "Concerts"),
+    data_table.column("score", "Score", hidden: not has_scores),
   ]
 }
 
 // The `disputed` songs are marked as the ones that the player's formula would swap.
 pub view ChartTable(lines: List<Line>, label: Str, disputed: List<Song> = []) {
-  live table = data_table.table(lines, line => line.song.title, columns())
+  live columns = columns_for(lines.any(line => line.score is not none))
+  live table = data_table.table(lines, line => line.song.title, @columns)
 
   <div class="chart-table">
     <data_table.Table table={@table} label={label} cards={false}>
@@ -49,7 +57,8 @@ pub view ChartTable(lines: List<Line>, label: Str, disputed: List<Song> = []) {
           "song.title" => <Billing song={line.song} is_disputed={disputed.has(line.song)}/>
           "figures.plays" => <Figure channel={:plays} line={line}/>
           "figures.sales" => <Figure channel={:sales} line={line}/>
-          else => <Figure channel={:concerts} line={line}/>
+          "figures.concerts" => <Figure channel={:concerts} line={line}/>
+          else => if line.score is some(score) { <b class="score">"{score}"</b> }
         }
       }
     </data_table.Table>

@@ -34,7 +34,7 @@ pub view Charts() {
       if game.shown_week <= @charts.size {
         <ChartTable
           key={game.shown_week}
-          lines={ranked_lines(@charts, game.shown_week)}
+          lines={ranked_lines(@charts, game.shown_week, none)}
           label="The chart for week {game.shown_week}"
           disputed={@disputed}
         />

@@ -6,6 +6,7 @@ import ../rules/figures { Channel, pounds }
 import ../rules/puzzle { autumn_weeks }
 import ./desk { Single }
 import ./formula_text { FormulaText }
+import ./scored_charts { ScoredCharts }
 import ./week_card { WeekCard }
 
 pub view Planner(climb: Climb) {
@@ -28,6 +29,12 @@ pub view Planner(climb: Climb) {
         ". Reach the dashed line to keep that week's promise."
       </p>
     </div>
+    <ScoredCharts
+      charts={@charts}
+      formula={climb.filed}
+      title="Your forecast"
+      note="The rivals' bookings are certain. The scores are only as good as your formula."
+    />
   </main>
 }
 

@@ -1,4 +1,4 @@
-import test_tabs { css, open_tab }
+import test_tabs { css, open_tab, role }
 import ../playing { book_sales, crack, gamble, pencil_in, publish }
 
 with test_tabs
@@ -86,4 +86,16 @@ test "the forecast follows the filed formula, even when it's wrong" {
   gamble(tab)
   book_sales(tab, [3, 5, 5, 6, 7])
   expect tab.texts(css(".expected")) == ["#5", "#4", "#3", "#1", "#1"]
+}
+
+test "the forecast charts list every song's figures and score" {
+  tab = open_tab("/")
+  crack(tab)
+  book_sales(tab, [3, 5])
+  tab.click(role(:tab, "Wk 2"))
+  expect tab.texts(css(".title"))[..4]
+    == ["Umbrella for Two", "Ring Road Romeo", "Moth to a Fridge", "Told You So"]
+  expect tab.texts(css(".score")) == ["57", "48", "38", "34", "32", "30", "26"]
+  expect tab.texts(css(".figure.channel-sales")) == ["6", "4", "3", "5", "2", "3", "1"]
+  expect tab.texts(css(".run.ours text")) == ["5", "4", "8", "8", "8"]
 }

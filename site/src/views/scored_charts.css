@@ -1,0 +1,12 @@
+.side-by-side {
+  display: grid;
+  grid-template-columns: minmax(0, 6fr) minmax(0, 5fr);
+  align-items: center;
+  gap: 1rem 2rem;
+}
+
+@media (width < 75rem) {
+  .side-by-side {
+    grid-template-columns: minmax(0, 1fr);
+  }
+}
