@@ -74,14 +74,18 @@ main {
 }
 
 main {
+  display: grid;
+  align-items: start;
+  gap: 1rem;
   padding: 1rem var(--page-margin) 2rem;
 }
 
 .workbench {
-  display: grid;
   grid-template-columns: 18rem minmax(0, 1fr) 25rem;
-  align-items: start;
-  gap: 1rem;
+}
+
+.briefed {
+  grid-template-columns: 18rem minmax(0, 1fr);
 }
 
 .panel {

@@ -15,6 +15,7 @@ pub live plan = @saved.value.plan
 pub live guess = @saved.value.guess
 pub live campaign = @saved.value.campaign
 live filed = @saved.value.filed
+live released = @saved.value.released
 live published = @saved.value.published
 
 live puzzle = deal(@number)
@@ -24,6 +25,7 @@ pub live verdict = @guess.verdict(@trial.notebook)
 pub live objection = if @verdict is :ruled_out(_, found) { found } else { none }
 
 pub live climb = if @filed is some(formula) { @trial.file(formula, @puzzle.autumn) } else { none }
+pub live outcome = if @released is some(booked) { @climb?.release(booked) } else { none }
 
 // The week that's being planned, and its songs.
 pub live week = @trial.spent.size + 1
@@ -75,4 +77,10 @@ pub fn file(formula: Formula) {
 
 pub fn book_campaign(campaign_week: Int, channel: Channel, amount: Amount) {
   @saved.change(it => it.campaign[campaign_week - 1].set(channel, amount))
+}
+
+pub live can_release = @outcome is none and @climb?.release(@campaign) is not none
+
+pub fn release() {
+  if @can_release { @saved.change(it => it.released = it.campaign) }
 }

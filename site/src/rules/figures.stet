@@ -1,9 +1,9 @@
 // What a song did in one week, and what that costs the label.
 
-pub table Channel | label: Str    | noun: Str {
-  plays           | "Radio plays" | "plays"
-  sales           | "Shop sales"  | "sales"
-  concerts        | "Concerts"    | "concerts"
+pub table Channel | label: Str    | singular: Str | noun: Str {
+  plays           | "Radio plays" | "play"        | "plays"
+  sales           | "Shop sales"  | "sale"        | "sales"
+  concerts        | "Concerts"    | "concert"     | "concerts"
 }
 
 pub data PerChannel<T: Copy + Owned> { plays: T, sales: T, concerts: T }

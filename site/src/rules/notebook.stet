@@ -40,7 +40,14 @@ pub fn Notebook.objection_to(self, formula: Formula) -> Objection? {
   claim (result is none) == @candidates.has(formula)
   claim if result is some(objection) { is_true(objection, formula, @charts) }
 
-  for week, chart in @charts {
+  first_objection(@charts, formula)
+}
+
+pub fn first_objection(charts: [Chart], formula: Formula) -> Objection? {
+  claim (result is none) == fits(formula, charts)
+  claim if result is some(objection) { is_true(objection, formula, charts) }
+
+  for week, chart in charts {
     at = chart.find_swap(formula) else continue
     (upper, lower) = (chart.entries[at], chart.entries[at + 1])
     return Objection { week: week + 1, position: at + 1, upper, lower }

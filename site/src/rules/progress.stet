@@ -14,6 +14,7 @@ pub data Progress {
   guess: Guess = Guess {},
   filed: Formula? = none,
   campaign: Campaign = no_campaign,
+  released: Campaign? = none,
 }
 
 pub Progress is Json

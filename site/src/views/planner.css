@@ -1,10 +1,3 @@
-.planner {
-  display: grid;
-  grid-template-columns: 18rem minmax(0, 1fr);
-  align-items: start;
-  gap: 1rem;
-}
-
 .briefing {
   grid-row: span 2;
 }

@@ -1,4 +1,5 @@
 // The second stage, where the player plans the second single's climb with the filed formula.
+import widgets/dialog
 import ../game
 import ../rules/campaign { charts_for, cost, promises_kept }
 import ../rules/climb { Climb, cushion }
@@ -13,7 +14,7 @@ pub view Planner(climb: Climb) {
   live charts = charts_for(climb.season, game.campaign, climb.filed)
   live top_score = @charts.map(chart => chart.entries[0].score(climb.filed)).max() else 0
 
-  <main class="planner">
+  <main class="briefed">
     <Briefing climb={climb}/>
     <div class="weeks">
       for at, chart in @charts key at {
@@ -54,7 +55,22 @@ view Briefing(climb: Climb) {
     </div>
     <Budget climb={climb}/>
     <p class="forecast" role="status">"You expect to keep {@kept} of {autumn_weeks} promises."</p>
+    <button class="primary big" disabled={not game.can_release} on.click={release(@kept)}>
+      "Release the single"
+    </button>
   </section>
+}
+
+action release(promises_expected: Int) {
+  skip if running
+
+  if promises_expected < autumn_weeks {
+    detail = "By your own formula, this plan breaks a promise. A single only comes out once."
+    if not await dialog.confirm("Release it anyway?", detail, accept: "Release it") { return }
+  }
+
+  game.release()
+  Window.focus("stage-title")
 }
 
 view Budget(climb: Climb) {

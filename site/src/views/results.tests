@@ -1,0 +1,62 @@
+import test_tabs { css, open_tab }
+import ../playing { book_sales, crack, gamble }
+
+with test_tabs
+
+test "the right formula and the cheapest climb go platinum" {
+  tab = open_tab("/")
+  crack(tab)
+  book_sales(tab, [3, 5, 5, 6, 6])
+  tab.type("Concerts in week 5", "3")
+  tab.click("Release the single")
+  tab.reload()
+
+  expect tab.is_visible("Platinum!") and tab.is_visible("You cracked it")
+  expect tab.texts(css(".prize dd")) == ["6", "5 of 5", "£280", "£280"]
+  expect tab.texts(css(".reached")) == ["#5", "#4", "#3", "#1", "#1"]
+  expect tab.texts(css(".surprise")).all(text => text == "As forecast")
+  expect tab.texts(css(".cheapest")) == ["3 sales › 5 sales › 5 sales › 6 sales › 3 plays, 6 sales"]
+  expect tab.count(css(".yours")) == 0 and tab.count(css(".slip")) == 0
+}
+
+test "a wrong formula meets the real chart, which names the songs that it swaps" {
+  tab = open_tab("/")
+  gamble(tab)
+  book_sales(tab, [3, 5, 5, 6, 7])
+  tab.click("Release the single")
+
+  expect tab.is_focused(css("h2", text: "A silver disc")) and tab.is_visible("It kept its secret")
+  expect tab.texts(css(".prize dd")) == ["1", "4 of 5", "£260", "£280"]
+  expect tab.texts(css(".reached")) == ["#5", "#4", "#3", "#1", "#2"]
+  expect tab.texts(css(".promise"))[3..] == ["✓ Be in the top 2", "✗ Be No. 1"]
+  expect tab.texts(css(".surprise")).last() == "Forecast #1"
+  expect tab.texts(css(".secret b"))[1] == "6 × sales up to 6"
+  expect tab.texts(css(".yours b"))[1] == "6 × sales"
+  expect tab.texts(css(".named")) == ["Ring Road Romeo", "Told You So"]
+  expect tab.texts(css(".total")) == ["52", "53"]
+
+  tab.click("Wk 5")
+  expect tab.texts(css(".score"))[..3] == ["52", "47", "42"]
+  expect tab.texts(css(".run.ours text")) == ["5", "4", "3", "1", "2"]
+}
+
+test "a campaign over the budget can't be released" {
+  tab = open_tab("/")
+  crack(tab)
+  book_sales(tab, [12, 12, 9])
+  expect tab.is_visible("£10 over") and tab.is_disabled("Release the single")
+  book_sales(tab, [11])
+  expect not tab.is_disabled("Release the single") and tab.count(css(".over")) == 0
+}
+
+test "a plan that's expected to break a promise is asked about first" {
+  tab = open_tab("/")
+  crack(tab)
+  tab.click("Release the single")
+  tab.press("escape")
+  expect tab.is_visible("The climb")
+
+  tab.click("Release the single")
+  tab.click("Release it")
+  expect tab.is_visible("The bargain bin")
+}
