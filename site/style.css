@@ -8,6 +8,7 @@
   --font-hand: "Iowan Old Style", Georgia, "Liberation Serif", serif;
   --vinyl: #1d1a20;
   --paper: light-dark(#fffdf7, #221e26);
+  --page-margin: max(clamp(0.6rem, 2vw, 1.25rem), 50vw - 46rem);
   --gold: #ffd45e;
   --ours: light-dark(#d93a25, #ff7a63);
   --ours-soft: light-dark(#fdeae2, #3a2320);
@@ -24,11 +25,11 @@
 }
 
 h3 {
-  margin: 0;
   font: 700 0.9rem var(--font-sans);
 }
 
-p {
+h1,
+.panel :is(h2, h3, p) {
   margin: 0;
 }
 
@@ -40,37 +41,12 @@ small {
   flex: none;
 }
 
-.masthead {
-  display: flex;
-  flex-wrap: wrap;
-  align-items: center;
-  gap: 0.5rem 2rem;
-  padding: 0.7rem var(--page-margin);
-  border-bottom: 4px solid;
-  border-image: linear-gradient(to right, #e23d28, #ffc247, #4fd0d8, #d2a0ff) 1;
-  background: var(--vinyl);
-}
-
 h1,
 h2 {
-  margin: 0;
   font-family: var(--font-heading);
   font-weight: 700;
   letter-spacing: 0.02em;
   text-transform: uppercase;
-}
-
-.masthead h1 {
-  font-size: 1.7rem;
-}
-
-.masthead h1 span {
-  color: var(--gold);
-}
-
-.masthead,
-main {
-  --page-margin: max(clamp(0.6rem, 2vw, 1.25rem), 50vw - 46rem);
 }
 
 main {

@@ -5,7 +5,7 @@ import ./rules/formula { Formula }
 import ./rules/guess { Guess, Mark }
 import ./rules/plan { Plan, rebalance }
 import ./rules/progress { Progress }
-import ./rules/puzzle { Puzzle, deal }
+import ./rules/puzzle { Puzzle, PuzzleNumber, deal }
 import ./rules/trial { Trial }
 
 live saved = storage.slot("weekly-chart", Progress {}, on.outside_change: @picked_week = none)
@@ -83,4 +83,11 @@ pub live can_release = @outcome is none and @climb?.release(@campaign) is not no
 
 pub fn release() {
   if @can_release { @saved.change(it => it.released = it.campaign) }
+}
+
+pub live next_number = PuzzleNumber.of(@number + 1) else 1
+
+pub fn start(chosen: PuzzleNumber) {
+  @saved.set(Progress { puzzle: chosen })
+  @picked_week = none
 }

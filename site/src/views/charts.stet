@@ -4,6 +4,7 @@ import ../game
 import ../rules/chart { Song }
 import ../rules/puzzle { spring_weeks }
 import ./chart_table { ChartTable, ranked_lines, unranked_lines }
+import ./help { Premise }
 import ./runs { Runs }
 
 pub view Charts() {
@@ -45,6 +46,10 @@ pub view Charts() {
         />
       }
     </tabs.Panel>
-    <Runs charts={@charts} weeks={spring_weeks} shown_week={game.shown_week}/>
+    if @charts.is_empty() {
+      <Premise/>
+    } else {
+      <Runs charts={@charts} weeks={spring_weeks} shown_week={game.shown_week}/>
+    }
   </section>
 }

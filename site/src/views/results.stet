@@ -55,7 +55,13 @@ view Prize(outcome: Outcome) {
       <dt>"Spent on the climb"</dt><dd>{pounds(cost(outcome.campaign))}</dd>
       <dt>"Lowest price"</dt><dd>{pounds(cost(outcome.cheapest))}</dd>
     </dl>
+    <button class="primary big" on.click={play_on()}>"Play puzzle {game.next_number}"</button>
   </section>
+}
+
+fn play_on() {
+  game.start(game.next_number)
+  Window.focus("stage-title")
 }
 
 view WeekResult(outcome: Outcome, week: Int) {

@@ -15,10 +15,6 @@ text {
   dominant-baseline: central;
 }
 
-.blank {
-  font: italic 14px var(--font-hand);
-}
-
 .shown {
   fill: #8881;
 }

@@ -36,9 +36,6 @@ pub view Runs(charts: List<Chart>, weeks: Int, shown_week: Int) {
     for song in @songs.sorted_by(song => song.is_ours) key song.title {
       <Run song={song} run={placings(song, charts)} weeks={weeks}/>
     }
-    if charts.is_empty() {
-      <text class="blank" x="254" y="93">"Publish a week to start the race."</text>
-    }
   </svg>
 }
 

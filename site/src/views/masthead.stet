@@ -1,0 +1,75 @@
+// The bar across the top, with the stage that the game has reached.
+import icons { Icon }
+import widgets/dialog
+import ../game
+import ../rules/puzzle { PuzzleNumber, last_puzzle }
+import ./help { Help }
+
+table Stage | label: Str {
+  trial     | "Crack it"
+  climb     | "Plan the climb"
+  results   | "Results"
+}
+
+live stage: Stage = if game.outcome is not none {
+  :results
+} else if game.climb is not none {
+  :climb
+} else {
+  :trial
+}
+
+pub view Masthead() {
+  var is_helping = false
+  var is_choosing = false
+
+  <header class="masthead dark">
+    <h1>"Cracking the " <span>"Weekly Chart"</span></h1>
+    <ol aria-label="Stages">
+      for step in Stage.all {
+        <li aria-current={if step == @stage { "step" } else { "false" }}>
+          {step.label}
+        </li>
+      }
+    </ol>
+    <div class="row">
+      <button class="ghost" on.click={@is_helping = true}>
+        <Icon name={icons.book_open}/>"How to play"
+      </button>
+      <button class="ghost" aria-haspopup="dialog" on.click={@is_choosing = true}>
+        <Icon name={icons.disc_3}/>"Puzzle {game.number}"
+      </button>
+    </div>
+  </header>
+  if @is_helping { <Help on.close={@is_helping = false}/> }
+  if @is_choosing { <Chooser on.close={@is_choosing = false}/> }
+}
+
+view Chooser(on.close) {
+  var chosen: PuzzleNumber? = game.next_number
+
+  fn start() {
+    game.start(@chosen else return)
+    on.close()
+  }
+
+  <dialog.Dialog aria-labelledby="chooser-title" on.close={on.close()}>
+    <h2 id="chooser-title">"Start a puzzle"</h2>
+    <form on.submit={start()}>
+      <label>
+        "Puzzle number"
+        <input aria-label="Puzzle number" inputmode="numeric" value={edit @chosen}/>
+        <small>
+          "From 1 to {last_puzzle}. A friend who picks the same number gets the same chart."
+        </small>
+      </label>
+      if not game.trial.spent.is_empty() and game.outcome is none {
+        <p class="alert warning">"The game that you're playing will be lost."</p>
+      }
+      <footer>
+        <button type="button" on.click={on.close()}>"Cancel"</button>
+        <button class="primary" disabled={@chosen is none}>"Start"</button>
+      </footer>
+    </form>
+  </dialog.Dialog>
+}

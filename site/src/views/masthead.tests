@@ -1,0 +1,62 @@
+import test_tabs { css, open_tab, role }
+import ../playing { book_sales, gamble, publish }
+
+with test_tabs
+
+const current_stage = css(`[aria-current="step"]`)
+
+test "the rules can be read at any time" {
+  tab = open_tab("/")
+  expect tab.count(css(".premise")) == 1
+  publish(tab, 1)
+  expect tab.count(css(".premise")) == 0
+  tab.click("How to play")
+  expect tab.has_text(css("dialog"), "ties go to the older release")
+  tab.click("Got it")
+  expect tab.count(css("dialog")) == 0
+}
+
+test "another puzzle starts afresh, after a warning" {
+  tab = open_tab("/")
+  for week in 1..=2 { publish(tab, week) }
+  tab.click("Cap sales at 6")
+  tab.click("Coming up")
+  tab.click("Puzzle 1")
+  expect tab.is_visible("The game that you're playing will be lost.")
+  tab.click("Cancel")
+  expect tab.is_visible("Week 3 of 8")
+
+  tab.click("Puzzle 1")
+  tab.type("Puzzle number", "42")
+  tab.press("enter")
+  expect tab.is_visible("Puzzle 42") and tab.is_visible("Week 1 of 8")
+  expect not tab.is_checked("Cap sales at 6")
+  expect tab.attribute(role(:tab), "aria-selected") == "true"
+}
+
+test "only a real puzzle number is accepted" {
+  tab = open_tab("/")
+  tab.click("Puzzle 1")
+  expect not tab.is_visible("The game that you're playing will be lost.")
+  for text in ["", "0", "1000", "six"] {
+    tab.type("Puzzle number", text)
+    expect tab.is_disabled("Start")
+  }
+
+  tab.type("Puzzle number", "999")
+  tab.click("Start")
+  tab.click("Puzzle 999")
+  expect tab.value("Puzzle number") == "1"
+}
+
+test "the stages advance, and the results lead to the next puzzle" {
+  tab = open_tab("/")
+  expect tab.texts(current_stage) == ["Crack it"]
+  gamble(tab)
+  expect tab.texts(current_stage) == ["Plan the climb"]
+  book_sales(tab, [3, 5, 5, 6, 7])
+  tab.click("Release the single")
+  expect tab.texts(current_stage) == ["Results"]
+  tab.click("Play puzzle 2")
+  expect tab.texts(current_stage) == ["Crack it"] and tab.is_visible("Puzzle 2")
+}
