@@ -104,3 +104,20 @@ test "the drawing follows each song from its first chart" {
   expect tab.count(css(".run")) == 6
   expect tab.count(css(`.run > path[d="M164 57"]`)) == 1
 }
+
+test "each chart has a headline, with the formulas that it ruled out" {
+  tab = open_tab("/")
+  expect tab.texts(css(".news")) == ["Here's what everyone has booked for week 1."]
+  headlines = [
+    "enters at No. 3. This chart rules out 5,544 formulas.",
+    "climbs to No. 1. This chart rules out 1,308 formulas.",
+    "slips to No. 2. This chart rules out 42 formulas.",
+    "holds at No. 2. This chart rules out 12 formulas.",
+    "holds at No. 2. This chart rules out nothing new.",
+  ]
+
+  for at, headline in headlines {
+    publish(tab, at + 1)
+    expect tab.texts(css(".news")) == ["Test Pressing {headline}"]
+  }
+}

@@ -58,7 +58,7 @@ pub action publish() {
   if @trial.weeks_left() == 0 { return }
   @saved.change(it => it.published.push(it.plan))
   @picked_week = none
-  await sleep(700ms)
+  await sleep(800ms)
 }
 
 pub fn support(mark: Mark) -> Int { mark.support(@trial.notebook) }

@@ -1,3 +1,7 @@
+.chart-table {
+  container-type: inline-size;
+}
+
 .chart-table :global(tr) {
   --row-background: var(--paper);
 }
@@ -87,4 +91,20 @@ mark {
 
 .score {
   font: 700 1.25rem var(--font-heading);
+}
+
+/* A new chart is read out from the bottom to number one. */
+.counting-down :global(tbody) {
+  animation: count-down 0.8s steps(var(--rows));
+}
+
+@keyframes count-down {
+  from { clip-path: inset(100% -1rem 0) }
+  to { clip-path: inset(0 -1rem) }
+}
+
+@container (width < 34rem) {
+  .artist {
+    display: none;
+  }
 }

@@ -45,11 +45,11 @@ fn columns_for(has_scores: Bool) -> List<Column> {
 }
 
 // The `disputed` songs are marked as the ones that the player's formula would swap.
-pub view ChartTable(lines: List<Line>, label: Str, disputed: List<Song> = []) {
+pub view ChartTable(lines: List<Line>, label: Str, disputed: List<Song> = [], is_counting_down: Bool = false) {
   live columns = columns_for(lines.any(line => line.score is not none))
   live table = data_table.table(lines, line => line.song.title, @columns)
 
-  <div class="chart-table">
+  <div class="chart-table" class.counting-down={is_counting_down} style.--rows={lines.size}>
     <data_table.Table table={@table} label={label} cards={false}>
       view cell(line, field) {
         match field {
@@ -94,7 +94,7 @@ view Billing(song: Song, is_disputed: Bool) {
         <mark title="Your formula would swap these two">"⇅ swap"</mark>
       }
       <small>
-        <span class="wide-only">"{song.artist} · "</span>
+        <span class="artist">"{song.artist} · "</span>
         <span class="released">"out {release_date(song)}"</span>
       </small>
     </span>

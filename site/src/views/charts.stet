@@ -32,9 +32,11 @@ pub view Charts() {
       }
     </tabs.Tabs>
     <tabs.Panel id="weeks">
+      <p class="news" role="status">{news(game.shown_week)}</p>
       if game.shown_week <= @charts.size {
         <ChartTable
           key={game.shown_week}
+          is_counting_down={game.publish.running}
           lines={ranked_lines(@charts, game.shown_week, none)}
           label="The chart for week {game.shown_week}"
           disputed={@disputed}
@@ -52,4 +54,24 @@ pub view Charts() {
       <Runs charts={@charts} weeks={spring_weeks} shown_week={game.shown_week}/>
     }
   </section>
+}
+
+fn news(week: Int) -> Text {
+  song = game.trial.season.single
+  charts = game.trial.notebook.charts
+  now = charts.get(week - 1)?.position_of(song) else return "Here's what everyone has booked for week {week}."
+  verb = match charts.get(week - 2)?.position_of(song) {
+    none => "enters at"
+    some(before) if before > now => "climbs to"
+    some(before) if before < now => "slips to"
+    some(_) => "holds at"
+  }
+
+  lesson = match game.counts[week - 1] - game.counts[week] {
+    0 => "nothing new"
+    1 => "1 formula"
+    dropped => "{dropped.with_commas()} formulas"
+  }
+
+  "{song.title} {verb} No. {now}. This chart rules out {lesson}."
 }

@@ -22,8 +22,10 @@ pub view Outlook() {
     <p class="advice">
       if @candidates.size == 1 {
         "One formula is left, so there's nothing more to learn. File it from the notebook."
-      } else if @most < @candidates.size {
+      } else if @most * 4 <= @candidates.size * 3 {
         "The formulas disagree, which makes a good test. At most {@most.with_commas()} will be left."
+      } else if @most < @candidates.size {
+        "Most of the formulas agree, so this is a weak test. Try other amounts."
       } else if @is_stuck {
         "No plan splits them this week, but the rivals' order might."
       } else {

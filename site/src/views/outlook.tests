@@ -24,6 +24,15 @@ test "the outlook uses only the formulas that are left, and counts what lingers"
   expect tab.texts(css(".votes")) == ["820", "420", "128", "0", "0"]
 }
 
+test "a plan that most formulas agree on is called weak" {
+  tab = open_tab("/")
+  publish(tab, 1)
+  book(tab, 9, 1, 2)
+  publish(tab, 2)
+  expect tab.texts(css(".votes"))[..4] == ["0", "12", "430", "6"]
+  expect tab.has_text(css(".advice"), "this is a weak test")
+}
+
 test "a plan that teaches nothing can be swapped for one that does" {
   tab = open_tab("/")
   for week in 1..=4 { publish(tab, week) }

@@ -1,0 +1,8 @@
+.charts {
+  gap: 0.5rem;
+}
+
+.news {
+  padding-bottom: 0.2rem;
+  font: italic 1.1rem var(--font-hand);
+}
