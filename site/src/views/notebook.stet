@@ -1,6 +1,7 @@
 // The notebook shows what's still possible, and is also the form that the formula is filled in on.
 import widgets/dialog
 import ../game
+import ./big_button { BigButton }
 import ./blanks { Blanks }
 import ./verdict { VerdictNote }
 import ./weights { WeightTriangle }
@@ -20,9 +21,9 @@ pub view Notebook() {
     <VerdictNote/>
     <footer>
       <button disabled={game.guess.marks().is_empty()} on.click={game.erase()}>"Erase"</button>
-      <button class="primary big" disabled={game.fileable is none} on.click={file()}>
+      <BigButton is_disabled={game.fileable is none} on.press={file()}>
         "File this formula"
-      </button>
+      </BigButton>
     </footer>
   </section>
 }
