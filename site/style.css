@@ -92,6 +92,13 @@ main {
   font-size: 0.85rem;
 }
 
+button.big {
+  min-height: 2.9rem;
+  font: 700 1.2rem var(--font-heading);
+  letter-spacing: 0.04em;
+  text-transform: uppercase;
+}
+
 @keyframes stamp {
   from {
     scale: 1.4;

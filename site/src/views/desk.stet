@@ -4,7 +4,6 @@ import ../rules/chart { Song }
 import ../rules/figures { Channel, bookings, pounds }
 import ../rules/plan { weekly_budget }
 import ../rules/puzzle { spring_weeks }
-import ./big_button { BigButton }
 import ./fader { Fader }
 import ./outlook { Outlook }
 import ./sleeve { Sleeve }
@@ -47,5 +46,5 @@ view Bookings() {
     </p>
   </div>
   <Outlook key="{game.number} {game.week}"/>
-  <BigButton on.press={game.publish()}>"Publish week {game.week}"</BigButton>
+  <button class="primary big" on.click={game.publish()}>"Publish week {game.week}"</button>
 }

@@ -1,7 +1,6 @@
 // The notebook shows what's still possible, and is also the form that the formula is filled in on.
 import widgets/dialog
 import ../game
-import ./big_button { BigButton }
 import ./blanks { Blanks }
 import ./verdict { VerdictNote }
 import ./weights { WeightTriangle }
@@ -21,9 +20,9 @@ pub view Notebook() {
     <VerdictNote/>
     <footer>
       <button disabled={game.guess.marks().is_empty()} on.click={game.erase()}>"Erase"</button>
-      <BigButton is_disabled={game.fileable is none} on.press={file()}>
+      <button class="primary big" disabled={game.fileable is none} on.click={file()}>
         "File this formula"
-      </BigButton>
+      </button>
     </footer>
   </section>
 }

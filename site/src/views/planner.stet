@@ -5,7 +5,6 @@ import ../rules/campaign { charts_for, cost, promises_kept }
 import ../rules/climb { Climb, cushion }
 import ../rules/figures { Channel, pounds }
 import ../rules/puzzle { autumn_weeks }
-import ./big_button { BigButton }
 import ./desk { Single }
 import ./formula_text { FormulaText }
 import ./scored_charts { ScoredCharts }
@@ -56,9 +55,9 @@ view Briefing(climb: Climb) {
     </div>
     <Budget climb={climb}/>
     <p class="forecast" role="status">"You expect to keep {@kept} of {autumn_weeks} promises."</p>
-    <BigButton is_disabled={not game.can_release} on.press={release(@kept)}>
+    <button class="primary big" disabled={not game.can_release} on.click={release(@kept)}>
       "Release the single"
-    </BigButton>
+    </button>
   </section>
 }
 

@@ -6,7 +6,6 @@ import ../rules/climb { Award, Outcome }
 import ../rules/figures { Channel, Figures, pounds }
 import ../rules/notebook { first_objection }
 import ../rules/puzzle { autumn_weeks }
-import ./big_button { BigButton }
 import ./disc { Disc }
 import ./formula_text { FormulaText }
 import ./objection { Evidence }
@@ -56,7 +55,7 @@ view Prize(outcome: Outcome) {
       <dt>"Spent on the climb"</dt><dd>{pounds(cost(outcome.campaign))}</dd>
       <dt>"Lowest price"</dt><dd>{pounds(cost(outcome.cheapest))}</dd>
     </dl>
-    <BigButton on.press={play_on()}>"Play puzzle {game.next_number}"</BigButton>
+    <button class="primary big" on.click={play_on()}>"Play puzzle {game.next_number}"</button>
   </section>
 }
 
