@@ -64,6 +64,22 @@ main {
   grid-template-columns: 18rem minmax(0, 1fr);
 }
 
+@media (width < 75rem) {
+  .workbench {
+    grid-template-columns: 18rem minmax(0, 1fr);
+  }
+
+  .briefed {
+    grid-template-columns: minmax(0, 1fr);
+  }
+}
+
+@media (width < 48rem) {
+  .workbench {
+    grid-template-columns: minmax(0, 1fr);
+  }
+}
+
 .panel {
   display: grid;
   grid-template-columns: minmax(0, 1fr);

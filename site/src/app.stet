@@ -3,6 +3,7 @@ import widgets/tooltips
 import ./game
 import ./views/charts { Charts }
 import ./views/desk { Desk }
+import ./views/help { Premise }
 import ./views/masthead { Masthead }
 import ./views/notebook { Notebook }
 import ./views/planner { Planner }
@@ -16,7 +17,13 @@ view Page() {
     } else if game.climb is some(climb) {
       <Planner climb={climb}/>
     } else {
-      <main class="workbench"><Desk/><Charts/><Notebook/></main>
+      <main class="workbench">
+        // On a phone, the premise's place beside the chart is far down the page.
+        if game.week == 1 { <div class="narrow-only"><Premise/></div> }
+        <Desk/>
+        <Charts/>
+        <Notebook/>
+      </main>
     }
     <tooltips.Tooltips/>
     <dialog.ConfirmDialog/>

@@ -1,5 +1,5 @@
-import test_tabs { css, open_tab, role, wait }
-import ./playing { book, publish }
+import test_tabs { BrowserTab, css, open_tab, role, wait }
+import ./playing { book, gamble, publish }
 
 with test_tabs
 
@@ -120,4 +120,22 @@ test "each chart has a headline, with the formulas that it ruled out" {
     publish(tab, at + 1)
     expect tab.texts(css(".news")) == ["Test Pressing {headline}"]
   }
+}
+
+test "every stage fits a phone, with no column of a chart cut off" {
+  tab = open_tab("/")
+  tab.resize(360, 740)
+  expect fits_the_width(tab)
+  gamble(tab)
+  expect fits_the_width(tab) and tab.texts(css(".running-total")) == ["£0 of £370"]
+  tab.click("Release the single")
+  tab.click("Release it")
+  wait(3s)
+  expect fits_the_width(tab)
+}
+
+fn fits_the_width(tab: BrowserTab) -> Bool {
+  (column, frame) = (tab.bounding_box(css("th:last-child")), tab.bounding_box(css(".chart-table")))
+  not tab.overflows_horizontally(css("html"))
+    and column.x + column.width <= frame.x + frame.width + 1.0
 }

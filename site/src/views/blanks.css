@@ -88,3 +88,13 @@ input {
   outline: 2px solid var(--foreground);
   outline-offset: 2px;
 }
+
+@media (width < 24rem) {
+  .term > span {
+    font-size: 0.92rem;
+  }
+
+  .choice {
+    width: 2.25rem;
+  }
+}

@@ -108,3 +108,41 @@ mark {
     display: none;
   }
 }
+
+@container (width < 26rem) {
+  .chart-table :global(td),
+  .chart-table :global(th) {
+    padding-inline: 0.2rem;
+    font-size: 0.78rem;
+  }
+
+  /* There's no room for the sorting arrows, so the column that's sorted by is underlined. */
+  .chart-table :global(.table-icon) {
+    display: none;
+  }
+
+  .chart-table :global(th[aria-sort$="ending"] button) {
+    text-decoration: underline;
+  }
+
+  .chart-table :global(.wrap) {
+    min-width: 0;
+  }
+
+  .billing {
+    gap: 0.35rem;
+  }
+
+  .place {
+    flex-direction: column;
+    gap: 0;
+  }
+
+  .billing :global(.sleeve) {
+    width: 24px;
+  }
+
+  .figure {
+    width: 1.7rem;
+  }
+}

@@ -45,7 +45,12 @@ fn columns_for(has_scores: Bool) -> List<Column> {
 }
 
 // The `disputed` songs are marked as the ones that the player's formula would swap.
-pub view ChartTable(lines: List<Line>, label: Str, disputed: List<Song> = [], is_counting_down: Bool = false) {
+pub view ChartTable(
+  lines: List<Line>,
+  label: Str,
+  disputed: List<Song> = [],
+  is_counting_down: Bool = false,
+) {
   live columns = columns_for(lines.any(line => line.score is not none))
   live table = data_table.table(lines, line => line.song.title, @columns)
 

@@ -6,3 +6,8 @@
   padding-bottom: 0.2rem;
   font: italic 1.1rem var(--font-hand);
 }
+
+.charts :global([role="tablist"]) {
+  flex-wrap: wrap;
+  gap: 0 1rem;
+}

@@ -49,7 +49,7 @@ pub view Charts() {
       }
     </tabs.Panel>
     if @charts.is_empty() {
-      <Premise/>
+      <div class="wide-only"><Premise/></div>
     } else {
       <Runs charts={@charts} weeks={spring_weeks} shown_week={game.shown_week}/>
     }
@@ -59,7 +59,8 @@ pub view Charts() {
 fn news(week: Int) -> Text {
   song = game.trial.season.single
   charts = game.trial.notebook.charts
-  now = charts.get(week - 1)?.position_of(song) else return "Here's what everyone has booked for week {week}."
+  now = charts.get(week - 1)?.position_of(song)
+    else return "Here's what everyone has booked for week {week}."
   verb = match charts.get(week - 2)?.position_of(song) {
     none => "enters at"
     some(before) if before > now => "climbs to"

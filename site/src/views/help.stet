@@ -38,7 +38,9 @@ pub view Help(on.close) {
     </ul>
     <h3>"Tips"</h3>
     <ul>
-      <li>"A good week is one that you can't predict. Move the faders until the green bars spread."</li>
+      <li>
+        "A good week is one that you can't predict. Move the faders until the green bars spread."
+      </li>
       <li>"To find a cap, go past it. You can book up to {max_amount} of one thing."</li>
       <li>
         "You have {spring_weeks} weeks. Each one that you don't need adds {pounds(1)} to the second "

@@ -11,7 +11,7 @@
 }
 
 h1 {
-  font-size: 1.7rem;
+  font-size: min(1.7rem, 6.6vw);
 }
 
 h1 span {

@@ -42,3 +42,30 @@ footer {
   grid-template-columns: auto 1fr;
   gap: 0.5rem;
 }
+
+/* On a tablet the notebook lies open below the desk and the chart, as two pages. */
+@media (48rem <= width < 75rem) {
+  .notebook {
+    grid-column: 1 / -1;
+    grid-template-columns: repeat(2, minmax(0, 1fr));
+    column-gap: 2rem;
+  }
+
+  header {
+    grid-column: 1 / -1;
+  }
+
+  .spread {
+    grid-row: span 3;
+  }
+}
+
+@media (width < 25rem) {
+  .remaining b {
+    font-size: 2.2rem;
+  }
+
+  .hint {
+    font-size: 0.75rem;
+  }
+}

@@ -29,12 +29,18 @@
   background: #0e0c10;
 }
 
-.budget {
+/* This is for small screens, where the budget has scrolled away from the faders. */
+.running-total {
+  display: none;
+}
+
+.budget,
+.running-total {
   --meter: var(--gold);
 }
 
 .over {
-  --meter: var(--ours);
+  --meter: #ff7a63;
 }
 
 .budget p {
@@ -52,4 +58,36 @@
   height: 8px;
   border-radius: 4px;
   background: linear-gradient(to right, var(--meter) var(--filled), #7775 var(--filled));
+}
+
+@media (width < 75rem) {
+  .briefing {
+    grid-row: auto;
+    grid-template-columns: repeat(auto-fit, minmax(15rem, 1fr));
+    align-items: center;
+    column-gap: 2rem;
+  }
+
+  .briefing > header {
+    grid-column: 1 / -1;
+  }
+}
+
+@media (width < 52rem) {
+  .weeks {
+    grid-template-columns: repeat(auto-fit, minmax(9.5rem, 1fr));
+  }
+
+  .running-total {
+    position: sticky;
+    bottom: 0.5rem;
+    display: block;
+    grid-column: 1 / -1;
+    justify-self: center;
+    padding: 0.3rem 1rem;
+    border-radius: 1rem;
+    background: var(--meter);
+    color: var(--vinyl);
+    font-weight: 700;
+  }
 }

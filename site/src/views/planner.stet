@@ -29,6 +29,9 @@ pub view Planner(climb: Climb) {
         }
         ". Reach the dashed line to keep that week's promise."
       </p>
+      <p class="running-total" class.over={cost(game.campaign) > climb.budget} aria-hidden="true">
+        "{pounds(cost(game.campaign))} of {pounds(climb.budget)}"
+      </p>
     </div>
     <ScoredCharts
       charts={@charts}

@@ -78,3 +78,22 @@ dd {
   border-radius: 4px;
   background: var(--ours-soft);
 }
+
+@media (width < 75rem) {
+  .prize {
+    grid-row: auto;
+    grid-template-columns: minmax(0, 20rem);
+    justify-content: center;
+  }
+}
+
+@media (width < 48rem) {
+  .reveal dl {
+    grid-template-columns: minmax(0, 1fr);
+    gap: 0;
+  }
+
+  .reveal dd {
+    margin-bottom: 0.6rem;
+  }
+}

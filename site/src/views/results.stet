@@ -83,7 +83,7 @@ view Reveal(outcome: Outcome, charts: List<Chart>) {
   <section class="panel reveal" aria-labelledby="reveal-title">
     <header>
       <h2 id="reveal-title">
-        if outcome.is_cracked() { "You cracked it" } else { "It kept its secret" }
+        if outcome.is_cracked() { "You cracked it" } else { "Not quite the formula" }
       </h2>
     </header>
     <dl>

@@ -25,7 +25,8 @@ test "a wrong formula meets the real chart, which names the songs that it swaps"
   book_sales(tab, [3, 5, 5, 6, 7])
   tab.click("Release the single")
 
-  expect tab.is_focused(css("h2", text: "A silver disc")) and tab.is_visible("It kept its secret")
+  expect tab.is_focused(css("h2", text: "A silver disc"))
+    and tab.is_visible("Not quite the formula")
   expect tab.texts(css(".prize dd")) == ["1", "4 of 5", "£260", "£280"]
   expect tab.texts(css(".reached")) == ["#5", "#4", "#3", "#1", "#2"]
   expect tab.texts(css(".promise"))[3..] == ["✓ Be in the top 2", "✗ Be No. 1"]

@@ -1,7 +1,8 @@
 // A song's cover. The release day picks its colors and pattern, so no two on a chart look alike.
 import ../rules/chart { Song }
 
-pub fn hue_of(song: Song) -> Int { 40 + song.released * 47 % 280 }
+// Songs that come out on neighboring days get hues that are far apart.
+pub fn hue_of(song: Song) -> Int { 30 + song.released % 8 * 3 % 8 * 42 }
 
 // This can be drawn in HTML, or placed inside another drawing by `x` and `y`.
 pub view Sleeve(song: Song, size: Int = 36, x: Int = 0, y: Int = 0) {
