@@ -24,13 +24,20 @@ const largest_sample = 100
 pub fn most_telling_plan(formulas: [Formula], single: Entry, rivals: [Entry]) -> Plan? {
   var sample = List<Formula>()
   for at in 0..formulas.size by formulas.size / largest_sample + 1 { sample.push(formulas[at]) }
+  if most_divisive(sample, single, rivals) is some(plan) { return plan }
 
+  // The sample may have left out the few formulas that disagree.
+  most_divisive(formulas, single, rivals)
+}
+
+// Agreement is measured as the number of pairs of formulas that expect the same position.
+fn most_divisive(formulas: [Formula], single: Entry, rivals: [Entry]) -> Plan? {
   var best: Plan? = none
-  var least_agreement = sample.size * sample.size
+  var least_agreement = formulas.size * formulas.size
   var tried = copy single
   for plan in all_plans() {
     tried.figures = plan
-    tally = forecast(sample, tried, rivals)
+    tally = forecast(formulas, tried, rivals)
     agreement = tally.sum(votes => votes * votes)
     if agreement < least_agreement { (best, least_agreement) = (plan, agreement) }
   }

@@ -23,6 +23,13 @@ test "the suggested plan separates two formulas, if any plan can" {
   expect most_telling_plan([sample_formula], ours, rivals) is none
 }
 
+test "one dissenter in a crowd is enough for a suggestion" {
+  var crowd = List.filled(300, sample_formula)
+  crowd[1] = near_twins[1]
+  (ours, rivals) = (debut("Ours", 3, did(0, 0, 0)), [debut("Close", 2, did(0, 7, 0))])
+  expect most_telling_plan(crowd, ours, rivals) == did(5, 0, 0)
+}
+
 test "no more formulas survive a week than voted for the position that came" (
   number: PuzzleNumber,
   first: Plan,
