@@ -10,39 +10,40 @@ import ./rules/trial { Trial }
 
 live saved = storage.slot("weekly-chart", Progress {}, on.outside_change: @picked_week = none)
 
+// The puzzle
+
 pub live number = @saved.value.puzzle
-pub live plan = @saved.value.plan
-pub live guess = @saved.value.guess
-pub live campaign = @saved.value.campaign
-live filed = @saved.value.filed
-live released = @saved.value.released
-live published = @saved.value.published
-
+pub live next_number = PuzzleNumber.of(@number + 1) else 1
 live puzzle = deal(@number)
+
+pub fn start(chosen: PuzzleNumber) {
+  @saved.set(Progress { puzzle: chosen })
+  @picked_week = none
+}
+
+// The first single
+
+// Each saved field has its own live value, so that moving a fader doesn't replay the whole game.
+live published = @saved.value.published
+pub live plan = @saved.value.plan
 pub live trial = replay(@puzzle, @published)
-pub live counts = @trial.notebook.counts_by_week()
-pub live verdict = @guess.verdict(@trial.notebook)
-pub live objection = if @verdict is :ruled_out(_, found) { found } else { none }
 
-pub live climb = if @filed is some(formula) { @trial.file(formula, @puzzle.autumn) } else { none }
-pub live outcome = if @released is some(booked) { @climb?.release(booked) } else { none }
-
-// The week that's being planned, and its songs.
+// These are the week that's being planned, and its songs.
 pub live week = @trial.spent.size + 1
 pub live single = @trial.season.single_after(@trial.spent + [@plan])
 pub live rivals = if @trial.weeks_left() > 0 { @trial.season.rivals_in(@week) } else { [] }
 
-// The chart that's on show. It's the latest one unless the player has picked another.
+// The chart that's on show is the latest one, unless the player has picked another.
 var picked_week: Int? = none
 pub live shown_week = @picked_week else max(@trial.spent.size, 1)
-
-pub fn show_week(picked: Int) { @picked_week = picked }
 
 fn replay(puzzle: Puzzle, plans: [Plan]) -> Trial {
   var replayed = Trial(puzzle.secret, puzzle.spring)
   for each_plan in plans { replayed.publish(each_plan) }
   replayed
 }
+
+pub fn show_week(picked: Int) { @picked_week = picked }
 
 pub fn book(channel: Channel, amount: Amount) {
   @saved.change(it => it.plan = rebalance(it.plan, channel, amount))
@@ -61,33 +62,40 @@ pub action publish() {
   await sleep(800ms)
 }
 
+// The notebook
+
+pub live counts = @trial.notebook.counts_by_week()
+pub live guess = @saved.value.guess
+pub live verdict = @guess.verdict(@trial.notebook)
+pub live objection = if @verdict is :ruled_out(_, found) { found } else { none }
+
+// This is the guess, if it's complete and the notebook hasn't dropped it.
+pub live fileable = if @verdict is :possible(_) { @guess.formula() } else { none }
+
 pub fn support(mark: Mark) -> Int { mark.support(@trial.notebook) }
 
 pub fn pencil_in(mark: Mark) { @saved.change(it => it.guess.pencil_in(mark)) }
 
 pub fn erase() { @saved.change(it => it.guess = Guess {}) }
 
-// The guess, if it's complete and the notebook hasn't dropped it.
-pub live fileable = if @verdict is :possible(_) { @guess.formula() } else { none }
-
 // Another tab may have played on while the player was being asked, so this looks again.
 pub fn file(formula: Formula) {
   if @climb is none and @fileable == formula { @saved.change(it => it.filed = formula) }
 }
 
+// The second single
+
+live filed = @saved.value.filed
+live released = @saved.value.released
+pub live campaign = @saved.value.campaign
+pub live climb = if @filed is some(formula) { @trial.file(formula, @puzzle.autumn) } else { none }
+pub live outcome = if @released is some(booked) { @climb?.release(booked) } else { none }
+pub live can_release = @outcome is none and @climb?.release(@campaign) is not none
+
 pub fn book_campaign(campaign_week: Int, channel: Channel, amount: Amount) {
   @saved.change(it => it.campaign[campaign_week - 1].set(channel, amount))
 }
 
-pub live can_release = @outcome is none and @climb?.release(@campaign) is not none
-
 pub fn release() {
   if @can_release { @saved.change(it => it.released = it.campaign) }
-}
-
-pub live next_number = PuzzleNumber.of(@number + 1) else 1
-
-pub fn start(chosen: PuzzleNumber) {
-  @saved.set(Progress { puzzle: chosen })
-  @picked_week = none
 }
