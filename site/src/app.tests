@@ -139,3 +139,21 @@ fn fits_the_width(tab: BrowserTab) -> Bool {
   not tab.overflows_horizontally(css("html"))
     and column.x + column.width <= frame.x + frame.width + 1.0
 }
+
+test "a chart can be sorted by a figure, and keeps its positions" {
+  tab = open_tab("/")
+  publish(tab, 1)
+  tab.click(role(:button, "Concerts"))
+  expect tab.texts(css(".figure.channel-concerts")) == ["0", "1", "3", "4"]
+  expect tab.texts(css(".position")) == ["2", "1", "4", "3"]
+}
+
+test "random clicks and reloads break neither the notebook nor the planner" {
+  set_time_limit(120s)
+  tab = open_tab("/")
+  tab.run_random_steps(60)
+
+  planner = open_tab("/", browser: "another")
+  gamble(planner)
+  planner.run_random_steps(60)
+}

@@ -1,4 +1,4 @@
-import test_tabs { css, open_tab, role }
+import test_tabs { css, open_tab, role, wait }
 import ../playing { book_sales, gamble, publish }
 
 with test_tabs
@@ -7,7 +7,7 @@ const current_stage = css(`[aria-current="step"]`)
 
 test "the rules can be read at any time" {
   tab = open_tab("/")
-  expect tab.count(css(".premise")) == 1
+  expect tab.texts(css(".premise")).size == 1
   publish(tab, 1)
   expect tab.count(css(".premise")) == 0
   tab.click("How to play")
@@ -57,6 +57,7 @@ test "the stages advance, and the results lead to the next puzzle" {
   book_sales(tab, [3, 5, 5, 6, 7])
   tab.click("Release the single")
   expect tab.texts(current_stage) == ["Results"]
+  wait(2s)
   tab.click("Play puzzle 2")
   expect tab.texts(current_stage) == ["Crack it"] and tab.is_visible("Puzzle 2")
 }
