@@ -42,6 +42,12 @@ pub fn Formula.points(self, channel: Channel, figures: Figures) -> Int {
 pub fn Formula.lingering(self, last_week: Score) -> Int { last_week * @linger.quarters / 4 }
 
 pub fn Formula.next_score(self, last_week: Score, figures: Figures) -> Score {
+  claim result
+    == last_week * @linger.quarters / 4
+      + @weights.plays * min(figures.plays, @caps.plays.limit)
+      + @weights.sales * min(figures.sales, @caps.sales.limit)
+      + @weights.concerts * min(figures.concerts, @caps.concerts.limit)
+
   @lingering(last_week)
     + @points(:plays, figures)
     + @points(:sales, figures)

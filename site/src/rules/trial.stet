@@ -36,6 +36,10 @@ pub fn Trial.publish(edit self, plan: Plan) {
     @spent == old @spent + [plan]
   }
 
+  claim if old @weeks_left() > 0 {
+    is_permutation(@notebook.charts[@spent.size - 1].entries, @season.entries_after(@spent))
+  }
+
   if @weeks_left() == 0 { return }
   @spent.push(plan)
   @notebook.record(rank(@season.entries_after(@spent), @secret))
