@@ -1,5 +1,5 @@
 import test_tabs { BrowserTab, css, open_tab, role, wait }
-import ./playing { book, gamble, publish }
+import ./playing { book, gamble, publish, style_of }
 
 with test_tabs
 
@@ -12,6 +12,7 @@ test "the first screen shows what every song has booked, with no positions yet" 
   expect tab.texts(css(".figure.channel-plays")) == ["3", "7", "1", "5"]
   expect tab.texts(css(".figure.channel-sales")) == ["1", "5", "7", "6"]
   expect tab.texts(css(".figure.channel-concerts")) == ["3", "1", "3", "0"]
+  expect style_of(tab, css("tr:has(.ours) .figure.channel-concerts")).contains("25%")
 }
 
 test "a fader that goes over the budget pulls the others down" {

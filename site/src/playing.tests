@@ -49,3 +49,5 @@ pub fn gamble(tab: BrowserTab) {
 pub fn book_sales(tab: BrowserTab, sales: [Int]) {
   for at, amount in sales { tab.type("Shop sales in week {at + 1}", "{amount}") }
 }
+
+pub fn style_of(tab: BrowserTab, target: Str) -> Text { tab.attribute(target, "style") else "" }

@@ -1,5 +1,5 @@
 import test_tabs { css, open_tab }
-import ../playing { publish }
+import ../playing { publish, style_of }
 
 with test_tabs
 
@@ -21,7 +21,7 @@ test "each record and each choice shows how many formulas still have it" {
   expect tab.texts(css(".record:not(.dropped) text")) == ["5·3·2", "4·4·2", "3·5·2", "2·6·2"]
   rim = css(`[aria-label="Plays 2, sales 6, concerts 2"] + svg .rim`)
   expect tab.attribute(rim, "pathLength") == "192"
-  expect (tab.attribute(rim, "style") else "").replace(",", "").contains("24 192")
+  expect style_of(tab, rim).replace(",", "").contains("24 192")
 
   // These are the caps on plays, sales and concerts, and then the lingering.
   expect tab.texts(css(".left")).join(" ") == "0 36 12 12 0 20 20 20 15 15 15 15 60 0 0"

@@ -1,5 +1,5 @@
 import test_tabs { css, open_tab, role }
-import ../playing { book_sales, crack, gamble, pencil_in, publish }
+import ../playing { book, book_sales, crack, gamble, pencil_in, publish, style_of }
 
 with test_tabs
 
@@ -29,6 +29,24 @@ test "a gamble is asked about first, and can be called off" {
   tab.click("File it")
   expect tab.is_focused(css("h2", text: "The climb"))
   expect tab.texts(css(".spent")) == ["£0 of £370"]
+}
+
+test "filing is a gamble until the very last formula" {
+  tab = open_tab("/")
+  for week in 1..=4 { publish(tab, week) }
+  book(tab, 0, 8, 0)
+  publish(tab, 5)
+  pencil_in(tab)
+  expect tab.is_visible("Nothing rules this out, but that goes for 1 other too.")
+  tab.click("File this formula")
+  expect tab.has_text(css("dialog"), "It's one of 2 that still fit.")
+  tab.press("escape")
+
+  book(tab, 0, 6, 4)
+  publish(tab, 6)
+  expect tab.is_visible("This is the only formula that fits every chart. You've cracked it!")
+  tab.click("File this formula")
+  expect tab.is_visible("The climb")
 }
 
 test "a formula that another tab drops during the question isn't filed" {
@@ -79,6 +97,14 @@ test "a tower is stacked to scale" {
 
   expect tab.attribute(css("{week} .needed"), "y1") == "{144 - 2 * 32}"
   expect tab.texts(css("{week} .points")) == ["38", "26", "48", "64", "57", "32", "30"]
+
+  // The towers are 25 apart, and the oldest song is fourth of seven with 38 points.
+  expect tab.attribute(css("{week} .tower:first-of-type .rival"), "height") == "76"
+  expect style_of(tab, css("{week} .tower:first-of-type")).contains("78px")
+  expect style_of(tab, css("{week} .tower:has(.ours)")).contains("153px")
+
+  // That's 25 bookings out of 32.
+  expect style_of(tab, css(".meter")).contains("78%")
 }
 
 test "the forecast follows the filed formula, even when it's wrong" {

@@ -29,7 +29,7 @@ test "a wrong formula meets the real chart, which names the songs that it swaps"
     and tab.is_visible("Not quite the formula")
   expect tab.texts(css(".prize dd")) == ["1", "4 of 5", "£260", "£280"]
   expect tab.texts(css(".reached")) == ["#5", "#4", "#3", "#1", "#2"]
-  expect tab.texts(css(".promise"))[3..] == ["✓ Be in the top 2", "✗ Be No. 1"]
+  expect tab.texts(css(".promise"))[2..] == ["✓ Be in the top 3", "✓ Be in the top 2", "✗ Be No. 1"]
   expect tab.texts(css(".surprise")).last() == "Forecast #1"
   expect tab.texts(css(".secret b"))[1] == "6 × sales up to 6"
   expect tab.texts(css(".yours b"))[1] == "6 × sales"
