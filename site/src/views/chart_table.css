@@ -109,7 +109,7 @@ mark {
   }
 }
 
-@container (width < 26rem) {
+@container (width < 29rem) {
   .chart-table :global(td),
   .chart-table :global(th) {
     padding-inline: 0.2rem;

@@ -5,7 +5,7 @@
   gap: 1rem 2rem;
 }
 
-@media (width < 75rem) {
+@media (width < 84rem) {
   .side-by-side {
     grid-template-columns: minmax(0, 1fr);
   }
