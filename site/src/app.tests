@@ -1,5 +1,8 @@
 import test_tabs { BrowserTab, css, open_tab, role, wait }
 import ./playing { book, gamble, publish, style_of }
+import ./rules/chart { rank }
+import ./rules/plan { even_plan }
+import ./rules/puzzle { deal }
 
 with test_tabs
 
@@ -76,6 +79,40 @@ test "a game survives a reload, and a second tab follows it" {
   tab.reload()
   expect tab.is_visible("Week 3 of 8") and tab.value("Shop sales this week") == "9"
   expect other.texts(css(".title")) == tab.texts(css(".title"))
+}
+
+test "a finished game that the first version saved opens on the same result" {
+  formula = `{"weights":{"plays":2,"sales":6,"concerts":2},`
+    + `"caps":{"plays":"uncapped","sales":"uncapped","concerts":"four"},"linger":"quarter"}`
+  plan = `{"plays":4,"sales":4,"concerts":4}`
+  weeks =
+    [3, 5, 5, 6, 7].map(sales => `{"plays":0,"sales":` + "{sales}" + `,"concerts":0}`).join(",")
+  save = `{"puzzle":1,"published":[PLAN],"plan":PLAN,"guess":FORMULA,"filed":FORMULA,`
+    + `"campaign":[WEEKS],"released":[WEEKS]}`
+
+  tab = open_tab("/")
+  tab.store(
+    :local,
+    "weekly-chart",
+    save.replace("PLAN", plan).replace("FORMULA", formula).replace("WEEKS", weeks),
+  )
+  tab.reload()
+  expect tab.is_visible("A silver disc")
+  expect tab.texts(css(".prize dd")) == ["1", "4 of 5", "£260", "£280"]
+}
+
+// The tests that pin the puzzles run as native code, and the page runs as JavaScript.
+test "the browser deals the puzzles that the tests have pinned" {
+  tab = open_tab("/")
+  for number in [2, 500, 999] {
+    plans = List.filled(8, `{"plays":4,"sales":4,"concerts":4}`).join(",")
+    tab.store(:local, "weekly-chart", "\{\"puzzle\":{number},\"published\":[{plans}]\}")
+
+    puzzle = deal(number)
+    entries = rank(puzzle.spring.entries_after(List.filled(8, even_plan)), puzzle.secret).entries
+    expect tab.texts(css(".title")) == entries.map(entry => entry.song.title)
+    expect tab.texts(css(".figure.channel-sales")) == entries.map(entry => "{entry.figures.sales}")
+  }
 }
 
 test "a saved plan that breaks the budget isn't loaded" {
