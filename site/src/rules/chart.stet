@@ -1,6 +1,6 @@
 // A week's chart: how a formula ranks songs, and how a published ranking can contradict a formula.
 import ./figures { Figures }
-import ./formula { Formula, Score }
+import ./formula { Formula, Score, score_by_the_rules }
 
 pub data Song {
   title: Text,
@@ -13,7 +13,12 @@ pub data Song {
 // A song in one week, with its figures for each earlier week since its release.
 pub data Entry { song: Song, earlier: List<Figures> = [], figures: Figures }
 
+pub spec fn Entry.history(self) -> [Figures] { @earlier + [@figures] }
+
+// Whose song it is makes no difference.
 pub fn Entry.score(self, formula: Formula) -> Score {
+  claim result == score_by_the_rules(formula, @history())
+
   formula.next_score(formula.score(@earlier), @figures)
 }
 

@@ -54,8 +54,20 @@ pub fn Formula.next_score(self, last_week: Score, figures: Figures) -> Score {
     + @points(:concerts, figures)
 }
 
+// The rule for a whole run, written apart from the code that it judges. A song starts from nothing.
+// Each week it keeps a part of its score, rounded down, and adds its capped and weighted figures.
+pub spec fn score_by_the_rules(formula: Formula, history: [Figures]) -> Int {
+  latest = history.last() else return 0
+  score_by_the_rules(formula, history[..history.size - 1]) * formula.linger.quarters / 4
+    + formula.weights.plays * min(latest.plays, formula.caps.plays.limit)
+    + formula.weights.sales * min(latest.sales, formula.caps.sales.limit)
+    + formula.weights.concerts * min(latest.concerts, formula.caps.concerts.limit)
+}
+
 // The score in the latest week, for a song whose figures since its release are `history`.
 pub fn Formula.score(self, history: [Figures]) -> Score {
+  claim result == score_by_the_rules(self, history)
+
   var score: Score = 0
   for figures in history { score = @next_score(score, figures) }
   score

@@ -8,7 +8,15 @@ pub data Rival { song: Song, debut: Int, figures: List<Figures> }
 
 pub data Season { single: Song, rivals: List<Rival> }
 
+// The rivals that are out, each with its own figures from its debut up to this week.
 pub fn Season.rivals_in(self, week: Int) -> List<Entry> {
+  spec out = @rivals.filter(rival => rival.debut <= week)
+  claim result.size == out.size
+  claim every at, rival in out {
+    result[at].song == rival.song
+      and result[at].history() == rival.figures[..week - rival.debut + 1]
+  }
+
   @rivals.filter(rival => rival.debut <= week).map(rival => {
     age = week - rival.debut
     Entry { song: rival.song, earlier: rival.figures[..age], figures: rival.figures[age] }
@@ -18,11 +26,14 @@ pub fn Season.rivals_in(self, week: Int) -> List<Entry> {
 // Our single in the last of the given weeks.
 pub fn Season.single_after(self, weeks: [Figures]) -> Entry {
   require not weeks.is_empty()
+  claim result.song == @single and result.history() == weeks
 
   Entry { song: @single, earlier: weeks[..weeks.size - 1], figures: weeks[weeks.size - 1] }
 }
 
 // Every song in the last of the given weeks, in no particular order.
 pub fn Season.entries_after(self, weeks: [Figures]) -> List<Entry> {
+  claim is_permutation(result, @rivals_in(weeks.size) + [@single_after(weeks)])
+
   @rivals_in(weeks.size) + [@single_after(weeks)]
 }
