@@ -1,5 +1,5 @@
 // The second single's campaign: five weeks of bookings, with a position promised for each.
-import ./chart { Chart, rank }
+import ./chart { Chart, Song, counting_gives_the_position, is_in_order, rank }
 import ./figures { Figures, bookings, silence }
 import ./formula { Formula }
 import ./puzzle { autumn_weeks }
@@ -15,14 +15,46 @@ pub fn cost(campaign: [Figures]) -> Int { campaign.sum(bookings) }
 // last.
 pub fn promise_for(week: Int) -> Int { autumn_weeks + 1 - week }
 
+// The chart for the last of the given weeks.
+fn chart_after(season: Season, weeks: [Figures], formula: Formula) -> Chart {
+  claim is_in_order(result, formula) and is_permutation(result.entries, season.entries_after(weeks))
+  claim result.position_of(season.single) == position_after(season, weeks, formula)
+
+  chart = rank(season.entries_after(weeks), formula)
+  proof counting_gives_the_position(
+    chart,
+    season.single_after(weeks),
+    season.rivals_in(weeks.size),
+    formula,
+  )
+  chart
+}
+
 // The single's position in the last of the given weeks.
 pub fn position_after(season: Season, weeks: [Figures], formula: Formula) -> Int {
   season.single_after(weeks).position_among(season.rivals_in(weeks.size), formula)
 }
 
+// The promises as the player would check them, by reading the charts: top 5, 4, 3, 2 and 1.
+pub spec fn promises_shown(charts: [Chart], single: Song) -> Int {
+  range_list(0, 5).count(at => is_in_top(5 - at, charts[at], single))
+}
+
+pub spec fn is_in_top(places: Int, chart: Chart, song: Song) -> Bool {
+  chart.position_of(song) is some(position) and position <= places
+}
+
 pub fn promises_kept(season: Season, campaign: Campaign, formula: Formula) -> Int {
+  claim if charts_for(season, campaign, formula) returns charts {
+    result == promises_shown(charts, season.single)
+  }
+
   var kept = 0
   for week in 1..=autumn_weeks {
+    invariant if charts_for(season, campaign, formula) returns charts {
+      kept == range_list(0, week - 1).count(at => is_in_top(5 - at, charts[at], season.single))
+    }
+
     if position_after(season, campaign[..week], formula) <= promise_for(week) { kept += 1 }
   }
 
@@ -30,7 +62,17 @@ pub fn promises_kept(season: Season, campaign: Campaign, formula: Formula) -> In
 }
 
 pub fn charts_for(season: Season, campaign: Campaign, formula: Formula) -> List<Chart> {
-  List.filled_by(autumn_weeks, at => rank(season.entries_after(campaign[..at + 1]), formula))
+  claim result.size == autumn_weeks
+  claim every at, chart in result {
+    is_in_order(chart, formula)
+      and is_permutation(chart.entries, season.entries_after(campaign[..at + 1]))
+  }
+
+  claim every at, chart in result {
+    chart.position_of(season.single) == position_after(season, campaign[..at + 1], formula)
+  }
+
+  List.filled_by(autumn_weeks, at => chart_after(season, campaign[..at + 1], formula))
 }
 
 // The least that the single can score in a week and still keep its promise.

@@ -73,12 +73,49 @@ pub fn Chart.find_swap(self, formula: Formula) -> Int? {
 
 // Positions count from 1.
 pub fn Chart.position_of(self, song: Song) -> Int? {
+  claim (result is none) == every entry in @entries { entry.song != song }
+  claim if result is some(position) {
+    1 <= position <= @entries.size
+      and @entries[position - 1].song == song
+      and every entry in @entries[..position - 1] { entry.song != song }
+  }
+
   @entries.find_where(entry => entry.song == song).map(at => at + 1)
 }
 
 // Where a song would come among its rivals, worked out without sorting them.
 pub fn Entry.position_among(self, rivals: [Entry], formula: Formula) -> Int {
   1 + rivals.count(rival => rival.outranks(self, formula))
+}
+
+// Counting the rivals that outrank a song gives its position on the ranked chart.
+pub proof fn counting_gives_the_position(
+  chart: Chart,
+  single: Entry,
+  rivals: [Entry],
+  formula: Formula,
+) {
+  require is_permutation(chart.entries, rivals + [single]) and is_in_order(chart, formula)
+  require every rival in rivals { rival.song.released != single.song.released }
+  claim chart.position_of(single.song) == single.position_among(rivals, formula)
+
+  entries = chart.entries
+  prove entries.has(single)
+  prove every entry in entries {
+    entry == single or entry.song.released != single.song.released
+  }
+
+  if chart.position_of(single.song) is some(position) {
+    (above, rest) = (entries[..position - 1], entries[position - 1..])
+    prove entries[position - 1] == single
+    prove every entry in above { entry.outranks(single, formula) }
+    prove every entry in rest { not entry.outranks(single, formula) }
+    prove above.count(entry => entry.outranks(single, formula)) == position - 1
+    prove rest.count(entry => entry.outranks(single, formula)) == 0
+    prove entries == above + rest
+    prove entries.count(entry => entry.outranks(single, formula)) == position - 1
+    prove (rivals + [single]).count(entry => entry.outranks(single, formula)) == position - 1
+  }
 }
 
 // A song's position in one week.

@@ -7,6 +7,8 @@ import ./figures { Figures }
 pub data Rival { song: Song, debut: Int, figures: List<Figures> }
 
 pub data Season { single: Song, rivals: List<Rival> }
+  // So a tie with our single always has an older release to go to.
+  where rivals.all(rival => rival.song.released != single.released)
 
 // The rivals that are out, each with its own figures from its debut up to this week.
 pub fn Season.rivals_in(self, week: Int) -> List<Entry> {
@@ -16,6 +18,8 @@ pub fn Season.rivals_in(self, week: Int) -> List<Entry> {
     result[at].song == rival.song
       and result[at].history() == rival.figures[..week - rival.debut + 1]
   }
+
+  claim every entry in result { entry.song.released != @single.released }
 
   @rivals.filter(rival => rival.debut <= week).map(rival => {
     age = week - rival.debut
