@@ -1,5 +1,6 @@
 // The second single's climb, which is planned with the player's formula and judged by the secret.
-import ./campaign { Campaign, cost, promises_kept }
+import ./campaign { Campaign, charts_for, cost, promises_kept, promises_shown }
+import ./chart { Chart, is_in_order }
 import ./cheapest { cheapest_campaign }
 import ./formula { Formula }
 import ./puzzle { autumn_weeks }
@@ -21,12 +22,16 @@ pub type Climb {
   claim cost(@cheapest) <= @budget and promises_kept(@season, @cheapest, @secret) == autumn_weeks
 
 pub fn Climb.new(secret: Formula, season: Season, filed: Formula, weeks_saved: Size) -> Climb {
-  claim result.secret == secret and result.filed == filed
+  claim result.secret == secret and result.filed == filed and result.season == season
+  claim result.weeks_saved == weeks_saved and result.budget == result.least_cost() + 2 + weeks_saved
 
   cheapest = cheapest_campaign(season, secret)
   budget = cost(cheapest) + cushion + weeks_saved
   Climb { secret, cheapest, season, filed, weeks_saved, budget }
 }
+
+// Other modules' claims can ask this, though their code can't.
+pub spec fn Climb.is_judged_by(self, formula: Formula) -> Bool { @secret == formula }
 
 pub fn Climb.least_cost(self) -> Int { cost(@cheapest) }
 
@@ -42,6 +47,9 @@ pub data Outcome {
 pub fn Climb.release(self, campaign: Campaign) -> Outcome? {
   claim (result is none) == (cost(campaign) > @budget)
   claim if result is some(outcome) { outcome.secret == @secret and outcome.campaign == campaign }
+  claim if result is some(outcome) {
+    outcome.filed == @filed and outcome.season == @season and outcome.cheapest == @cheapest
+  }
 
   if cost(campaign) > @budget { return none }
   Outcome { secret: @secret, filed: @filed, season: @season, campaign, cheapest: @cheapest }
@@ -49,11 +57,34 @@ pub fn Climb.release(self, campaign: Campaign) -> Outcome? {
 
 pub fn Outcome.is_cracked(self) -> Bool { @filed == @secret }
 
+// The real charts, on which the filed formula has no say.
+pub fn Outcome.charts(self) -> List<Chart> {
+  claim result.size == 5
+  claim every at, chart in result {
+    is_in_order(chart, @secret)
+      and is_permutation(chart.entries, @season.entries_after(@campaign[..at + 1]))
+  }
+
+  charts_for(@season, @campaign, @secret)
+}
+
 pub fn Outcome.promises_kept(self) -> Int { promises_kept(@season, @campaign, @secret) }
 
 pub type Award = platinum | gold | silver | bargain_bin
 
 pub fn Outcome.award(self) -> Award {
+  // The award follows from the charts that the player is shown.
+  claim if @charts() returns charts {
+    kept = promises_shown(charts, @season.single)
+    is_perfect = @filed == @secret and cost(@campaign) <= cost(@cheapest)
+    match result {
+      :platinum => kept == 5 and is_perfect
+      :gold => kept == 5 and not is_perfect
+      :silver => 3 <= kept < 5
+      :bargain_bin => kept < 3
+    }
+  }
+
   award_for(@promises_kept(), @is_cracked(), cost(@campaign) <= cost(@cheapest))
 }
 

@@ -22,6 +22,8 @@ pub type Trial {
   claim @notebook.charts.size == @spent.size <= spring_weeks
 
 pub fn Trial.new(secret: Formula, season: Season) -> Trial {
+  claim result.secret == secret and result.season == season and result.spent.is_empty()
+
   Trial { secret, season, spent: [], notebook: Notebook() }
 }
 
@@ -29,7 +31,10 @@ pub fn Trial.weeks_left(self) -> Size { spring_weeks - @spent.size }
 
 // Spends a week's budget and publishes its chart. After the last week, this does nothing.
 pub fn Trial.publish(edit self, plan: Plan) {
-  claim @secret == old @secret
+  claim @secret == old @secret and @season == old @season
+
+  // A chart that has been published never changes.
+  claim @notebook.charts[..old @spent.size] == old @notebook.charts
   claim if old @weeks_left() == 0 {
     identical(self, old self)
   } else {
@@ -49,6 +54,12 @@ pub fn Trial.publish(edit self, plan: Plan) {
 pub fn Trial.file(self, formula: Formula, autumn: Season) -> Climb? {
   claim (result is not none) == @notebook.candidates.has(formula)
   claim if result is some(climb) { climb.filed == formula }
+
+  // The second single meets the same secret as the first, whatever was filed.
+  claim if result is some(climb) { climb.is_judged_by(@secret) }
+  claim if result is some(climb) {
+    climb.season == autumn and climb.weeks_saved == 8 - @spent.size
+  }
 
   if not @notebook.candidates.has(formula) { return none }
   Climb(@secret, autumn, formula, @weeks_left())

@@ -1,3 +1,4 @@
+import ./campaign { Campaign }
 import ./figures { silence }
 import ./helpers { did, sample_formula }
 import ./plan { even_plan }
@@ -33,4 +34,17 @@ test "filing early adds to the budget, and a dropped formula can't be filed" {
   climb = trial.file(puzzle.secret, puzzle.autumn) else panic("the secret is never dropped")
   expect climb.least_cost() == 28 and climb.budget == 28 + 2 + 5
   expect trial.file(sample_formula, puzzle.autumn) is none
+}
+
+test "a wrong formula's climb is priced and judged by the secret" {
+  puzzle = deal(1)
+  trial = Trial(puzzle.secret, puzzle.spring)
+  climb = trial.file(sample_formula, puzzle.autumn) else panic("nothing has been dropped yet")
+  expect climb.least_cost() == 28
+
+  campaign: Campaign = [did(0, 3, 0), did(0, 5, 0), did(0, 5, 0), did(0, 6, 0), did(0, 7, 0)]
+  outcome = climb.release(campaign) else panic("it's within the budget")
+  expect outcome.secret == puzzle.secret and outcome.award() == :silver
+  expect outcome.charts().filter_map(chart => chart.position_of(puzzle.autumn.single))
+    == [5, 4, 3, 1, 2]
 }

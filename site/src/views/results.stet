@@ -1,6 +1,6 @@
 // The last stage: how the second single really did, and what the secret was.
 import ../game
-import ../rules/campaign { charts_for, cost, position_after, promise_for }
+import ../rules/campaign { cost, position_after, promise_for }
 import ../rules/chart { Chart }
 import ../rules/climb { Award, Outcome }
 import ../rules/figures { Channel, Figures, pounds }
@@ -13,7 +13,7 @@ import ./scored_charts { ScoredCharts }
 import ./week_card { promise_text }
 
 pub view Results(outcome: Outcome) {
-  live charts = charts_for(outcome.season, outcome.campaign, outcome.secret)
+  live charts = outcome.charts()
 
   <main class="briefed">
     <Prize outcome={outcome}/>
