@@ -5,8 +5,8 @@ import ./rules/formula { Formula }
 import ./rules/guess { Guess, Mark }
 import ./rules/plan { Plan, rebalance }
 import ./rules/progress { Progress }
-import ./rules/puzzle { Puzzle, PuzzleNumber, deal }
-import ./rules/trial { Trial }
+import ./rules/puzzle { PuzzleNumber }
+import ./rules/replay { climb_after, trial_after }
 
 live saved = storage.slot("weekly-chart", Progress {}, on.outside_change: @picked_week = none)
 
@@ -14,7 +14,6 @@ live saved = storage.slot("weekly-chart", Progress {}, on.outside_change: @picke
 
 pub live number = @saved.value.puzzle
 pub live next_number = PuzzleNumber.of(@number + 1) else 1
-live puzzle = deal(@number)
 
 pub fn start(chosen: PuzzleNumber) {
   @saved.set(Progress { puzzle: chosen })
@@ -26,7 +25,7 @@ pub fn start(chosen: PuzzleNumber) {
 // Each saved field has its own live value, so that moving a fader doesn't replay the whole game.
 live published = @saved.value.published
 pub live plan = @saved.value.plan
-pub live trial = replay(@puzzle, @published)
+pub live trial = trial_after(@number, @published)
 
 // These are the week that's being planned, and its songs.
 pub live week = @trial.spent.size + 1
@@ -36,12 +35,6 @@ pub live rivals = if @trial.weeks_left() > 0 { @trial.season.rivals_in(@week) } 
 // The chart that's on show is the latest one, unless the player has picked another.
 var picked_week: Int? = none
 pub live shown_week = @picked_week else max(@trial.spent.size, 1)
-
-fn replay(puzzle: Puzzle, plans: [Plan]) -> Trial {
-  var replayed = Trial(puzzle.secret, puzzle.spring)
-  for each_plan in plans { replayed.publish(each_plan) }
-  replayed
-}
 
 pub fn show_week(picked: Int) { @picked_week = picked }
 
@@ -88,7 +81,7 @@ pub fn file(formula: Formula) {
 live filed = @saved.value.filed
 live released = @saved.value.released
 pub live campaign = @saved.value.campaign
-pub live climb = if @filed is some(formula) { @trial.file(formula, @puzzle.autumn) } else { none }
+pub live climb = climb_after(@number, @published, @filed)
 pub live outcome = if @released is some(booked) { @climb?.release(booked) } else { none }
 pub live can_release = @outcome is none and @climb?.release(@campaign) is not none
 

@@ -56,6 +56,18 @@ pub fn rank(entries: [Entry], formula: Formula) -> Chart {
   Chart { entries: entries.sorted_by(entry => (-entry.score(formula), entry.song.released)) }
 }
 
+// If no two songs share a release day, a formula allows them just one order.
+pub proof fn one_order_fits(first: Chart, second: Chart, formula: Formula) {
+  require is_permutation(first.entries, second.entries)
+  require first.entries.all_distinct(entry => entry.song.released)
+  require is_in_order(first, formula) and is_in_order(second, formula)
+  claim first == second
+
+  (ours, theirs) = (first.entries, second.entries)
+  permutation_distinct(ours, theirs, entry => entry.song.released)
+  permutation_sorted(ours, theirs, (upper, lower) => upper.outranks(lower, formula))
+}
+
 // Returns the index of a song that the formula would swap with the one just below it. Looking at
 // neighbors is enough, since a list whose neighbors are all in order is in order throughout.
 pub fn Chart.find_swap(self, formula: Formula) -> Int? {

@@ -5,6 +5,8 @@ import ./formula { Formula, all_formulas }
 pub type Notebook { pub readonly charts: List<Chart>, pub readonly candidates: List<Formula> }
   // A formula is dropped if, and only if, it would misorder two songs on a published chart.
   claim every formula: Formula { @candidates.has(formula) == fits(formula, @charts) }
+  // Even their order depends on nothing but the charts.
+  claim @candidates == all_formulas().filter(formula => fits(formula, @charts))
 
 pub spec fn fits(formula: Formula, charts: [Chart]) -> Bool {
   every chart in charts { is_in_order(chart, formula) }
@@ -19,8 +21,22 @@ pub fn Notebook.new() -> Notebook {
 pub fn Notebook.record(edit self, chart: Chart) {
   claim @charts == old @charts + [chart]
 
+  proof narrowing_adds_up(all_formulas(), @charts, chart)
   @candidates.retain(formula => chart.find_swap(formula) is none)
+  prove @candidates == (old @candidates).filter(formula => is_in_order(chart, formula))
   @charts.push(chart)
+}
+
+proof fn narrowing_adds_up(formulas: [Formula], charts: [Chart], chart: Chart) {
+  claim formulas
+      .filter(formula => fits(formula, charts))
+      .filter(formula => is_in_order(chart, formula))
+    == formulas.filter(formula => fits(formula, charts + [chart]))
+
+  if formulas.last() is some(last) {
+    narrowing_adds_up(formulas[..formulas.size - 1], charts, chart)
+    prove fits(last, charts + [chart]) == (fits(last, charts) and is_in_order(chart, last))
+  }
 }
 
 // Two songs that a formula would misorder. The chart of `week` had `upper` at `position` and

@@ -7,8 +7,14 @@ import ./figures { Figures }
 pub data Rival { song: Song, debut: Int, figures: List<Figures> }
 
 pub data Season { single: Song, rivals: List<Rival> }
-  // So a tie with our single always has an older release to go to.
-  where rivals.all(rival => rival.song.released != single.released)
+  // No two songs come out on the same day, so a tie always has an older release to go to.
+  where rivals.all(rival => rival.song.released != single.released) and have_own_days(rivals)
+
+fn have_own_days(rivals: [Rival]) -> Bool {
+  every later in 0..rivals.size {
+    every earlier in 0..later { rivals[earlier].song.released != rivals[later].song.released }
+  }
+}
 
 // The rivals that are out, each with its own figures from its debut up to this week.
 pub fn Season.rivals_in(self, week: Int) -> List<Entry> {
@@ -20,6 +26,7 @@ pub fn Season.rivals_in(self, week: Int) -> List<Entry> {
   }
 
   claim every entry in result { entry.song.released != @single.released }
+  claim result.all_distinct(entry => entry.song.released)
 
   @rivals.filter(rival => rival.debut <= week).map(rival => {
     age = week - rival.debut
@@ -38,6 +45,7 @@ pub fn Season.single_after(self, weeks: [Figures]) -> Entry {
 // Every song in the last of the given weeks, in no particular order.
 pub fn Season.entries_after(self, weeks: [Figures]) -> List<Entry> {
   claim is_permutation(result, @rivals_in(weeks.size) + [@single_after(weeks)])
+  claim result.all_distinct(entry => entry.song.released)
 
   @rivals_in(weeks.size) + [@single_after(weeks)]
 }

@@ -1,5 +1,5 @@
 // The first single's run, in which each week is an experiment on the chart.
-import ./chart { is_in_order, rank }
+import ./chart { is_in_order, one_order_fits, rank }
 import ./climb { Climb }
 import ./figures { Figures }
 import ./formula { Formula }
@@ -20,6 +20,13 @@ pub type Trial {
   // So the notebook can never lose the right answer, however the money is spent.
   claim @notebook.candidates.has(@secret)
   claim @notebook.charts.size == @spent.size <= spring_weeks
+  // Each chart has that week's songs, and nothing else.
+  claim every at, chart in @notebook.charts {
+    is_permutation(chart.entries, @season.entries_after(@spent[..at + 1]))
+  }
+
+// Other modules' claims can ask this, though their code can't.
+pub spec fn Trial.is_judged_by(self, formula: Formula) -> Bool { @secret == formula }
 
 pub fn Trial.new(secret: Formula, season: Season) -> Trial {
   claim result.secret == secret and result.season == season and result.spent.is_empty()
@@ -68,4 +75,24 @@ pub fn Trial.file(self, formula: Formula, autumn: Season) -> Climb? {
 // Once one formula is left, it's the secret.
 pub proof fn last_candidate_is_the_secret(trial: Trial) {
   claim if trial.notebook.candidates.size == 1 { trial.notebook.candidates[0] == trial.secret }
+}
+
+// Any formula that's still in the notebook would have made the same charts, and the same notebook.
+pub proof fn notebooks_agree(real: Trial, imagined: Trial, other: Formula) {
+  require real.season == imagined.season and real.spent == imagined.spent
+  require real.notebook.candidates.has(other) and imagined.is_judged_by(other)
+  claim real.notebook == imagined.notebook
+
+  prove every at, chart in real.notebook.charts { chart == imagined.notebook.charts[at] } by {
+    prove real.spent[..at + 1] == imagined.spent[..at + 1]
+    prove is_permutation(chart.entries, real.season.entries_after(real.spent[..at + 1]))
+    permutation_distinct(
+      chart.entries,
+      real.season.entries_after(real.spent[..at + 1]),
+      entry => entry.song.released,
+    )
+    one_order_fits(chart, imagined.notebook.charts[at], other)
+  }
+
+  prove real.notebook.charts == imagined.notebook.charts
 }

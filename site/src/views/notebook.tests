@@ -1,5 +1,6 @@
-import test_tabs { css, open_tab }
+import test_tabs { BrowserTab, css, open_tab }
 import ../playing { publish, style_of }
+import ../rules/formula { all_weights }
 
 with test_tabs
 
@@ -12,6 +13,29 @@ test "the notebook starts with every formula, and counts them down" {
   for week in 1..=3 { publish(tab, week) }
   expect tab.texts(css(".remaining b")) == ["18"]
   expect tab.is_visible("6,912 › 1,368 › 60 › 18")
+}
+
+test "before the first chart, the notebook is the same whatever the secret is" {
+  tab = open_tab("/")
+  first = notebook_contents(tab)
+  expect first.has("Plays 2, sales 6, concerts 2: 192 left")
+  for number in 2..=6 {
+    tab.store(:local, "weekly-chart", "\{\"puzzle\":{number}\}")
+    expect tab.is_visible("Puzzle {number}") and notebook_contents(tab) == first
+  }
+
+  // A tooltip of the browser's own would get past that comparison.
+  expect tab.count(css(".notebook[title], .notebook [title], .notebook title")) == 0
+}
+
+fn notebook_contents(tab: BrowserTab) -> List<Text> {
+  var contents = tab.texts(css(".notebook"))
+  for weights in all_weights() {
+    name = "Plays {weights.plays}, sales {weights.sales}, concerts {weights.concerts}"
+    contents.push(tab.attribute(css(".record[data-tip^=\"{name}\"]"), "data-tip") else "")
+  }
+
+  contents
 }
 
 test "each record and each choice shows how many formulas still have it" {

@@ -1,0 +1,75 @@
+// Works a game out again from its number and its moves. This is the page's only way to a puzzle, as
+// package.stet enforces, and what it hands out before a formula is filed has no secret in it.
+import ./climb { Climb }
+import ./chart { is_in_order }
+import ./figures { Figures }
+import ./formula { Formula }
+import ./notebook { Notebook }
+import ./plan { Plan }
+import ./puzzle { PuzzleNumber, deal, spring_weeks }
+import ./season { Season }
+import ./trial { Trial, notebooks_agree }
+
+// All that the page knows of the first single's run.
+pub type PublicTrial {
+  pub readonly season: Season,
+  pub readonly spent: List<Figures>,
+  pub readonly notebook: Notebook,
+}
+  claim @notebook.charts.size == @spent.size <= spring_weeks
+
+pub fn PublicTrial.weeks_left(self) -> Size { spring_weeks - @spent.size }
+
+pub fn trial_after(number: PuzzleNumber, plans: [Plan]) -> PublicTrial {
+  claim result == public_trial(deal(number).secret, deal(number).spring, plans)
+  claim every chart in result.notebook.charts { is_in_order(chart, deal(number).secret) }
+
+  puzzle = deal(number)
+  public_trial(puzzle.secret, puzzle.spring, plans)
+}
+
+pub fn climb_after(number: PuzzleNumber, plans: [Plan], filed: Formula?) -> Climb? {
+  claim if filed is some(formula) {
+    (result is not none) == trial_after(number, plans).notebook.candidates.has(formula)
+  } else {
+    result is none
+  }
+
+  claim if result is some(climb) {
+    climb.is_judged_by(deal(number).secret)
+      and climb.season == deal(number).autumn
+      and filed == climb.filed
+  }
+
+  formula = try filed
+  puzzle = deal(number)
+  replay(puzzle.secret, puzzle.spring, plans).file(formula, puzzle.autumn)
+}
+
+fn public_trial(secret: Formula, season: Season, plans: [Plan]) -> PublicTrial {
+  trial = replay(secret, season, plans)
+  PublicTrial { season: trial.season, spent: trial.spent, notebook: trial.notebook }
+}
+
+fn replay(secret: Formula, season: Season, plans: [Plan]) -> Trial {
+  claim result.is_judged_by(secret) and result.season == season
+  claim result.spent.size == min(plans.size, 8)
+  claim every at, figures in result.spent { figures == plans[at] }
+
+  var trial = Trial(secret, season)
+  for plan in plans { trial.publish(plan) }
+  trial
+}
+
+// Only the positions tell the player anything. If any other formula that's still in the notebook
+// had been the secret, the page would have been given exactly the same.
+pub proof fn only_positions_tell(secret: Formula, other: Formula, season: Season, plans: [Plan]) {
+  claim if public_trial(secret, season, plans) returns shown
+      and public_trial(other, season, plans) returns otherwise {
+    if shown.notebook.candidates.has(other) { shown == otherwise }
+  }
+
+  if replay(secret, season, plans) returns real and replay(other, season, plans) returns imagined {
+    if real.notebook.candidates.has(other) { notebooks_agree(real, imagined, other) }
+  }
+}

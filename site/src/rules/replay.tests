@@ -1,0 +1,17 @@
+import ./helpers { sample_formula }
+import ./plan { even_plan }
+
+test "each formula that's left would have shown the player the same, and a dropped one wouldn't" {
+  (season, plans) = (deal(1).spring, [even_plan, even_plan, even_plan])
+  shown = trial_after(1, plans)
+  expect shown.notebook.candidates.size == 18
+  for other in shown.notebook.candidates { expect public_trial(other, season, plans) == shown }
+  expect public_trial(sample_formula, season, plans) != shown
+}
+
+test "there's no climb until a formula from the notebook is filed" {
+  plans = [even_plan, even_plan, even_plan]
+  expect climb_after(1, plans, none) is none
+  expect climb_after(1, plans, sample_formula) is none
+  expect climb_after(1, plans, deal(1).secret)?.budget == 28 + 2 + 5
+}
