@@ -10,7 +10,7 @@ limits site
   only site/src/rules/replay may use site/src/rules/replay.stet except site/src/rules/replay.trial_after, site/src/rules/replay.climb_after, site/src/rules/replay.PublicTrial.weeks_left
 
   // A view could learn the secret by trying out moves that the player hasn't made.
-  only site/src/game may use site/src/rules/replay.trial_after, site/src/rules/replay.climb_after
+  only site/src/game, site/src/rules/progress may use site/src/rules/replay.trial_after, site/src/rules/replay.climb_after
   only site/src/game may use site/src/rules/climb.Climb.release
 
 ui site/

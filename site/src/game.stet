@@ -1,14 +1,15 @@
 // The game that's being played. It's saved after every change, and is the same in every tab.
 import storage
+import ./rules/campaign { Campaign }
 import ./rules/figures { Amount, Channel }
 import ./rules/formula { Formula }
-import ./rules/guess { Guess, Mark }
-import ./rules/plan { Plan, rebalance }
+import ./rules/guess { Mark }
+import ./rules/plan { Plan }
 import ./rules/progress { Progress }
 import ./rules/puzzle { PuzzleNumber }
 import ./rules/replay { climb_after, trial_after }
 
-live saved = storage.slot("weekly-chart", Progress {}, on.outside_change: @picked_week = none)
+live saved = storage.slot("weekly-chart", Progress(1), on.outside_change: @picked_week = none)
 
 // The puzzle
 
@@ -16,7 +17,7 @@ pub live number = @saved.value.puzzle
 pub live next_number = PuzzleNumber.of(@number + 1) else 1
 
 pub fn start(chosen: PuzzleNumber) {
-  @saved.set(Progress { puzzle: chosen })
+  @saved.set(Progress(chosen))
   @picked_week = none
 }
 
@@ -38,19 +39,17 @@ pub live shown_week = @picked_week else max(@trial.spent.size, 1)
 
 pub fn show_week(picked: Int) { @picked_week = picked }
 
-pub fn book(channel: Channel, amount: Amount) {
-  @saved.change(it => it.plan = rebalance(it.plan, channel, amount))
-}
+pub fn book(channel: Channel, amount: Amount) { @saved.change(it => it.book(channel, amount)) }
 
-pub fn use_plan(chosen: Plan) { @saved.change(it => it.plan = chosen) }
+pub fn use_plan(chosen: Plan) { @saved.change(it => it.use_plan(chosen)) }
 
 // A week can't be taken back, so a double click mustn't spend two. The pause also lets the chart
 // finish its countdown.
 pub action publish() {
   skip if running
 
-  if @trial.weeks_left() == 0 { return }
-  @saved.change(it => it.published.push(it.plan))
+  (puzzle, next_week, booked) = (@number, @week, @plan)
+  @saved.change(it => it.publish(puzzle, next_week, booked))
   @picked_week = none
   await sleep(800ms)
 }
@@ -67,13 +66,12 @@ pub live fileable = if @verdict is :possible(_) { @guess.formula() } else { none
 
 pub fn support(mark: Mark) -> Int { mark.support(@trial.notebook) }
 
-pub fn pencil_in(mark: Mark) { @saved.change(it => it.guess.pencil_in(mark)) }
+pub fn pencil_in(mark: Mark) { @saved.change(it => it.pencil_in(mark)) }
 
-pub fn erase() { @saved.change(it => it.guess = Guess {}) }
+pub fn erase() { @saved.change(it => it.erase()) }
 
-// Another tab may have played on while the player was being asked, so this looks again.
-pub fn file(formula: Formula) {
-  if @climb is none and @fileable == formula { @saved.change(it => it.filed = formula) }
+pub fn file(puzzle: PuzzleNumber, formula: Formula) {
+  @saved.change(it => it.file(puzzle, formula))
 }
 
 // The second single
@@ -83,12 +81,12 @@ live released = @saved.value.released
 pub live campaign = @saved.value.campaign
 pub live climb = climb_after(@number, @published, @filed)
 pub live outcome = if @released is some(booked) { @climb?.release(booked) } else { none }
-pub live can_release = @outcome is none and @climb?.release(@campaign) is not none
+pub live is_within_budget = @climb?.release(@campaign) is not none
 
 pub fn book_campaign(campaign_week: Int, channel: Channel, amount: Amount) {
-  @saved.change(it => it.campaign[campaign_week - 1].set(channel, amount))
+  @saved.change(it => it.book_campaign(campaign_week, channel, amount))
 }
 
-pub fn release() {
-  if @can_release { @saved.change(it => it.released = it.campaign) }
+pub fn release(puzzle: PuzzleNumber, booked: Campaign) {
+  @saved.change(it => it.release(puzzle, booked))
 }

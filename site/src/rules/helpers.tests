@@ -1,7 +1,8 @@
 // Short ways to write the values that tests need.
 import ./chart { Chart, Entry, Song }
-import ./figures { Amount, Figures, PerChannel }
+import ./figures { Amount, Channel, Figures, PerChannel }
 import ./formula { Formula }
+import ./guess { Guess }
 
 pub fn did(plays: Amount, sales: Amount, concerts: Amount) -> Figures {
   Figures { plays, sales, concerts }
@@ -20,3 +21,9 @@ pub fn debut(title: Str, released: Int, figures: Figures) -> Entry {
 }
 
 pub fn titles(chart: Chart) -> List<Text> { chart.entries.map(entry => entry.song.title) }
+
+pub fn guess_of(formula: Formula) -> Guess {
+  var guess = Guess { weights: formula.weights, linger: formula.linger }
+  for channel in Channel.all { guess.pencil_in(:cap(channel, formula.caps.get(channel))) }
+  guess
+}

@@ -30,6 +30,8 @@ pub view Notebook() {
 action file() {
   skip if running
 
+  // Another tab may play on while the player is being asked.
+  puzzle = game.number
   formula = game.fileable else return
   left = game.trial.notebook.candidates.size
   if left > 1 {
@@ -38,7 +40,7 @@ action file() {
     if not await dialog.confirm("Take the gamble?", detail, accept: "File it") { return }
   }
 
-  game.file(formula)
+  game.file(puzzle, formula)
   Window.focus("stage-title")
 }
 

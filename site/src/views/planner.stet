@@ -58,7 +58,7 @@ view Briefing(climb: Climb) {
     </div>
     <Budget climb={climb}/>
     <p class="forecast" role="status">"You expect to keep {@kept} of {autumn_weeks} promises."</p>
-    <button class="primary big" disabled={not game.can_release} on.click={release(@kept)}>
+    <button class="primary big" disabled={not game.is_within_budget} on.click={release(@kept)}>
       "Release the single"
     </button>
   </section>
@@ -67,12 +67,14 @@ view Briefing(climb: Climb) {
 action release(promises_expected: Int) {
   skip if running
 
+  // Another tab may play on while the player is being asked.
+  (number, booked) = (game.number, game.campaign)
   if promises_expected < autumn_weeks {
     detail = "By your own formula, this plan breaks a promise. A single only comes out once."
     if not await dialog.confirm("Release it anyway?", detail, accept: "Release it") { return }
   }
 
-  game.release()
+  game.release(number, booked)
   Window.focus("stage-title")
 }
 

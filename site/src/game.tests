@@ -1,0 +1,125 @@
+// Two tabs on one game. A move that can't be taken back has to stay made, whatever the other does.
+import test_tabs { BrowserTab, css, open_tab }
+import ./playing { book_sales, gamble }
+
+with test_tabs
+
+fn save_of(tab: BrowserTab) -> Text? { tab.stored(:local, "weekly-chart") }
+
+// Plays on in another tab while this one is frozen, so that it goes on showing the game as it was.
+// Returns what the other tab saved.
+fn behind_the_back_of(tab: BrowserTab, play: fn(BrowserTab)) -> Text? {
+  other = open_tab("/", browser: "elsewhere")
+  other.store(:local, "weekly-chart", save_of(tab))
+  play(other)
+  tab.store(:local, "weekly-chart", save_of(other), is_heard: false)
+  save_of(other)
+}
+
+fn start_next_puzzle(tab: BrowserTab) {
+  tab.click("Puzzle 1")
+  tab.click("Start")
+}
+
+test "a late yes doesn't replace the formula that another tab has filed" {
+  (tab, other) = (open_tab("/"), open_tab("/"))
+  playing.pencil_in(tab)
+  tab.click("File this formula")
+  gamble(other)
+  newest = save_of(other)
+  tab.click("File it")
+  expect save_of(tab) == newest and tab.texts(css(".filed b"))[1] == "6 × sales"
+}
+
+test "a late yes doesn't replace the campaign that another tab has released" {
+  (tab, other) = (open_tab("/"), open_tab("/"))
+  gamble(tab)
+  tab.click("Release the single")
+  book_sales(other, [3, 5, 5, 6, 7])
+  other.click("Release the single")
+  finished = save_of(other)
+  tab.click("Release it")
+  expect save_of(tab) == finished and tab.is_visible("A silver disc")
+}
+
+test "a late yes doesn't release a campaign that it wasn't asked about" {
+  (tab, other) = (open_tab("/"), open_tab("/"))
+  gamble(tab)
+  tab.click("Release the single")
+  book_sales(other, [3])
+  tab.click("Release it")
+  expect tab.texts(css(".spent")) == ["£30 of £370"]
+}
+
+test "a late yes doesn't file or release in another puzzle" {
+  (tab, other) = (open_tab("/"), open_tab("/"))
+  playing.pencil_in(tab)
+  tab.click("File this formula")
+  start_next_puzzle(other)
+  playing.pencil_in(other)
+  tab.click("File it")
+  expect tab.is_visible("Puzzle 2") and tab.is_visible("Week 1 of 8")
+
+  tab.click("File this formula")
+  tab.click("File it")
+  tab.click("Release the single")
+  other.click("Puzzle 2")
+  other.type("Puzzle number", "1")
+  other.click("Start")
+  gamble(other)
+  tab.click("Release it")
+  expect tab.is_visible("Puzzle 1") and tab.is_visible("The climb")
+}
+
+test "a frozen tab can't file over a formula" {
+  tab = open_tab("/")
+  playing.pencil_in(tab)
+  tab.click("File this formula")
+  newest = behind_the_back_of(tab, gamble)
+  tab.click("File it")
+  expect save_of(tab) == newest and tab.texts(css(".filed b"))[1] == "6 × sales"
+}
+
+test "a frozen tab can't publish a week after a formula is filed" {
+  tab = open_tab("/")
+  playing.pencil_in(tab)
+  newest = behind_the_back_of(tab, other => {
+    other.click("File this formula")
+    other.click("File it")
+  })
+
+  playing.publish(tab, 1)
+  expect save_of(tab) == newest and tab.texts(css(".spent")) == ["£0 of £380"]
+}
+
+test "two tabs that both publish week 1 spend only one week" {
+  tab = open_tab("/")
+  newest = behind_the_back_of(tab, other => playing.publish(other, 1))
+  playing.publish(tab, 1)
+  expect save_of(tab) == newest and tab.is_visible("Week 2 of 8")
+}
+
+test "a frozen tab doesn't publish a plan that it isn't showing" {
+  tab = open_tab("/")
+  newest = behind_the_back_of(tab, other => playing.book(other, 0, 9, 1))
+  playing.publish(tab, 1)
+  expect save_of(tab) == newest and tab.value("Shop sales this week") == "9"
+}
+
+test "a frozen tab can't rebook a single that's out" {
+  tab = open_tab("/")
+  gamble(tab)
+  book_sales(tab, [3, 5, 5, 6, 7])
+  newest = behind_the_back_of(tab, other => other.click("Release the single"))
+  tab.type("Radio plays in week 5", "3")
+  expect save_of(tab) == newest and tab.is_visible("A silver disc")
+}
+
+test "a frozen tab can't release the next puzzle's single" {
+  tab = open_tab("/")
+  gamble(tab)
+  book_sales(tab, [3, 5, 5, 6, 7])
+  newest = behind_the_back_of(tab, start_next_puzzle)
+  tab.click("Release the single")
+  expect save_of(tab) == newest and tab.is_visible("Week 1 of 8")
+}
