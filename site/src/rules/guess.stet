@@ -1,7 +1,7 @@
 // The formula as the player has penciled it in so far, and what the notebook makes of it.
 import ./figures { Channel, PerChannel }
 import ./formula { Cap, Formula, Linger, Weights, all_formulas }
-import ./notebook { Notebook, Objection }
+import ./notebook { Notebook, Objection, is_true }
 
 // One answer to one of the formula's five blanks.
 pub type Mark = weights(Weights) | cap(Channel, Cap) | linger(Linger)
@@ -33,7 +33,20 @@ pub fn Guess.pencil_in(edit self, mark: Mark) {
   }
 }
 
+// Whether the formula is one way to fill in the blanks that are left.
+spec fn Guess.allows(self, formula: Formula) -> Bool {
+  (@weights is none or @weights == formula.weights)
+    and (@caps.plays is none or @caps.plays == formula.caps.plays)
+    and (@caps.sales is none or @caps.sales == formula.caps.sales)
+    and (@caps.concerts is none or @caps.concerts == formula.caps.concerts)
+    and (@linger is none or @linger == formula.linger)
+}
+
 pub fn Guess.marks(self) -> List<Mark> {
+  claim every formula: Formula {
+    result.all(mark => mark.is_true_of(formula)) == @allows(formula)
+  }
+
   var marks = List<Mark>()
   if @weights is some(weights) { marks.push(:weights(weights)) }
   for channel in Channel.all {
@@ -54,6 +67,19 @@ pub fn Guess.formula(self) -> Formula? {
 pub type Verdict = possible(count: Int) | ruled_out(example: Formula, objection: Objection)
 
 pub fn Guess.verdict(self, notebook: Notebook) -> Verdict {
+  claim if result is :possible(count) {
+    count == notebook.candidates.count(formula => @allows(formula)) and count > 0
+  }
+
+  // The player is never told to give up marks that could still be right.
+  claim if result is :ruled_out(_, _) {
+    every formula in notebook.candidates { not @allows(formula) }
+  }
+
+  claim if result is :ruled_out(example, objection) {
+    @allows(example) and is_true(objection, example, notebook.charts)
+  }
+
   marks = @marks()
   count = notebook.candidates.count(formula => marks.all(mark => mark.is_true_of(formula)))
   if count > 0 { return :possible(count) }

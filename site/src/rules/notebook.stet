@@ -44,7 +44,7 @@ proof fn narrowing_adds_up(formulas: [Formula], charts: [Chart], chart: Chart) {
 pub data Objection { week: Int, position: Int, upper: Entry, lower: Entry }
 
 // The two songs really were on that chart, and the formula really would swap them.
-spec fn is_true(objection: Objection, formula: Formula, charts: [Chart]) -> Bool {
+pub spec fn is_true(objection: Objection, formula: Formula, charts: [Chart]) -> Bool {
   chart = charts.get(objection.week - 1) else return false
   chart.entries.get(objection.position - 1) == objection.upper
     and chart.entries.get(objection.position) == objection.lower
