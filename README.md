@@ -31,7 +31,8 @@ The brief left the rest open, and these are the choices made here.
 - The secret always caps something. The notebook still keeps the formulas that cap nothing until a chart rules them out, since that's its only ground for dropping one.
 - You see every song's figures and position, including what the rivals have booked for next week.
 - The second single's budget is the price of the cheapest climb, plus £20, plus £10 for each week of testing that you didn't use.
-- A puzzle isn't sure to come down to one formula in eight weeks. Taking the suggested plan every week does it in about 94% of them, and otherwise you file your best guess.
+- A puzzle isn't sure to come down to one formula in eight weeks, and then you file your best guess.
+- The desk offers to find a better plan only when several formulas are left and all agree about yours. If you never move a fader, and take that offer whenever it's made, 868 of the 999 puzzles (87%) come down to one formula.
 
 ## What's proved
 

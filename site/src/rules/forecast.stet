@@ -17,6 +17,16 @@ pub fn forecast(formulas: [Formula], single: Entry, rivals: [Entry]) -> List<Int
   tally
 }
 
+// What the desk makes of a forecast. It offers to find a better plan only if they `all_agree`.
+pub type Advice = one_left | good_test | weak_test | all_agree
+
+pub fn advice_on(tally: [Int]) -> Advice {
+  (formulas, most) = (tally.sum(), tally.max() else 0)
+  if formulas == 1 { return :one_left }
+  if most * 4 <= formulas * 3 { return :good_test }
+  if most < formulas { :weak_test } else { :all_agree }
+}
+
 // Trying every plan on thousands of formulas would make the page stall.
 const largest_sample = 100
 

@@ -16,6 +16,13 @@ test "each formula votes for one position" {
   expect forecast(near_twins, debut("Ours", 3, did(4, 0, 0)), rivals) == [0, 0, 2]
 }
 
+test advice_on {
+  [0, 1, 0] => :one_left
+  [1, 3, 0] => :good_test
+  [1, 4, 0] => :weak_test
+  [0, 2, 0] => :all_agree
+}
+
 test "the suggested plan separates two formulas, if any plan can" {
   (ours, rivals) = (debut("Ours", 3, did(0, 0, 0)), [debut("Close", 2, did(0, 7, 0))])
   expect most_telling_plan(near_twins, ours, rivals) == did(5, 0, 0)
@@ -74,4 +81,33 @@ test "good experiments nearly always crack the chart, and lazy ones usually don'
   }
 
   expect (careful, lazy) == (37, 3)
+}
+
+// This player never moves a fader, and takes a suggestion whenever the desk offers one. As on the
+// page, a plan stays on the faders for the next week.
+fn formulas_left_by_following_the_desk(number: PuzzleNumber) -> Int {
+  puzzle = deal(number)
+  var trial = Trial(puzzle.secret, puzzle.spring), plan = even_plan
+  for week in 1..=spring_weeks {
+    single = trial.season.single_after(trial.spent + [plan])
+    rivals = trial.season.rivals_in(week)
+    if advice_on(forecast(trial.notebook.candidates, single, rivals)) == :all_agree {
+      plan = most_telling_plan(trial.notebook.candidates, single, rivals) else plan
+    }
+
+    trial.publish(plan)
+  }
+
+  trial.notebook.candidates.size
+}
+
+// README.md gives this figure.
+test "taking only the suggestions that the desk offers cracks 868 of the 999 puzzles" {
+  set_time_limit(5m)
+  var cracked = 0
+  for number in 1..=999 {
+    if formulas_left_by_following_the_desk(number) == 1 { cracked += 1 }
+  }
+
+  expect cracked == 868
 }

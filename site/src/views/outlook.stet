@@ -1,6 +1,6 @@
 // Where the remaining formulas would put the single, if this week's plan were published.
 import ../game
-import ../rules/forecast { forecast, most_telling_plan }
+import ../rules/forecast { advice_on, forecast, most_telling_plan }
 
 pub view Outlook() {
   live candidates = game.trial.notebook.candidates
@@ -20,17 +20,15 @@ pub view Outlook() {
     <h3>"Where would it chart?"</h3>
     <Votes tally={@tally} most={@most}/>
     <p class="advice">
-      if @candidates.size == 1 {
-        "One formula is left, so there's nothing more to learn. File it from the notebook."
-      } else if @most * 4 <= @candidates.size * 3 {
-        "The formulas disagree, which makes a good test. At most {@most.with_commas()} will be left."
-      } else if @most < @candidates.size {
-        "Most of the formulas agree, so this is a weak test. Try other amounts."
-      } else if @is_stuck {
-        "No plan splits them this week, but the rivals' order might."
-      } else {
-        "They all agree, so your own position will teach you nothing. "
-        <button class="link" on.click={suggest()}>"Find a better test"</button>
+      match advice_on(@tally) {
+        :one_left => "One formula is left, so there's nothing more to learn. File it from the notebook."
+        :good_test => "The formulas disagree, which makes a good test. At most {@most.with_commas()} will be left."
+        :weak_test => "Most of the formulas agree, so this is a weak test. Try other amounts."
+        :all_agree if @is_stuck => "No plan splits them this week, but the rivals' order might."
+        :all_agree => {
+          "They all agree, so your own position will teach you nothing. "
+          <button class="link" on.click={suggest()}>"Find a better test"</button>
+        }
       }
     </p>
   </div>

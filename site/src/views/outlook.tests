@@ -31,6 +31,7 @@ test "a plan that most formulas agree on is called weak" {
   publish(tab, 2)
   expect tab.texts(css(".votes"))[..4] == ["0", "12", "430", "6"]
   expect tab.has_text(css(".advice"), "this is a weak test")
+  expect tab.count(css(".advice button")) == 0
 }
 
 test "a plan that teaches nothing can be swapped for one that does" {
@@ -42,6 +43,7 @@ test "a plan that teaches nothing can be swapped for one that does" {
   expect tab.value("Shop sales this week") == "8" and tab.is_visible("£80 of £120")
   expect tab.texts(css(".votes"))[..3] == ["2", "2", "2"]
   publish(tab, 5)
+  expect tab.value("Shop sales this week") == "8"
   book(tab, 0, 6, 4)
   publish(tab, 6)
   expect tab.has_text(css(".advice"), "One formula is left")
