@@ -1,5 +1,5 @@
 import test_tabs { css, open_tab, role, wait }
-import ../playing { book_sales, gamble, publish }
+import ../playing { book_sales, gamble, pencil_in, publish }
 
 with test_tabs
 
@@ -32,6 +32,15 @@ test "another puzzle starts afresh, after a warning" {
   expect tab.is_visible("Puzzle 42") and tab.is_visible("Week 1 of 8")
   expect not tab.is_checked("Cap sales at 6")
   expect tab.attribute(role(:tab), "aria-selected") == "true"
+}
+
+test "a climb gets the warning even if no week was published" {
+  tab = open_tab("/")
+  pencil_in(tab)
+  tab.click("File this formula")
+  tab.click("File it")
+  tab.click("Puzzle 1")
+  expect tab.is_visible("The game that you're playing will be lost.")
 }
 
 test "only a real puzzle number is accepted" {
