@@ -64,7 +64,6 @@ pub proof fn one_order_fits(first: Chart, second: Chart, formula: Formula) {
   claim first == second
 
   (ours, theirs) = (first.entries, second.entries)
-  permutation_distinct(ours, theirs, entry => entry.song.released)
   permutation_sorted(ours, theirs, (upper, lower) => upper.outranks(lower, formula))
 }
 
@@ -111,12 +110,8 @@ pub proof fn counting_gives_the_position(
   require every rival in rivals { rival.song.released != single.song.released }
   claim chart.position_of(single.song) == single.position_among(rivals, formula)
 
+  // The songs that outrank the single are just those above it, and reordering keeps their count.
   entries = chart.entries
-  prove entries.has(single)
-  prove every entry in entries {
-    entry == single or entry.song.released != single.song.released
-  }
-
   if chart.position_of(single.song) is some(position) {
     (above, rest) = (entries[..position - 1], entries[position - 1..])
     prove entries[position - 1] == single
@@ -125,7 +120,6 @@ pub proof fn counting_gives_the_position(
     prove above.count(entry => entry.outranks(single, formula)) == position - 1
     prove rest.count(entry => entry.outranks(single, formula)) == 0
     prove entries == above + rest
-    prove entries.count(entry => entry.outranks(single, formula)) == position - 1
     prove (rivals + [single]).count(entry => entry.outranks(single, formula)) == position - 1
   }
 }

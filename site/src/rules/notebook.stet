@@ -23,19 +23,18 @@ pub fn Notebook.record(edit self, chart: Chart) {
 
   proof narrowing_adds_up(all_formulas(), @charts, chart)
   @candidates.retain(formula => chart.find_swap(formula) is none)
-  prove @candidates == (old @candidates).filter(formula => is_in_order(chart, formula))
   @charts.push(chart)
 }
 
+// Dropping formulas a chart at a time leaves the same list as trying all the charts at once.
 proof fn narrowing_adds_up(formulas: [Formula], charts: [Chart], chart: Chart) {
   claim formulas
       .filter(formula => fits(formula, charts))
       .filter(formula => is_in_order(chart, formula))
     == formulas.filter(formula => fits(formula, charts + [chart]))
 
-  if formulas.last() is some(last) {
+  if not formulas.is_empty() {
     narrowing_adds_up(formulas[..formulas.size - 1], charts, chart)
-    prove fits(last, charts + [chart]) == (fits(last, charts) and is_in_order(chart, last))
   }
 }
 

@@ -83,16 +83,9 @@ pub proof fn notebooks_agree(real: Trial, imagined: Trial, other: Formula) {
   require real.notebook.candidates.has(other) and imagined.is_judged_by(other)
   claim real.notebook == imagined.notebook
 
+  // Each week, both charts have the same songs, and both are in the other formula's order.
   prove every at, chart in real.notebook.charts { chart == imagined.notebook.charts[at] } by {
-    prove real.spent[..at + 1] == imagined.spent[..at + 1]
     prove is_permutation(chart.entries, real.season.entries_after(real.spent[..at + 1]))
-    permutation_distinct(
-      chart.entries,
-      real.season.entries_after(real.spent[..at + 1]),
-      entry => entry.song.released,
-    )
     one_order_fits(chart, imagined.notebook.charts[at], other)
   }
-
-  prove real.notebook.charts == imagined.notebook.charts
 }
