@@ -24,6 +24,13 @@ pub fn trial_after(number: PuzzleNumber, plans: [Plan]) -> PublicTrial {
   claim result == public_trial(deal(number).secret, deal(number).spring, plans)
   claim every chart in result.notebook.charts { is_in_order(chart, deal(number).secret) }
 
+  // Each saved plan has its chart, with that week's songs.
+  claim result.season == deal(number).spring and result.spent.size == min(plans.size, 8)
+  claim every at, figures in result.spent { figures == plans[at] }
+  claim every at, chart in result.notebook.charts {
+    is_permutation(chart.entries, result.season.entries_after(result.spent[..at + 1]))
+  }
+
   puzzle = deal(number)
   public_trial(puzzle.secret, puzzle.spring, plans)
 }

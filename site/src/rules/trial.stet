@@ -1,5 +1,5 @@
 // The first single's run, in which each week is an experiment on the chart.
-import ./chart { is_in_order, one_order_fits, rank }
+import ./chart { counting_gives_the_position, is_in_order, one_order_fits, rank }
 import ./climb { Climb }
 import ./figures { Figures }
 import ./formula { Formula }
@@ -52,9 +52,22 @@ pub fn Trial.publish(edit self, plan: Plan) {
     is_permutation(@notebook.charts[@spent.size - 1].entries, @season.entries_after(@spent))
   }
 
+  // The single comes where the forecast's way of counting says that the secret would put it.
+  claim if old @weeks_left() > 0 {
+    @notebook.charts[@spent.size - 1].position_of(@season.single)
+      == @season.single_after(@spent).position_among(@season.rivals_in(@spent.size), @secret)
+  }
+
   if @weeks_left() == 0 { return }
   @spent.push(plan)
-  @notebook.record(rank(@season.entries_after(@spent), @secret))
+  chart = rank(@season.entries_after(@spent), @secret)
+  proof counting_gives_the_position(
+    chart,
+    @season.single_after(@spent),
+    @season.rivals_in(@spent.size),
+    @secret,
+  )
+  @notebook.record(chart)
 }
 
 // Ends the experiments. The label accepts any formula that the notebook hasn't dropped.
