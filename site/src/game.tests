@@ -123,3 +123,12 @@ test "a frozen tab can't release the next puzzle's single" {
   tab.click("Release the single")
   expect save_of(tab) == newest and tab.is_visible("Week 1 of 8")
 }
+
+test "a tab whose saves fail isn't mistaken for one that has fallen behind" {
+  tab = open_tab("/")
+  playing.publish(tab, 1)
+  tab.set_storage_full(true)
+  playing.book(tab, 6, 6, 0)
+  for next_week in 2..=3 { playing.publish(tab, next_week) }
+  expect tab.is_visible("Week 4 of 8")
+}
