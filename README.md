@@ -30,42 +30,65 @@ The brief left the rest open, and these are the choices made here.
 - The weights are at least 1 and add up to 10, so that no formula is a multiple of another. Each cap is 4, 6, 8 or none.
 - The secret always caps something. The notebook still keeps the formulas that cap nothing until a chart rules them out, since that's its only ground for dropping one.
 - You see every song's figures and position, including what the rivals have booked for next week.
+- Until you file a formula, the charts' positions are all that you learn of the secret. Filing shows the price of the cheapest climb, and releasing shows everything.
+- Publishing a week, filing and releasing are final, in every tab, until you start a puzzle afresh. If another tab has changed what you were about to publish, file or release, your press does nothing, and you see the game as it now is.
+- No two songs share a release day, so every tie has a winner.
+- What a number deals must never change, since a save holds only the number and the moves.
 - The second single's budget is the price of the cheapest climb, plus £20, plus £10 for each week of testing that you didn't use.
 - A puzzle isn't sure to come down to one formula in eight weeks, and then you file your best guess.
 - The desk offers to find a better plan only when several formulas are left and all agree about yours. If you never move a fader, and take that offer whenever it's made, 868 of the 999 puzzles (87%) come down to one formula.
 
 ## What's proved
 
-These hold for every input. They're about the code in site/src/rules, and not about what's drawn.
+These hold for every input, in calls that don't panic. They're about the code in site/src/rules, and not about what's drawn.
 
-- One week's score is the sum above, a whole number from 0 to 480. Doing more, or having scored more last week, never lowers it.
-- Ranking loses and repeats no song, and never puts one above a higher score, or above an older release with the same score.
-- All of the first single's charts are in the order of the one secret formula.
+**Scores and charts**
+
+- A song's score is the sum above, taken week by week from nothing, whoever's song it is. It's a whole number from 0 to 480. Doing more, or having scored more last week, never lowers a week's score.
+- A week's chart has each song that's out, once, with its own figures since its debut. It never puts one above a higher score, or above an older release with the same score.
+- The real charts of both singles are in the order of the puzzle's one secret, whatever formula was filed.
+- The position that's found by counting rivals, as forecasts and promises are, is the one on the ranked chart. A week's forecast counts, for each position, the formulas that would put the single there.
+
+**The notebook and the secret**
+
 - The notebook holds a formula if, and only if, that formula misorders no two songs on a published chart. So it never drops the secret, and if one formula is left, that's the secret.
 - For every formula that's dropped, the notebook names two songs, with the week and the positions that they really had, which that formula would put the other way round.
-- A formula can be filed if, and only if, it's still in the notebook.
-- Moving a fader never takes a week over its budget. A climb can be released if, and only if, it's within its own.
-- The forecast for a week counts, for each position, the formulas that would put the single there.
+- A guess, even with blanks, is ruled out if, and only if, every way to finish it has been dropped.
+- If any other formula in the notebook had been the secret, with the same rivals, the page would have been given exactly the same record of the first single's run. There's no climb, and so no price, without a filed formula.
 
-One rule is checked on every call: the second single's budget covers a campaign that keeps all five promises. The search for that campaign tests its own answer, and panics if it has none. A test runs it on all 999 puzzles.
+**Moves and awards**
+
+- No move changes a published week. Once a formula is filed, none replaces it or adds a week, and once the second single is out, none changes its campaign. This is about the saved game, so it holds whichever tab makes the move.
+- Otherwise, the formula that's penciled in can be filed if, and only if, it's still in the notebook. The campaign that's booked can then be released if, and only if, it's within the budget.
+- Moving a fader never takes a week over its budget. The climb's budget is the sum given above, starting from the cheapest climb that was found.
+- The award follows from the positions on the five real charts. Silver takes three promises and gold all five. Platinum also takes the secret, at no more than the price that was found.
+
+## What's checked in other ways
+
+- **By the compiler.** package.stet lets only rules/replay deal a puzzle, and stops a view from replaying moves or releasing a climb to see what would happen.
+- **On every call.** The second single's budget covers a campaign that keeps all five promises. The search for that campaign tests its own answer, and panics if it has none.
+- **On every deal.** No two songs of a season share a release day. The proofs about positions and the secret rely on that.
+
+Tests run those last two on all 999 puzzles.
 
 ## What's only tested
 
-- Adding up a song's score over several weeks, and gathering each week's figures. The claims about order rely on both.
+- What each number deals. The first puzzle is written out in a test, and one hash pins all 999. That includes each rival's debut week and figures. The browser's deal is compared on a few.
+- The tables' numbers, such as the caps of 4, 6 and 8 and the weekly £120, which the claims share with the code.
 - That no formula is listed twice, which the notebook's counts depend on.
-- That the position which is forecast by counting rivals is the one that ranking gives, and that the dashed line is just the score that's needed.
-- That no climb is cheaper than the one that's found. It's compared with a brute-force search on 40 puzzles.
-- Dealing puzzles, suggesting a plan, judging a half-filled guess, and the awards.
-- The page: its tables, counts, sums and drawings are read back and compared with worked answers. Other tests cover reloads, two tabs, double clicks, a damaged save, a phone's width and random clicking.
+- That no climb is cheaper than the one that's found. It's compared with a brute-force search on all 999 puzzles.
+- That the dashed line is just the score that's needed, and the desk's advice and suggestions. The 87% comes from a test that plays every puzzle by the desk's own functions, without the page.
+- That game.stet hands the rules the real number and moves, and makes each move on the newest save. The proofs about the secret and about final moves rely on that. Tests cover a second tab that plays on while a question is open, and a tab that has missed a save.
+- The page: its tables, counts, sums and drawings are read back and compared with worked answers. Other tests cover reloads, double clicks, an old save, a damaged one, full storage, a phone's width and random clicking.
 
-The secret isn't hidden from someone who reads the code, since it's dealt in the browser.
+The secret isn't hidden from someone who reads the code, since it's dealt in the browser. And a browser has no lock on its storage, so if two tabs save within a few milliseconds, one move can be lost.
 
 ## The code
 
 | Where | What |
 |-|-|
-| site/src/rules | Plain types and functions, with their claims. Start at formula, chart, notebook and trial. |
-| site/src/game.stet | The saved game, and the moves that change it |
+| site/src/rules | Plain types and functions, with their claims. Start at formula, chart, notebook and trial. The moves are in progress, and replay keeps the secret from the page. |
+| site/src/game.stet | Keeps the game in the browser, and passes the player's moves to it |
 | site/src/views | One file for each part of the page, with its styles and tests beside it |
 
 The page uses Stet's look, data table, tabs, dialogs, tooltips and icons. It leaves out toasts, since each message belongs beside the thing that it's about and shouldn't fade. The faders are the browser's own sliders, since they have one thumb.
