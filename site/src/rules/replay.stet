@@ -46,6 +46,7 @@ pub fn climb_after(number: PuzzleNumber, plans: [Plan], filed: Formula?) -> Clim
     climb.is_judged_by(deal(number).secret)
       and climb.season == deal(number).autumn
       and filed == climb.filed
+      and climb.weeks_saved == max(8 - plans.size, 0)
   }
 
   formula = try filed
