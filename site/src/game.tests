@@ -1,5 +1,5 @@
 // Two tabs on one game. A move that can't be taken back has to stay made, whatever the other does.
-import test_tabs { BrowserTab, css, open_tab }
+import test_tabs { BrowserTab, css, open_tab, wait }
 import ./playing { book_sales, gamble }
 
 with test_tabs
@@ -71,6 +71,18 @@ test "a late yes doesn't file or release in another puzzle" {
   expect tab.is_visible("Puzzle 1") and tab.is_visible("The climb")
 }
 
+test "a late yes doesn't release in a fresh game of the same puzzle" {
+  (tab, other) = (open_tab("/"), open_tab("/"))
+  gamble(tab)
+  tab.click("Release the single")
+  other.click("Puzzle 1")
+  other.type("Puzzle number", "1")
+  other.click("Start")
+  playing.crack(other)
+  tab.click("Release it")
+  expect tab.is_visible("The climb") and tab.texts(css(".spent")) == ["£0 of £320"]
+}
+
 test "a frozen tab can't file over a formula" {
   tab = open_tab("/")
   playing.pencil_in(tab)
@@ -122,6 +134,43 @@ test "a frozen tab can't release the next puzzle's single" {
   newest = behind_the_back_of(tab, start_next_puzzle)
   tab.click("Release the single")
   expect save_of(tab) == newest and tab.is_visible("Week 1 of 8")
+}
+
+test "a frozen tab's results don't restart the next puzzle, once it's under way" {
+  tab = open_tab("/")
+  gamble(tab)
+  book_sales(tab, [3, 5, 5, 6, 7])
+  tab.click("Release the single")
+  wait(2s)
+  newest = behind_the_back_of(tab, other => {
+    start_next_puzzle(other)
+    for next_week in 1..=3 { playing.publish(other, next_week) }
+  })
+
+  tab.click("Play puzzle 2")
+  expect save_of(tab) == newest and tab.is_visible("Week 4 of 8")
+}
+
+test "a frozen tab doesn't start a puzzle until it has warned about the game that would be lost" {
+  tab = open_tab("/")
+  newest = behind_the_back_of(tab, gamble)
+  start_next_puzzle(tab)
+  expect save_of(tab) == newest and tab.is_visible("The game that you're playing will be lost.")
+  tab.click("Start")
+  expect tab.is_visible("Puzzle 2") and tab.count(css("dialog")) == 0
+}
+
+test "a frozen tab doesn't erase or change the marks in another puzzle" {
+  tab = open_tab("/")
+  tab.click("Cap sales at 8")
+  newest = behind_the_back_of(tab, other => {
+    start_next_puzzle(other)
+    playing.pencil_in(other)
+  })
+
+  tab.click(each("Erase", "Cap sales at 4"))
+  expect save_of(tab) == newest
+  expect tab.is_checked("Cap sales at 6") and not tab.is_checked("Cap sales at 4")
 }
 
 test "a tab whose saves fail isn't mistaken for one that has fallen behind" {
