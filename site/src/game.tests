@@ -181,3 +181,71 @@ test "a tab whose saves fail isn't mistaken for one that has fallen behind" {
   for next_week in 2..=3 { playing.publish(tab, next_week) }
   expect tab.is_visible("Week 4 of 8")
 }
+
+// Every control that saves something.
+type Press =
+  | desk_fader
+  | suggestion
+  | publish
+  | pencil
+  | erase
+  | file
+  | climb_fader
+  | release
+  | play_on
+  | start
+
+// Plays until the control is on the screen.
+fn play_up_to(tab: BrowserTab, press: Press) {
+  for next_week in 1..=4 { playing.publish(tab, next_week) }
+  playing.pencil_in(tab)
+  if press is :climb_fader | :release | :play_on { make(tab, :file) }
+  if press is :play_on { make(tab, :release) }
+  wait(2s)
+}
+
+fn make(tab: BrowserTab, press: Press) {
+  match press {
+    :desk_fader => tab.type("Concerts this week", "1")
+    :suggestion => tab.click("Find a better test")
+    :publish => playing.publish(tab, 5)
+    :pencil => tab.click("Cap sales at 8")
+    :erase => tab.click("Erase")
+    :file => for label in ["File this formula", "File it"] { tab.click(label) }
+    :climb_fader => tab.type("Concerts in week 2", "1")
+    :release => for label in ["Release the single", "Release it"] { tab.click(label) }
+    :play_on => tab.click("Play puzzle 2")
+    :start => start_next_puzzle(tab)
+  }
+}
+
+// Each of these turns a save into one that another tab could have left, differing in one part.
+const differences: List<(Text, Text)> = [
+  (`"puzzle":1`, `"puzzle":2`),
+  (`"published":[{"plays":4`, `"published":[{"plays":3`),
+  (`"plan":{"plays":4`, `"plan":{"plays":3`),
+  (`"guess":{"weights":{"plays":2,"sales":6`, `"guess":{"weights":{"plays":3,"sales":5`),
+  (`"campaign":[{"plays":0`, `"campaign":[{"plays":1`),
+]
+
+test "a press changes the game that's on the screen, and never any other" {
+  set_time_limit(120s)
+  press = Press.all[each(0..Press.all.size)]
+  tab = open_tab("/")
+  play_up_to(tab, press)
+  shown = save_of(tab) else panic("moves have been made")
+
+  for (ours, theirs) in differences {
+    newest = shown.replace(ours, theirs)
+    expect newest != shown
+    tab.store(:local, "weekly-chart", newest, is_heard: false)
+    make(tab, press)
+    expect save_of(tab) == newest
+
+    tab.store(:local, "weekly-chart", shown)
+    tab.reload()
+  }
+
+  make(tab, press)
+  expect save_of(tab) != shown
+}
