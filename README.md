@@ -31,7 +31,8 @@ The brief left the rest open, and these are the choices made here.
 - The secret always caps something. The notebook still keeps the formulas that cap nothing until a chart rules them out, since that's its only ground for dropping one.
 - You see every song's figures and position, including what the rivals have booked for next week.
 - Until you file a formula, the charts' positions are all that you learn of the secret. Filing shows the price of the cheapest climb, and releasing shows everything.
-- Publishing a week, filing and releasing are final, in every tab, until you start a puzzle afresh. If another tab has changed what you were about to publish, file or release, your press does nothing, and you see the game as it now is.
+- Publishing a week, filing and releasing are final, in every tab, until you start a puzzle afresh.
+- A move counts only in the game that you were looking at. If another tab has changed anything that this one hasn't shown, or while you were being asked about filing or releasing, your press does nothing, and you see the game as it now is.
 - No two songs share a release day, so every tie has a winner.
 - What a number deals must never change, since a save holds only the number and the moves.
 - The second single's budget is the price of the cheapest climb, plus £20, plus £10 for each week of testing that you didn't use.
@@ -58,7 +59,9 @@ These hold for every input, in calls that don't panic. They're about the code in
 
 **Moves and awards**
 
-- No move changes a published week. Once a formula is filed, none replaces it or adds a week, and once the second single is out, none changes its campaign. This is about the saved game, so it holds whichever tab makes the move.
+- No move, not even starting a puzzle, changes a saved game that differs from the one that the player was shown.
+- Only publishing adds a week, only filing records a formula, and only releasing records a release.
+- Apart from starting a puzzle, no move changes a published week. Once a formula is filed, none replaces it or adds a week, and once the second single is out, none changes its campaign. This is about the saved game, so it holds whichever tab makes the move.
 - Otherwise, the formula that's penciled in can be filed if, and only if, it's still in the notebook. The campaign that's booked can then be released if, and only if, it's within the budget.
 - Moving a fader never takes a week over its budget. The climb's budget is the sum given above, starting from the cheapest climb that was found.
 - The award follows from the positions on the five real charts. Silver takes three promises and gold all five. Platinum also takes the secret, at no more than the price that was found.
@@ -78,7 +81,7 @@ Tests run those last two on all 999 puzzles.
 - That no formula is listed twice, which the notebook's counts depend on.
 - That no climb is cheaper than the one that's found. It's compared with a brute-force search on all 999 puzzles.
 - That the dashed line is just the score that's needed, and the desk's advice and suggestions. The 87% comes from a test that plays every puzzle by the desk's own functions, without the page.
-- That game.stet hands the rules the real number and moves, and makes each move on the newest save. The proofs about the secret and about final moves rely on that. Tests cover a second tab that plays on while a question is open, and a tab that has missed a save.
+- That game.stet hands the rules the real number and moves, and makes each move on the newest save. The proofs about the secret and about final moves rely on that. Tests cover a second tab that plays on while a question is open, and every control in a tab that has missed a save.
 - The page: its tables, counts, sums and drawings are read back and compared with worked answers. Other tests cover reloads, double clicks, an old save, a damaged one, full storage, a phone's width and random clicking.
 
 The secret isn't hidden from someone who reads the code, since it's dealt in the browser. And a browser has no lock on its storage, so if two tabs save within a few milliseconds, one move can be lost.

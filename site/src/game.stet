@@ -1,24 +1,32 @@
 // The game that's being played. It's saved after every change, and is the same in every tab.
 import storage
-import ./rules/campaign { Campaign }
 import ./rules/figures { Amount, Channel }
-import ./rules/formula { Formula }
 import ./rules/guess { Mark }
 import ./rules/plan { Plan }
-import ./rules/progress { Progress }
+import ./rules/progress { Move, Progress }
 import ./rules/puzzle { PuzzleNumber }
 import ./rules/replay { climb_after, trial_after }
 
 live saved = storage.slot("weekly-chart", Progress(1), on.outside_change: @picked_week = none)
+
+// The game as this tab shows it. A view that asks a question before a move keeps this from before
+// it asks, since another tab may play on meanwhile.
+pub live shown = @saved.value
+
+// Returns false if another tab has changed the game. The move is then dropped, and this tab catches
+// up.
+fn play(seen: Progress, move: Move) -> ignorable Bool {
+  @saved.change(it => progress.play(edit it, seen, move))
+}
 
 // The puzzle
 
 pub live number = @saved.value.puzzle
 pub live next_number = PuzzleNumber.of(@number + 1) else 1
 
-pub fn start(chosen: PuzzleNumber) {
-  @saved.set(Progress(chosen))
+pub fn start(chosen: PuzzleNumber) -> ignorable Bool {
   @picked_week = none
+  play(@shown, :start(chosen))
 }
 
 // The first single
@@ -39,17 +47,16 @@ pub live shown_week = @picked_week else max(@trial.spent.size, 1)
 
 pub fn show_week(picked: Int) { @picked_week = picked }
 
-pub fn book(channel: Channel, amount: Amount) { @saved.change(it => it.book(channel, amount)) }
+pub fn book(channel: Channel, amount: Amount) { play(@shown, :book(channel, amount)) }
 
-pub fn use_plan(chosen: Plan) { @saved.change(it => it.use_plan(chosen)) }
+pub fn use_plan(chosen: Plan) { play(@shown, :use_plan(chosen)) }
 
 // A week can't be taken back, so a double click mustn't spend two. The pause also lets the chart
 // finish its countdown.
 pub action publish() {
   skip if running
 
-  (puzzle, next_week, booked) = (@number, @week, @plan)
-  @saved.change(it => it.publish(puzzle, next_week, booked))
+  play(@shown, :publish)
   @picked_week = none
   await sleep(800ms)
 }
@@ -61,18 +68,16 @@ pub live guess = @saved.value.guess
 pub live verdict = @guess.verdict(@trial.notebook)
 pub live objection = if @verdict is :ruled_out(_, found) { found } else { none }
 
-// This is the guess, if it's complete and the notebook hasn't dropped it.
-pub live fileable = if @verdict is :possible(_) { @guess.formula() } else { none }
+// The guess has to be complete, and still in the notebook.
+pub live can_file = @verdict is :possible(_) and @guess.formula() is not none
 
 pub fn support(mark: Mark) -> Int { mark.support(@trial.notebook) }
 
-pub fn pencil_in(mark: Mark) { @saved.change(it => it.pencil_in(mark)) }
+pub fn pencil_in(mark: Mark) { play(@shown, :pencil_in(mark)) }
 
-pub fn erase() { @saved.change(it => it.erase()) }
+pub fn erase() { play(@shown, :erase) }
 
-pub fn file(puzzle: PuzzleNumber, formula: Formula) {
-  @saved.change(it => it.file(puzzle, formula))
-}
+pub fn file(seen: Progress) { play(seen, :file) }
 
 // The second single
 
@@ -84,9 +89,7 @@ pub live outcome = if @released is some(booked) { @climb?.release(booked) } else
 pub live is_within_budget = @climb?.release(@campaign) is not none
 
 pub fn book_campaign(campaign_week: Int, channel: Channel, amount: Amount) {
-  @saved.change(it => it.book_campaign(campaign_week, channel, amount))
+  play(@shown, :book_campaign(campaign_week, channel, amount))
 }
 
-pub fn release(puzzle: PuzzleNumber, booked: Campaign) {
-  @saved.change(it => it.release(puzzle, booked))
-}
+pub fn release(seen: Progress) { play(seen, :release) }

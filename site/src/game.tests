@@ -233,19 +233,19 @@ test "a press changes the game that's on the screen, and never any other" {
   press = Press.all[each(0..Press.all.size)]
   tab = open_tab("/")
   play_up_to(tab, press)
-  shown = save_of(tab) else panic("moves have been made")
+  on_screen = save_of(tab) else panic("moves have been made")
 
   for (ours, theirs) in differences {
-    newest = shown.replace(ours, theirs)
-    expect newest != shown
+    newest = on_screen.replace(ours, theirs)
+    expect newest != on_screen
     tab.store(:local, "weekly-chart", newest, is_heard: false)
     make(tab, press)
     expect save_of(tab) == newest
 
-    tab.store(:local, "weekly-chart", shown)
+    tab.store(:local, "weekly-chart", on_screen)
     tab.reload()
   }
 
   make(tab, press)
-  expect save_of(tab) != shown
+  expect save_of(tab) != on_screen
 }

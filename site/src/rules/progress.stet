@@ -44,57 +44,87 @@ fn Progress.can_afford(self, campaign: Campaign) -> Bool {
   climb_after(@puzzle, @published, @filed) is some(climb) and cost(campaign) <= climb.budget
 }
 
-pub fn Progress.book(edit self, channel: Channel, amount: Amount) {
-  @plan = rebalance(@plan, channel, amount)
+pub type Move =
+  | start(PuzzleNumber)
+  | book(Channel, Amount)
+  | use_plan(Plan)
+  | publish
+  | pencil_in(Mark)
+  | erase
+  | file
+  | book_campaign(week: Int, channel: Channel, amount: Amount)
+  | release
+
+// This is the only way to change a game. `shown` is the game that the player was looking at, which
+// isn't the saved one if another tab has played on. In that case this returns false.
+pub fn play(edit saved: Progress, shown: Progress, move: Move) -> Bool {
+  // A move never lands on a game that the player hasn't seen.
+  spec is_as_shown = old saved == shown
+  claim result == is_as_shown
+  claim if not is_as_shown { identical(saved, old saved) }
+  claim if move is not :start(_) { takes_nothing_back(old saved, saved) }
+  claim if is_as_shown and move is :start(puzzle) { saved == Progress { puzzle } }
+
+  // Each step that can't be taken back is only ever taken by its own move.
+  claim if move is not :start(_) | :publish { saved.published == old saved.published }
+  claim if move is not :start(_) | :file { saved.filed == old saved.filed }
+  claim if move is not :start(_) | :release { saved.released == old saved.released }
+
+  claim if move == :publish {
+    if is_as_shown and shown.published.size < 8 and not shown.has_filed() {
+      saved.published == shown.published + [shown.plan]
+    } else {
+      identical(saved, old saved)
+    }
+  }
+
+  claim if move == :file {
+    if is_as_shown
+        and not shown.has_filed()
+        and climb_after(shown.puzzle, shown.published, shown.guess.formula()) is not none {
+      saved.filed == shown.guess.formula() and saved.has_filed()
+    } else {
+      identical(saved, old saved)
+    }
+  }
+
+  claim if move == :release {
+    if is_as_shown and not shown.has_released() and shown.can_afford(shown.campaign) {
+      saved.released == shown.campaign and saved.has_released()
+    } else {
+      identical(saved, old saved)
+    }
+  }
+
+  if saved != shown { return false }
+  match move {
+    :start(puzzle) => saved = Progress(puzzle)
+    :book(channel, amount) => saved.plan = rebalance(saved.plan, channel, amount)
+    :use_plan(plan) => saved.plan = plan
+    :publish => saved.publish()
+    :pencil_in(mark) => saved.guess.pencil_in(mark)
+    :erase => saved.guess = Guess {}
+    :file => saved.file()
+    :book_campaign(week, channel, amount) => saved.book_campaign(week, channel, amount)
+    :release => saved.release()
+  }
+
+  true
 }
 
-pub fn Progress.use_plan(edit self, plan: Plan) { @plan = plan }
+fn Progress.publish(edit self) {
+  if @published.size < spring_weeks and not @has_filed() { @published.push(@plan) }
+}
 
-pub fn Progress.pencil_in(edit self, mark: Mark) { @guess.pencil_in(mark) }
+fn Progress.file(edit self) {
+  formula = @guess.formula()
+  if not @has_filed() and climb_after(@puzzle, @published, formula) is not none { @filed = formula }
+}
 
-pub fn Progress.erase(edit self) { @guess = Guess {} }
-
-pub fn Progress.book_campaign(edit self, week: Int, channel: Channel, amount: Amount) {
+fn Progress.book_campaign(edit self, week: Int, channel: Channel, amount: Amount) {
   if not @has_released() { @campaign[week - 1].set(channel, amount) }
 }
 
-// The next three moves can't be taken back. Each is told what the player was looking at, and does
-// nothing if another tab has moved the game on from there.
-
-pub fn Progress.publish(edit self, puzzle: PuzzleNumber, week: Int, plan: Plan) {
-  spec is_as_shown = puzzle == old @puzzle and week == old @published.size + 1 and plan == old @plan
-  claim if is_as_shown and week <= 8 and not old @has_filed() {
-    @published == old @published + [plan]
-  } else {
-    identical(self, old self)
-  }
-
-  if puzzle != @puzzle or week != @published.size + 1 or plan != @plan { return }
-  if week <= spring_weeks and not @has_filed() { @published.push(plan) }
-}
-
-pub fn Progress.file(edit self, puzzle: PuzzleNumber, formula: Formula) {
-  spec is_as_shown = puzzle == old @puzzle and formula == old @guess.formula()
-  claim if is_as_shown
-      and not old @has_filed()
-      and climb_after(puzzle, old @published, formula) is not none {
-    @filed == formula and @has_filed()
-  } else {
-    identical(self, old self)
-  }
-
-  if puzzle != @puzzle or formula != @guess.formula() or @has_filed() { return }
-  if climb_after(@puzzle, @published, formula) is not none { @filed = formula }
-}
-
-pub fn Progress.release(edit self, puzzle: PuzzleNumber, campaign: Campaign) {
-  spec is_as_shown = puzzle == old @puzzle and campaign == old @campaign
-  claim if is_as_shown and not old @has_released() and old @can_afford(campaign) {
-    @released == campaign and @has_released()
-  } else {
-    identical(self, old self)
-  }
-
-  if puzzle != @puzzle or campaign != @campaign or @has_released() { return }
-  if @can_afford(campaign) { @released = campaign }
+fn Progress.release(edit self) {
+  if not @has_released() and @can_afford(@campaign) { @released = @campaign }
 }

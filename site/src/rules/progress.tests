@@ -1,15 +1,17 @@
 import ./helpers { guess_of, sample_formula }
 import ./puzzle { deal }
 
+fn make(edit progress: Progress, move: Move) { _ = play(edit progress, copy progress, move) }
+
 fn after_weeks(count: Int) -> Progress {
   var progress = Progress(1)
-  for week in 1..=count { progress.publish(1, week, even_plan) }
+  for _ in 0..count { make(edit progress, :publish) }
   progress
 }
 
 fn pencil_and_file(edit progress: Progress, formula: Formula) {
   progress.guess = guess_of(formula)
-  progress.file(1, formula)
+  make(edit progress, :file)
 }
 
 test "a ninth week isn't saved" { expect after_weeks(9).published.size == 8 }
@@ -17,11 +19,11 @@ test "a ninth week isn't saved" { expect after_weeks(9).published.size == 8 }
 test "once the single is out, no move changes the game" {
   var progress = Progress(1)
   pencil_and_file(edit progress, sample_formula)
-  progress.release(1, no_campaign)
+  make(edit progress, :release)
 
-  progress.publish(1, 1, even_plan)
+  make(edit progress, :publish)
   pencil_and_file(edit progress, deal(1).secret)
-  progress.book_campaign(1, :sales, 3)
+  make(edit progress, :book_campaign(1, :sales, 3))
   expect progress.published.is_empty() and progress.filed == sample_formula
   expect progress.campaign == no_campaign and progress.released == no_campaign
 }

@@ -48,9 +48,9 @@ pub view Masthead() {
 view Chooser(on.close) {
   var chosen: PuzzleNumber? = game.next_number
 
+  // If another tab has played on, this stays open to warn about the game as it now is.
   fn start() {
-    game.start(@chosen else return)
-    on.close()
+    if game.start(@chosen else return) { on.close() }
   }
 
   <dialog.Dialog aria-labelledby="chooser-title" on.close={on.close()}>

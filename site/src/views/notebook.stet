@@ -20,7 +20,7 @@ pub view Notebook() {
     <VerdictNote/>
     <footer>
       <button disabled={game.guess.marks().is_empty()} on.click={game.erase()}>"Erase"</button>
-      <button class="primary big" disabled={game.fileable is none} on.click={file()}>
+      <button class="primary big" disabled={not game.can_file} on.click={file()}>
         "File this formula"
       </button>
     </footer>
@@ -31,8 +31,7 @@ action file() {
   skip if running
 
   // Another tab may play on while the player is being asked.
-  puzzle = game.number
-  formula = game.fileable else return
+  seen = game.shown
   left = game.trial.notebook.candidates.size
   if left > 1 {
     detail = "It's one of {left.with_commas()} that still fit. Filing ends the first single's run, "
@@ -40,7 +39,7 @@ action file() {
     if not await dialog.confirm("Take the gamble?", detail, accept: "File it") { return }
   }
 
-  game.file(puzzle, formula)
+  game.file(seen)
   Window.focus("stage-title")
 }
 

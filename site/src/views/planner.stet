@@ -68,13 +68,13 @@ action release(promises_expected: Int) {
   skip if running
 
   // Another tab may play on while the player is being asked.
-  (number, booked) = (game.number, game.campaign)
+  seen = game.shown
   if promises_expected < autumn_weeks {
     detail = "By your own formula, this plan breaks a promise. A single only comes out once."
     if not await dialog.confirm("Release it anyway?", detail, accept: "Release it") { return }
   }
 
-  game.release(number, booked)
+  game.release(seen)
   Window.focus("stage-title")
 }
 
