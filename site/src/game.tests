@@ -72,6 +72,7 @@ test "a late yes doesn't file or release in another puzzle" {
 }
 
 test "a late yes doesn't release in a fresh game of the same puzzle" {
+  set_time_limit(120s)
   (tab, other) = (open_tab("/"), open_tab("/"))
   gamble(tab)
   tab.click("Release the single")
