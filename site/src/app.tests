@@ -101,6 +101,15 @@ test "a finished game that the first version saved opens on the same result" {
   expect tab.texts(css(".prize dd")) == ["1", "4 of 5", "£260", "£280"]
 }
 
+// In the first version, a frozen tab could release its campaign into the next puzzle's save.
+test "a release that was saved before any filing doesn't skip the climb" {
+  weeks = List.filled(5, `{"plays":0,"sales":3,"concerts":0}`).join(",")
+  tab = open_tab("/")
+  tab.store(:local, "weekly-chart", `{"released":[WEEKS]}`.replace("WEEKS", weeks))
+  gamble(tab)
+  expect tab.is_visible("The climb") and tab.texts(css(".spent")) == ["£0 of £370"]
+}
+
 // The tests that pin the puzzles run as native code, and the page runs as JavaScript.
 test "the browser deals the puzzles that the tests have pinned" {
   tab = open_tab("/")
