@@ -7,7 +7,7 @@ import ./formula { Formula }
 import ./guess { Guess, Mark }
 import ./plan { Plan, even_plan, rebalance }
 import ./puzzle { PuzzleNumber, spring_weeks }
-import ./replay { climb_after }
+import ./replay { climb_after, dropped_stays_dropped }
 
 pub type Progress {
   pub readonly puzzle: PuzzleNumber = 1,
@@ -70,6 +70,9 @@ pub fn play(edit saved: Progress, shown: Progress, move: Move) -> Bool {
   claim if move is not :start(_) | :file { saved.filed == old saved.filed }
   claim if move is not :start(_) | :release { saved.released == old saved.released }
 
+  // Whatever an old save holds, the game doesn't end until the player releases the single.
+  claim if move != :release and not old saved.has_released() { not saved.has_released() }
+
   claim if move == :publish {
     if is_as_shown and shown.published.size < 8 and not shown.has_filed() {
       saved.published == shown.published + [shown.plan]
@@ -113,7 +116,13 @@ pub fn play(edit saved: Progress, shown: Progress, move: Move) -> Bool {
 }
 
 fn Progress.publish(edit self) {
-  if @published.size < spring_weeks and not @has_filed() { @published.push(@plan) }
+  claim @has_filed() == old @has_filed()
+
+  if @published.size >= spring_weeks or @has_filed() { return }
+  @published.push(@plan)
+  proof if @filed is some(formula) {
+    dropped_stays_dropped(@puzzle, old @published, @published, formula)
+  }
 }
 
 fn Progress.file(edit self) {

@@ -1,7 +1,7 @@
 // Works a game out again from its number and its moves. This is the page's only way to a puzzle, as
 // package.stet enforces, and what it hands out before a formula is filed has no secret in it.
 import ./climb { Climb }
-import ./chart { is_in_order }
+import ./chart { is_in_order, one_order_fits }
 import ./figures { Figures }
 import ./formula { Formula }
 import ./notebook { Notebook }
@@ -79,5 +79,28 @@ pub proof fn only_positions_tell(secret: Formula, other: Formula, season: Season
 
   if replay(secret, season, plans) returns real and replay(other, season, plans) returns imagined {
     if real.notebook.candidates.has(other) { notebooks_agree(real, imagined, other) }
+  }
+}
+
+// Another week never brings back a formula that was dropped.
+pub proof fn dropped_stays_dropped(
+  number: PuzzleNumber,
+  plans: [Plan],
+  longer: [Plan],
+  formula: Formula,
+) {
+  require plans.is_prefix_of(longer)
+  claim if trial_after(number, plans) returns earlier
+      and trial_after(number, longer) returns later {
+    if later.notebook.candidates.has(formula) { earlier.notebook.candidates.has(formula) }
+  }
+
+  // The earlier weeks have the same songs in the secret's order, so they have the same charts.
+  if trial_after(number, plans) returns earlier and trial_after(number, longer) returns later {
+    prove every at, chart in earlier.notebook.charts { chart == later.notebook.charts[at] } by {
+      prove earlier.spent[..at + 1] == later.spent[..at + 1]
+      prove is_permutation(chart.entries, earlier.season.entries_after(earlier.spent[..at + 1]))
+      one_order_fits(chart, later.notebook.charts[at], deal(number).secret)
+    }
   }
 }
