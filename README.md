@@ -52,7 +52,7 @@ These hold for every input, in calls that don't panic. They're about the code in
 
 **The notebook and the secret**
 
-- The notebook holds a formula if, and only if, that formula misorders no two songs on a published chart. So it never drops the secret, and if one formula is left, that's the secret.
+- The notebook holds a formula if, and only if, that formula misorders no two songs on a published chart. So it never drops the secret, a dropped formula never comes back, and if one formula is left, that's the secret.
 - For every formula that's dropped, the notebook names two songs, with the week and the positions that they really had, which that formula would put the other way round.
 - A guess, even with blanks, is ruled out if, and only if, every way to finish it has been dropped.
 - If any other formula in the notebook had been the secret, with the same rivals, the page would have been given exactly the same record of the first single's run. There's no climb, and so no price, without a filed formula.
@@ -60,7 +60,7 @@ These hold for every input, in calls that don't panic. They're about the code in
 **Moves and awards**
 
 - No move, not even starting a puzzle, changes a saved game that differs from the one that the player was shown.
-- Only publishing adds a week, only filing records a formula, and only releasing records a release.
+- Only publishing adds a week, only filing records a formula, and only releasing ends the game, even in an old save.
 - Apart from starting a puzzle, no move changes a published week. Once a formula is filed, none replaces it or adds a week, and once the second single is out, none changes its campaign. This is about the saved game, so it holds whichever tab makes the move.
 - Otherwise, the formula that's penciled in can be filed if, and only if, it's still in the notebook. The campaign that's booked can then be released if, and only if, it's within the budget.
 - Moving a fader never takes a week over its budget. The climb's budget is the sum given above, starting from the cheapest climb that was found.

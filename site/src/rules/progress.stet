@@ -68,7 +68,9 @@ pub fn play(edit saved: Progress, shown: Progress, move: Move) -> Bool {
   // Each step that can't be taken back is only ever taken by its own move.
   claim if move is not :start(_) | :publish { saved.published == old saved.published }
   claim if move is not :start(_) | :file { saved.filed == old saved.filed }
-  claim if move is not :start(_) | :release { saved.released == old saved.released }
+  claim if move != :release {
+    saved.released is none or saved.released == old saved.released
+  }
 
   // Whatever an old save holds, the game doesn't end until the player releases the single.
   claim if move != :release and not old saved.has_released() { not saved.has_released() }
@@ -127,7 +129,11 @@ fn Progress.publish(edit self) {
 
 fn Progress.file(edit self) {
   formula = @guess.formula()
-  if not @has_filed() and climb_after(@puzzle, @published, formula) is not none { @filed = formula }
+  if @has_filed() or climb_after(@puzzle, @published, formula) is none { return }
+  @filed = formula
+
+  // An old save may hold a release that didn't count until now.
+  @released = none
 }
 
 fn Progress.book_campaign(edit self, week: Int, channel: Channel, amount: Amount) {
