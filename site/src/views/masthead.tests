@@ -43,6 +43,13 @@ test "a climb gets the warning even if no week was published" {
   expect tab.is_visible("The game that you're playing will be lost.")
 }
 
+test "pencil marks get the warning even if no week was published" {
+  tab = open_tab("/")
+  pencil_in(tab)
+  tab.click("Puzzle 1")
+  expect tab.is_visible("The game that you're playing will be lost.")
+}
+
 test "only a real puzzle number is accepted" {
   tab = open_tab("/")
   tab.click("Puzzle 1")
