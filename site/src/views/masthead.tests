@@ -1,5 +1,9 @@
+import json
 import test_tabs { css, open_tab, role, wait }
 import ../playing { book_sales, gamble, pencil_in, publish }
+import ../rules/guess { Mark }
+import ../rules/plan { Plan }
+import ../rules/progress { Progress, play }
 
 with test_tabs
 
@@ -50,6 +54,25 @@ test "pencil marks get the warning even if no week was published" {
   expect tab.is_visible("The game that you're playing will be lost.")
 }
 
+test "there's a warning if, and only if, starting again would change an unfinished game" (
+  plan: Plan?,
+  mark: Mark?,
+  is_published: Bool,
+) {
+  var saved = Progress(1)
+  if plan is some(booked) { _ = play(edit saved, copy saved, :use_plan(booked)) }
+  if mark is some(made) { _ = play(edit saved, copy saved, :pencil_in(made)) }
+  if is_published { _ = play(edit saved, copy saved, :publish) }
+
+  tab = open_tab("/")
+  tab.store(:local, "weekly-chart", json.encode(saved))
+  tab.click("Puzzle 1")
+  is_warned = tab.is_visible("The game that you're playing will be lost.")
+  tab.type("Puzzle number", "1")
+  tab.click("Start")
+  expect is_warned == (tab.stored(:local, "weekly-chart") != json.encode(saved))
+}
+
 test "only a real puzzle number is accepted" {
   tab = open_tab("/")
   tab.click("Puzzle 1")
@@ -74,6 +97,9 @@ test "the stages advance, and the results lead to the next puzzle" {
   tab.click("Release the single")
   expect tab.texts(current_stage) == ["Results"]
   wait(2s)
+  tab.click("Puzzle 1")
+  expect not tab.is_visible("The game that you're playing will be lost.")
+  tab.click("Cancel")
   tab.click("Play puzzle 2")
   expect tab.texts(current_stage) == ["Crack it"] and tab.is_visible("Puzzle 2")
 }
