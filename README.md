@@ -33,6 +33,7 @@ The brief left the rest open, and these are the choices made here.
 - Until you file a formula, the charts' positions are all that you learn of the secret. Filing shows the price of the cheapest climb, and releasing shows everything.
 - Publishing a week, filing and releasing are final, in every tab, until you start a puzzle afresh.
 - A move counts only in the game that you were looking at. If another tab has changed anything that this one hasn't shown, or while you were being asked about filing or releasing, your press does nothing, and you see the game as it now is.
+- One game is saved at a time. Starting a puzzle replaces it, with a warning if you've made any move and haven't yet released the single.
 - No two songs share a release day, so every tie has a winner.
 - What a number deals must never change, since a save holds only the number and the moves.
 - The second single's budget is the price of the cheapest climb, plus £20, plus £10 for each week of testing that you didn't use.

@@ -23,6 +23,7 @@ fn play(seen: Progress, move: Move) -> ignorable Bool {
 
 pub live number = @saved.value.puzzle
 pub live next_number = PuzzleNumber.of(@number + 1) else 1
+pub live has_begun = @shown != Progress(@number)
 
 pub fn start(chosen: PuzzleNumber) -> ignorable Bool {
   @picked_week = none

@@ -63,7 +63,7 @@ view Chooser(on.close) {
           "From 1 to {last_puzzle}. A friend who picks the same number gets the same chart."
         </small>
       </label>
-      if @stage == :climb or (@stage == :trial and not game.trial.spent.is_empty()) {
+      if game.has_begun and @stage != :results {
         <p class="alert warning">"The game that you're playing will be lost."</p>
       }
       <footer>

@@ -1,9 +1,8 @@
 import json
 import test_tabs { css, open_tab, role, wait }
 import ../playing { book_sales, gamble, pencil_in, publish }
-import ../rules/guess { Mark }
-import ../rules/plan { Plan }
-import ../rules/progress { Progress, play }
+import ../rules/figures { silence }
+import ../rules/progress { Move, Progress, play }
 
 with test_tabs
 
@@ -54,15 +53,12 @@ test "pencil marks get the warning even if no week was published" {
   expect tab.is_visible("The game that you're playing will be lost.")
 }
 
-test "there's a warning if, and only if, starting again would change an unfinished game" (
-  plan: Plan?,
-  mark: Mark?,
-  is_published: Bool,
-) {
+test "there's a warning if, and only if, starting again would change an unfinished game" {
   var saved = Progress(1)
-  if plan is some(booked) { _ = play(edit saved, copy saved, :use_plan(booked)) }
-  if mark is some(made) { _ = play(edit saved, copy saved, :pencil_in(made)) }
-  if is_published { _ = play(edit saved, copy saved, :publish) }
+  moves: List<Move> = [:use_plan(silence), :pencil_in(:linger(:half)), :erase, :publish]
+  for move in moves {
+    if each(false, true) { _ = play(edit saved, copy saved, move) }
+  }
 
   tab = open_tab("/")
   tab.store(:local, "weekly-chart", json.encode(saved))
