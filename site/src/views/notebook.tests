@@ -1,4 +1,4 @@
-import test_tabs { BrowserTab, css, open_tab }
+import test_tabs { BrowserTab, css, open_tab, wait }
 import ../playing { publish, style_of }
 import ../rules/formula { all_weights }
 
@@ -63,4 +63,17 @@ test "pencil marks fill in the formula, and are kept" {
   expect tab.texts(css(".weight")) == ["5", "3", "2"]
   expect tab.is_checked("Cap sales at 6") and tab.is_checked("Plays 5, sales 3, concerts 2")
   expect not tab.is_checked("Cap sales at 4") and not tab.is_checked("Cap plays at 6")
+}
+
+test "a record's count shows for the keyboard, as it does for the mouse" {
+  tab = open_tab("/")
+  for week in 1..=2 { publish(tab, week) }
+  tab.hover("Plays 5, sales 3, concerts 2")
+  wait(1s)
+  expect tab.is_visible("Plays 5, sales 3, concerts 2: 12 left")
+
+  tab.hover("How to play")
+  tab.press_in("Plays 2, sales 7, concerts 1", "right")
+  wait(1s)
+  expect tab.is_visible("Plays 2, sales 6, concerts 2: 24 left")
 }
