@@ -187,6 +187,17 @@ fn fits_the_width(tab: BrowserTab) -> Bool {
     and column.x + column.width <= frame.x + frame.width + 1.0
 }
 
+test "at every stage, each tooltip is on something that the keyboard can reach" {
+  out_of_reach = css(`[data-tip]:not(input, button, a[href], [tabindex="0"])`)
+  tab = open_tab("/")
+  expect tab.count(css("[data-tip]")) > 0 and tab.count(out_of_reach) == 0
+  gamble(tab)
+  expect tab.count(out_of_reach) == 0
+  tab.click("Release the single")
+  tab.click("Release it")
+  expect tab.is_visible("The bargain bin") and tab.count(out_of_reach) == 0
+}
+
 test "a chart can be sorted by a figure, and keeps its positions" {
   tab = open_tab("/")
   publish(tab, 1)
