@@ -32,7 +32,7 @@ fn notebook_contents(tab: BrowserTab) -> List<Text> {
   var contents = tab.texts(css(".notebook"))
   for weights in all_weights() {
     name = "Plays {weights.plays}, sales {weights.sales}, concerts {weights.concerts}"
-    contents.push(tab.attribute(css(".record[data-tip^=\"{name}\"]"), "data-tip") else "")
+    contents.push(tab.attribute(css(".record [data-tip^=\"{name}\"]"), "data-tip") else "")
   }
 
   contents

@@ -33,12 +33,13 @@ view Record(weights: Weights) {
   live left = game.support(:weights(weights))
   live name = "Plays {weights.plays}, sales {weights.sales}, concerts {weights.concerts}"
 
-  <label class="record" class.dropped={@left == 0} data-tip="{@name}: {@left} left">
+  <label class="record" class.dropped={@left == 0}>
     <input
       type="radio"
       name="weights"
       aria-label={@name}
       aria-description="{@left} left"
+      data-tip="{@name}: {@left} left"
       checked={game.guess.weights == weights}
       on.change={game.pencil_in(:weights(weights))}
     />
