@@ -69,7 +69,7 @@ These hold for every input, in calls that don't panic. They're about the code in
 
 ## What's checked in other ways
 
-- **By the compiler.** package.stet lets only rules/replay deal a puzzle, and stops a view from replaying moves or releasing a climb to see what would happen.
+- **By the compiler.** package.stet lets only rules/replay deal a puzzle, and stops a view from trying out moves on a copy of the game, or making up a climb to compare with the real one. game.stet itself could still do so.
 - **On every call.** The second single's budget covers a campaign that keeps all five promises. The search for that campaign tests its own answer, and panics if it has none.
 - **On every deal.** No two songs of a season share a release day. The proofs about positions and the secret rely on that.
 

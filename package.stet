@@ -12,5 +12,10 @@ limits site
   // A view could learn the secret by trying out moves that the player hasn't made.
   only site/src/game, site/src/rules/progress may use site/src/rules/replay.trial_after, site/src/rules/replay.climb_after
   only site/src/game may use site/src/rules/climb.Climb.release
+  only site/src/game may use site/src/rules/progress.stet
+
+  // Nor may it make up a climb for each formula, and see which one equals the real climb.
+  only site/src/rules/replay may use site/src/rules/trial.stet
+  only site/src/rules/trial may use site/src/rules/climb.Climb.new
 
 ui site/
