@@ -59,6 +59,10 @@ pub fn Guess.marks(self) -> List<Mark> {
 
 // This is none while any blank is left.
 pub fn Guess.formula(self) -> Formula? {
+  spec has_blank_cap = any channel: Channel { @caps.get(channel) is none }
+  claim (result is none) == (@weights is none or has_blank_cap or @linger is none)
+  claim if result is some(formula) { @allows(formula) }
+
   caps = PerChannel { plays: try @caps.plays, sales: try @caps.sales, concerts: try @caps.concerts }
   Formula { weights: try @weights, caps, linger: try @linger }
 }
