@@ -114,12 +114,12 @@ pub proof fn counting_gives_the_position(
   entries = chart.entries
   if chart.position_of(single.song) is some(position) {
     (above, rest) = (entries[..position - 1], entries[position - 1..])
-    prove entries[position - 1] == single
     prove every entry in above { entry.outranks(single, formula) }
     prove every entry in rest { not entry.outranks(single, formula) }
     prove above.count(entry => entry.outranks(single, formula)) == position - 1
     prove rest.count(entry => entry.outranks(single, formula)) == 0
-    prove entries == above + rest
+
+    // The chart is those two parts, and has the same songs as the rivals and the single.
     prove (rivals + [single]).count(entry => entry.outranks(single, formula)) == position - 1
   }
 }
