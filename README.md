@@ -15,6 +15,13 @@ There are 999 numbered puzzles, and a number gives everyone the same one. The ga
 
 It's written in Stet, whose pages are experimental. It has been tried only in Chromium.
 
+## Open questions for the owner
+
+1. **Should the climb's price wait for the results?** The brief has the player learn from positions alone, and the gamble's question says that they won't learn if they were right until the second single is out. But filing shows the real lowest price. For a player who follows the desk for eight weeks, 117 of the 187 wrong formulas that are left give a different price, so it can show that a gamble failed. Hiding it means setting the budget from the filed formula, which may then be too small for the real chart.
+2. **Should the notebook start without the 108 formulas that cap nothing?** The help says that something is capped, but the brief lets the notebook drop a formula only for misordering two songs, so they stay. For that same player, 5 puzzles end as a "gamble" in which only the secret caps anything.
+3. **Should each puzzle keep its own save?** Today there's one, and no undo. The chooser warns, but Enter pressed twice on its button gets past that. A save that can't be read opens as a fresh puzzle 1 with no message, though its text is kept under `weekly-chart.unread`.
+4. **Should a dropped press say why?** When another tab has changed the game, the page just catches up.
+
 ## The rules
 
     score = a weight × plays, up to a cap
@@ -64,7 +71,7 @@ These hold for every input, in calls that don't panic. They're about the code in
 - Only publishing adds a week, only filing records a formula, and only releasing ends the game, even in an old save.
 - Apart from starting a puzzle, no move changes a published week. Once a formula is filed, none replaces it or adds a week, and once the second single is out, none changes its campaign. This is about the saved game, so it holds whichever tab makes the move.
 - Otherwise, the formula that's penciled in can be filed if, and only if, it's still in the notebook. The campaign that's booked can then be released if, and only if, it's within the budget.
-- Moving a fader never takes a week over its budget. The climb's budget is the sum given above, starting from the cheapest climb that was found.
+- Moving a fader on the desk never takes the week over its budget. The climb's budget is the sum given above, starting from the cheapest climb that was found.
 - The award follows from the positions on the five real charts. Silver takes three promises and gold all five. Platinum also takes the secret, at no more than the price that was found.
 
 ## What's checked in other ways
@@ -78,12 +85,12 @@ Tests run those last two on all 999 puzzles.
 ## What's only tested
 
 - What each number deals. The first puzzle is written out in a test, and one hash pins all 999. That includes each rival's debut week and figures. The browser's deal is compared on a few.
-- The tables' numbers, such as the caps of 4, 6 and 8 and the weekly £120, which the claims share with the code.
+- The tables' numbers, such as the caps of 4, 6 and 8 and the weekly £120, and the adding up of a campaign's price, which the claims share with the code.
 - That no formula is listed twice, which the notebook's counts depend on.
 - That no climb is cheaper than the one that's found. It's compared with a brute-force search on all 999 puzzles.
 - That the dashed line is just the score that's needed, and the desk's advice and suggestions. The 87% comes from a test that plays every puzzle by the desk's own functions, without the page.
 - That game.stet hands the rules the real number and moves, and makes each move on the newest save. The proofs about the secret and about final moves rely on that. Tests cover a second tab that plays on while a question is open, and every control in a tab that has missed a save.
-- The page: its tables, counts, sums and drawings are read back and compared with worked answers. Other tests cover reloads, double clicks, an old save, a damaged one, full storage, a phone's width and random clicking.
+- The page: its tables, counts, sums and drawings are read back and compared with worked answers. Other tests cover reloads, double clicks, an old save, a damaged one, full storage, a phone's width, the tooltips by keyboard and random clicking.
 
 The secret isn't hidden from someone who reads the code, since it's dealt in the browser. And a browser has no lock on its storage, so if two tabs save within a few milliseconds, one move can be lost.
 
