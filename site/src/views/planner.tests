@@ -125,3 +125,15 @@ test "the forecast charts list every song's figures and score" {
   expect tab.texts(css(".figure.channel-sales")) == ["6", "4", "3", "5", "2", "3", "1"]
   expect tab.texts(css(".run.ours text")) == ["5", "4", "8", "8", "8"]
 }
+
+test "the planner prices a wrong formula's own climb, and the real price waits for the results" {
+  tab = open_tab("/")
+  gamble(tab)
+  expect tab.has_text(css(".terms"), "done for £260") and tab.texts(css(".spent")) == ["£0 of £350"]
+  expect not tab.screen().contains("£280")
+
+  book_sales(tab, [3, 5, 5, 6, 7])
+  tab.click("Release the single")
+  expect tab.texts(css(".reached")) == ["#5", "#4", "#3", "#1", "#2"]
+  expect tab.is_visible("A silver disc") and tab.texts(css(".prize dd")).last() == "£280"
+}
