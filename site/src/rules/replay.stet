@@ -37,6 +37,11 @@ pub fn trial_after(number: PuzzleNumber, plans: [Plan]) -> PublicTrial {
 
 pub fn climb_after(number: PuzzleNumber, plans: [Plan], filed: Formula?) -> Climb? {
   claim if filed is some(formula) {
+    puzzle = deal(number)
+    result == public_climb(puzzle.secret, puzzle.spring, plans, formula, puzzle.autumn)
+  }
+
+  claim if filed is some(formula) {
     (result is not none) == trial_after(number, plans).notebook.candidates.has(formula)
   } else {
     result is none
@@ -51,12 +56,22 @@ pub fn climb_after(number: PuzzleNumber, plans: [Plan], filed: Formula?) -> Clim
 
   formula = try filed
   puzzle = deal(number)
-  replay(puzzle.secret, puzzle.spring, plans).file(formula, puzzle.autumn)
+  public_climb(puzzle.secret, puzzle.spring, plans, formula, puzzle.autumn)
 }
 
 fn public_trial(secret: Formula, season: Season, plans: [Plan]) -> PublicTrial {
   trial = replay(secret, season, plans)
   PublicTrial { season: trial.season, spent: trial.spent, notebook: trial.notebook }
+}
+
+fn public_climb(
+  secret: Formula,
+  spring: Season,
+  plans: [Plan],
+  filed: Formula,
+  autumn: Season,
+) -> Climb? {
+  replay(secret, spring, plans).file(filed, autumn)
 }
 
 fn replay(secret: Formula, season: Season, plans: [Plan]) -> Trial {
@@ -80,6 +95,25 @@ pub proof fn only_positions_tell(secret: Formula, other: Formula, season: Season
   if replay(secret, season, plans) returns real and replay(other, season, plans) returns imagined {
     if real.notebook.candidates.has(other) { notebooks_agree(real, imagined, other) }
   }
+}
+
+// Filing tells the player nothing more. Whatever they file, the planner would have been given
+// exactly the same if any other formula in the notebook had been the secret.
+pub proof fn filing_tells_nothing(
+  secret: Formula,
+  other: Formula,
+  spring: Season,
+  plans: [Plan],
+  filed: Formula,
+  autumn: Season,
+) {
+  claim if public_trial(secret, spring, plans) returns trial
+      and public_climb(secret, spring, plans, filed, autumn) returns shown
+      and public_climb(other, spring, plans, filed, autumn) returns otherwise {
+    if trial.notebook.candidates.has(other) { shown == otherwise }
+  }
+
+  only_positions_tell(secret, other, spring, plans)
 }
 
 // Another week never brings back a formula that was dropped.
