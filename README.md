@@ -17,10 +17,8 @@ It's written in Stet, whose pages are experimental. It has been tried only in Ch
 
 ## Open questions for the owner
 
-1. **Should the climb's price wait for the results?** The brief has the player learn from positions alone, and the gamble's question says that they won't learn if they were right until the second single is out. But filing shows the real lowest price. For a player who follows the desk for eight weeks, 117 of the 187 wrong formulas that are left give a different price, so it can show that a gamble failed. Hiding it means setting the budget from the filed formula, which may then be too small for the real chart.
-2. **Should the notebook start without the 108 formulas that cap nothing?** The help says that something is capped, but the brief lets the notebook drop a formula only for misordering two songs, so they stay. For that same player, 5 puzzles end as a "gamble" in which only the secret caps anything.
-3. **Should each puzzle keep its own save?** Today there's one, and no undo. The chooser warns, but Enter pressed twice on its button gets past that. A save that can't be read opens as a fresh puzzle 1 with no message, though its text is kept under `weekly-chart.unread`.
-4. **Should a dropped press say why?** When another tab has changed the game, the page just catches up.
+1. **Should each puzzle keep its own save?** Today there's one, and no undo. The chooser warns, but Enter pressed twice on its button gets past that. A save that can't be read opens as a fresh puzzle 1 with no message, though its text is kept under `weekly-chart.unread`.
+2. **Should a dropped press say why?** When another tab has changed the game, the page just catches up.
 
 ## The rules
 
@@ -37,13 +35,14 @@ The brief left the rest open, and these are the choices made here.
 - The weights are at least 1 and add up to 10, so that no formula is a multiple of another. Each cap is 4, 6, 8 or none.
 - The secret always caps something. The notebook still keeps the formulas that cap nothing until a chart rules them out, since that's its only ground for dropping one.
 - You see every song's figures and position, including what the rivals have booked for next week.
-- Until you file a formula, the charts' positions are all that you learn of the secret. Filing shows the price of the cheapest climb, and releasing shows everything.
+- Until you release the second single, the first single's chart positions are all that you learn of the secret. Releasing shows everything, including the real lowest price.
 - Publishing a week, filing and releasing are final, in every tab, until you start a puzzle afresh.
 - A move counts only in the game that you were looking at. If another tab has changed anything that this one hasn't shown, or while you were being asked about filing or releasing, your press does nothing, and you see the game as it now is.
 - One game is saved at a time. Starting a puzzle replaces it, with a warning if you've made any move and haven't yet released the single.
 - No two songs share a release day, so every tie has a winner.
 - What a number deals must never change, since a save holds only the number and the moves.
-- The second single's budget is the price of the cheapest climb, plus £20, plus £10 for each week of testing that you didn't use.
+- The second single's budget is the price of the cheapest climb by the formula that you filed, plus £20, plus £10 for each week of testing that you didn't use. If that formula is wrong, the budget may be too small for the real chart.
+- A finished game stays finished, with the same award. Earlier versions set the budget from the real lowest price, so a release that they saved counts just if it was within that budget. A climb that they left unreleased keeps its bookings, and gets today's budget.
 - A puzzle isn't sure to come down to one formula in eight weeks, and then you file your best guess.
 - The desk offers to find a better plan only when several formulas are left and all agree about yours. If you never move a fader, and take that offer whenever it's made, 868 of the 999 puzzles (87%) come down to one formula.
 
@@ -63,31 +62,32 @@ These hold for every input, in calls that don't panic. They're about the code in
 - The notebook holds a formula if, and only if, that formula misorders no two songs on a published chart. So it never drops the secret, a dropped formula never comes back, and if one formula is left, that's the secret.
 - For every formula that's dropped, the notebook names two songs, with the week and the positions that they really had, which that formula would put the other way round.
 - A guess, even with blanks, is ruled out if, and only if, every way to finish it has been dropped.
-- If any other formula in the notebook had been the secret, with the same rivals, the page would have been given exactly the same record of the first single's run. There's no climb, and so no price, without a filed formula.
+- If any other formula in the notebook had been the secret, with the same rivals, the page would have been given exactly the same record of the first single's run. Whatever you then file, the planner would have been given exactly the same too, price and budget included. There's no climb without a filed formula, and no results without a release.
 
 **Moves and awards**
 
 - No move, not even starting a puzzle, changes a saved game that differs from the one that the player was shown.
 - Only publishing adds a week, only filing records a formula, and only releasing ends the game, even in an old save.
-- Apart from starting a puzzle, no move changes a published week. Once a formula is filed, none replaces it or adds a week, and once the second single is out, none changes its campaign. This is about the saved game, so it holds whichever tab makes the move.
+- Apart from starting a puzzle, no move changes a published week. Once a formula is filed, none replaces it or adds a week, and once the second single is out, none changes its campaign or its results. This is about the saved game, so it holds whichever tab makes the move.
 - Otherwise, the formula that's penciled in can be filed if, and only if, it's still in the notebook. The campaign that's booked can then be released if, and only if, it's within the budget.
-- Moving a fader on the desk never takes the week over its budget. The climb's budget is the sum given above, starting from the cheapest climb that was found.
-- The award follows from the positions on the five real charts. Silver takes three promises and gold all five. Platinum also takes the secret, at no more than the price that was found.
+- Moving a fader on the desk never takes the week over its budget. The climb's budget is the sum given above, starting from the cheapest climb that was found for the filed formula.
+- A release that an earlier version saved gives results if, and only if, it was within that version's budget.
+- The award follows from the positions on the five real charts. Silver takes three promises and gold all five. Platinum also takes the secret, at no more than the price that was found for it.
 
 ## What's checked in other ways
 
-- **By the compiler.** package.stet lets only rules/replay deal a puzzle, and stops a view from trying out moves on a copy of the game, or making up a climb to compare with the real one. game.stet itself could still do so.
-- **On every call.** The second single's budget covers a campaign that keeps all five promises. The search for that campaign tests its own answer, and panics if it has none.
+- **By the compiler.** package.stet lets only rules/replay deal a puzzle, lets only rules/progress ask for the results, and stops a view from trying out moves on a copy of the game. game.stet itself could still try them out.
+- **On every call.** The second single's budget covers a campaign that keeps all five promises by the filed formula, and so on the real chart if you filed the secret. The search for that campaign tests its own answer, and panics if it has none.
 - **On every deal.** No two songs of a season share a release day. The proofs about positions and the secret rely on that.
 
-Tests run those last two on all 999 puzzles.
+Tests run those last two on all 999 puzzles, and the search on a sample of wrong formulas too.
 
 ## What's only tested
 
 - What each number deals. The first puzzle is written out in a test, and one hash pins all 999. That includes each rival's debut week and figures. The browser's deal is compared on a few.
 - The tables' numbers, such as the caps of 4, 6 and 8 and the weekly £120, and the adding up of a campaign's price, which the claims share with the code.
 - That no formula is listed twice, which the notebook's counts depend on.
-- That no climb is cheaper than the one that's found. It's compared with a brute-force search on all 999 puzzles.
+- That no climb is cheaper than the one that's found. It's compared with a brute-force search for all 999 secrets, and for a sample of other formulas.
 - That the dashed line is just the score that's needed, and the desk's advice and suggestions. The 87% comes from a test that plays every puzzle by the desk's own functions, without the page.
 - That game.stet hands the rules the real number and moves, and makes each move on the newest save. The proofs about the secret and about final moves rely on that. Tests cover a second tab that plays on while a question is open, and every control in a tab that has missed a save.
 - The page: its tables, counts, sums and drawings are read back and compared with worked answers. Other tests cover reloads, double clicks, an old save, a damaged one, full storage, a phone's width, the tooltips by keyboard and random clicking.

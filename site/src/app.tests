@@ -81,14 +81,20 @@ test "a game survives a reload, and a second tab follows it" {
   expect other.texts(css(".title")) == tab.texts(css(".title"))
 }
 
-test "a finished game that the first version saved opens on the same result" {
-  formula = `{"weights":{"plays":2,"sales":6,"concerts":2},`
-    + `"caps":{"plays":"uncapped","sales":"uncapped","concerts":"four"},"linger":"quarter"}`
+// Two formulas that fit one even week of puzzle 1. Their own budgets are £350 and £580, and earlier
+// versions gave both £370.
+const cheap_formula = `{"weights":{"plays":2,"sales":6,"concerts":2},`
+  + `"caps":{"plays":"uncapped","sales":"uncapped","concerts":"four"},"linger":"quarter"}`
+
+const dear_formula = `{"weights":{"plays":4,"sales":4,"concerts":2},`
+  + `"caps":{"plays":"eight","sales":"six","concerts":"uncapped"},"linger":"three_quarters"}`
+
+// Opens such a game, as those versions saved it.
+fn open_old_save(formula: Str, sales: [Int], is_released: Bool = false) -> BrowserTab {
   plan = `{"plays":4,"sales":4,"concerts":4}`
-  weeks =
-    [3, 5, 5, 6, 7].map(sales => `{"plays":0,"sales":` + "{sales}" + `,"concerts":0}`).join(",")
+  weeks = sales.map(amount => `{"plays":0,"sales":` + "{amount}" + `,"concerts":0}`).join(",")
   save = `{"puzzle":1,"published":[PLAN],"plan":PLAN,"guess":FORMULA,"filed":FORMULA,`
-    + `"campaign":[WEEKS],"released":[WEEKS]}`
+    + if is_released { `"campaign":[WEEKS],"released":[WEEKS]}` } else { `"campaign":[WEEKS]}` }
 
   tab = open_tab("/")
   tab.store(
@@ -97,8 +103,43 @@ test "a finished game that the first version saved opens on the same result" {
     save.replace("PLAN", plan).replace("FORMULA", formula).replace("WEEKS", weeks),
   )
   tab.reload()
+  tab
+}
+
+test "a finished game that the first version saved opens on the same result" {
+  tab = open_old_save(cheap_formula, [3, 5, 5, 6, 7], is_released: true)
   expect tab.is_visible("A silver disc")
   expect tab.texts(css(".prize dd")) == ["1", "4 of 5", "£260", "£280"]
+}
+
+test "a single that was out stays out, though it cost more than its budget now is" {
+  tab = open_old_save(cheap_formula, [5, 6, 6, 8, 12], is_released: true)
+  expect tab.is_visible("A silver disc")
+  expect tab.texts(css(".prize dd")) == ["1", "4 of 5", "£370", "£280"]
+}
+
+test "a climb that was being planned keeps its bookings, and gets its own formula's budget" {
+  tab = open_old_save(cheap_formula, [5, 6, 6, 8, 12])
+  expect List.filled_by(5, at => tab.value("Shop sales in week {at + 1}"))
+    == ["5", "6", "6", "8", "12"]
+  expect tab.is_visible("£370 of £350") and tab.is_visible("£20 over")
+  for sales in ["12", "11"] {
+    tab.type("Shop sales in week 5", sales)
+    expect tab.is_disabled("Release the single")
+  }
+
+  tab.type("Shop sales in week 5", "10")
+  tab.click("Release the single")
+  expect tab.texts(css(".prize dd")) == ["1", "4 of 5", "£350", "£280"]
+}
+
+// In the first version, a frozen tab could release a campaign that was over the budget.
+test "a release that didn't count doesn't end the game, now that the budget is larger" {
+  tab = open_old_save(dear_formula, [6, 6, 6, 8, 12], is_released: true)
+  expect tab.is_visible("The climb") and tab.texts(css(".spent")) == ["£380 of £580"]
+  tab.click("Release the single")
+  tab.click("Release it")
+  expect tab.texts(css(".prize dd")) == ["1", "4 of 5", "£380", "£280"]
 }
 
 // In the first version, a frozen tab could release its campaign into the next puzzle's save.
@@ -107,7 +148,7 @@ test "a release that was saved before any filing doesn't skip the climb" {
   tab = open_tab("/")
   tab.store(:local, "weekly-chart", `{"released":[WEEKS]}`.replace("WEEKS", weeks))
   gamble(tab)
-  expect tab.is_visible("The climb") and tab.texts(css(".spent")) == ["£0 of £370"]
+  expect tab.is_visible("The climb") and tab.texts(css(".spent")) == ["£0 of £350"]
 }
 
 // The tests that pin the puzzles run as native code, and the page runs as JavaScript.
@@ -174,7 +215,7 @@ test "every stage fits a phone, with no column of a chart cut off" {
   tab.resize(360, 740)
   expect fits_the_width(tab)
   gamble(tab)
-  expect fits_the_width(tab) and tab.texts(css(".running-total")) == ["£0 of £370"]
+  expect fits_the_width(tab) and tab.texts(css(".running-total")) == ["£0 of £350"]
   tab.click("Release the single")
   tab.click("Release it")
   wait(3s)

@@ -83,11 +83,9 @@ pub fn file(seen: Progress) { play(seen, :file) }
 // The second single
 
 live filed = @saved.value.filed
-live released = @saved.value.released
 pub live campaign = @saved.value.campaign
 pub live climb = climb_after(@number, @published, @filed)
-pub live outcome = if @released is some(booked) { @climb?.release(booked) } else { none }
-pub live is_within_budget = @climb?.release(@campaign) is not none
+pub live outcome = @shown.outcome()
 
 pub fn book_campaign(campaign_week: Int, channel: Channel, amount: Amount) {
   play(@shown, :book_campaign(campaign_week, channel, amount))

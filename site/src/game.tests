@@ -48,7 +48,7 @@ test "a late yes doesn't release a campaign that it wasn't asked about" {
   tab.click("Release the single")
   book_sales(other, [3])
   tab.click("Release it")
-  expect tab.texts(css(".spent")) == ["£30 of £370"]
+  expect tab.texts(css(".spent")) == ["£30 of £350"]
 }
 
 test "a late yes doesn't file or release in another puzzle" {

@@ -1,7 +1,7 @@
 import ./campaign { cost }
 import ./formula { Score }
 import ./helpers { did }
-import ./puzzle { deal, last_puzzle }
+import ./puzzle { PuzzleNumber, deal, last_puzzle }
 
 test "every puzzle has a campaign that keeps all five promises" {
   set_time_limit(120s)
@@ -55,5 +55,23 @@ test "no campaign is cheaper than the one that's found" {
     puzzle = deal(number)
     found = cheapest_campaign(puzzle.autumn, puzzle.secret)
     expect cost(found) == least_cost_by_brute_force(puzzle.autumn, puzzle.secret)
+  }
+}
+
+// Any formula can be filed in week 1, and it then sets the budget.
+test "nor is one cheaper by a formula that isn't the secret" (
+  number: PuzzleNumber,
+  filed: Formula,
+) {
+  season = deal(number).autumn
+  expect cost(cheapest_campaign(season, filed)) == least_cost_by_brute_force(season, filed)
+}
+
+// So a single that books the most of everything outscores it each week, whatever was filed.
+test "in every week of every climb, each rival has a figure that's below the lowest cap" {
+  for number in 1..=last_puzzle {
+    for rival in deal(number).autumn.rivals {
+      expect rival.figures.all(week => min(week.plays, min(week.sales, week.concerts)) < 4)
+    }
   }
 }

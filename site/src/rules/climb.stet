@@ -10,32 +10,30 @@ import ./season { Season }
 // the first single didn't need.
 pub const cushion = 2
 
+// All that the planner knows. It's worked out from the filed formula, and has no secret in it.
 pub type Climb {
-  secret: Formula,
   cheapest: Campaign,
   pub readonly season: Season,
   pub readonly filed: Formula,
   pub readonly weeks_saved: Size,
   pub readonly budget: Int,
 }
-  // Every promise can be kept within the budget.
-  claim cost(@cheapest) <= @budget and promises_kept(@season, @cheapest, @secret) == autumn_weeks
+  // By the player's formula, every promise can be kept within the budget.
+  claim cost(@cheapest) <= @budget and promises_kept(@season, @cheapest, @filed) == autumn_weeks
 
-pub fn Climb.new(secret: Formula, season: Season, filed: Formula, weeks_saved: Size) -> Climb {
-  claim result.secret == secret and result.filed == filed and result.season == season
-  claim result.weeks_saved == weeks_saved and result.budget == result.least_cost() + 2 + weeks_saved
+pub fn Climb.new(season: Season, filed: Formula, weeks_saved: Size) -> Climb {
+  claim result.filed == filed and result.season == season and result.weeks_saved == weeks_saved
+  claim result.least_cost() == cost(cheapest_campaign(season, filed))
+  claim result.budget == result.least_cost() + 2 + weeks_saved
 
-  cheapest = cheapest_campaign(season, secret)
+  cheapest = cheapest_campaign(season, filed)
   budget = cost(cheapest) + cushion + weeks_saved
-  Climb { secret, cheapest, season, filed, weeks_saved, budget }
+  Climb { cheapest, season, filed, weeks_saved, budget }
 }
-
-// Other modules' claims can ask this, though their code can't.
-pub spec fn Climb.is_judged_by(self, formula: Formula) -> Bool { @secret == formula }
 
 pub fn Climb.least_cost(self) -> Int { cost(@cheapest) }
 
-// Everything is revealed once the second single has run.
+// Everything is revealed once the second single has run. `cheapest` is by the secret.
 pub data Outcome {
   secret: Formula,
   filed: Formula,
@@ -44,15 +42,13 @@ pub data Outcome {
   cheapest: Campaign,
 }
 
-pub fn Climb.release(self, campaign: Campaign) -> Outcome? {
-  claim (result is none) == (cost(campaign) > @budget)
-  claim if result is some(outcome) { outcome.secret == @secret and outcome.campaign == campaign }
-  claim if result is some(outcome) {
-    outcome.filed == @filed and outcome.season == @season and outcome.cheapest == @cheapest
-  }
+pub fn Climb.outcome(self, campaign: Campaign, secret: Formula) -> Outcome {
+  claim result.secret == secret and result.campaign == campaign
+  claim result.filed == @filed and result.season == @season
+  claim result.cheapest == cheapest_campaign(@season, secret)
 
-  if cost(campaign) > @budget { return none }
-  Outcome { secret: @secret, filed: @filed, season: @season, campaign, cheapest: @cheapest }
+  cheapest = cheapest_campaign(@season, secret)
+  Outcome { secret, filed: @filed, season: @season, campaign, cheapest }
 }
 
 pub fn Outcome.is_cracked(self) -> Bool { @filed == @secret }

@@ -2,10 +2,10 @@ import ./campaign { no_campaign }
 import ./helpers { did, sample_formula }
 import ./puzzle { deal }
 
-// The first puzzle's cheapest campaign costs 28 bookings, so the budget here is 30.
-fn award(filed: Formula?, campaign: Campaign) -> Award? {
+// The first puzzle's cheapest campaign costs 28 bookings.
+fn award(filed: Formula?, campaign: Campaign) -> Award {
   puzzle = deal(1)
-  Climb(puzzle.secret, puzzle.autumn, filed else puzzle.secret, 0).release(campaign)?.award()
+  Climb(puzzle.autumn, filed else puzzle.secret, 0).outcome(campaign, puzzle.secret).award()
 }
 
 fn ending_with(plays: Int) -> Campaign {
@@ -24,9 +24,4 @@ test "silver needs three promises" {
   expect award(none, [first, second, third, rest, rest]) == :silver
   expect award(none, [first, second, rest, rest, rest]) == :bargain_bin
   expect award(none, no_campaign) == :bargain_bin
-}
-
-test "the whole budget can be spent, and no more" {
-  expect award(none, ending_with(5)) == :gold
-  expect award(none, ending_with(6)) is none
 }

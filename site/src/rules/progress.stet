@@ -2,12 +2,13 @@
 // are worked out again from these, so nothing that's saved can contradict the rules.
 import json { Json }
 import ./campaign { Campaign, cost, no_campaign }
+import ./climb { Outcome, cushion }
 import ./figures { Amount, Channel }
 import ./formula { Formula }
 import ./guess { Guess, Mark }
 import ./plan { Plan, even_plan, rebalance }
 import ./puzzle { PuzzleNumber, spring_weeks }
-import ./replay { climb_after, dropped_stays_dropped }
+import ./replay { climb_after, dropped_stays_dropped, outcome_after }
 
 pub type Progress {
   pub readonly puzzle: PuzzleNumber = 1,
@@ -17,6 +18,8 @@ pub type Progress {
   pub readonly filed: Formula? = none,
   pub readonly campaign: Campaign = no_campaign,
   pub readonly released: Campaign? = none,
+  // Releasing sets this. Earlier versions didn't, so it's false in the games that they finished.
+  pub readonly is_release_final: Bool = false,
 }
   claim every method { takes_nothing_back(old self, self) }
 
@@ -29,7 +32,9 @@ spec fn takes_nothing_back(was: Progress, now: Progress) -> Bool {
     and was.published.is_prefix_of(now.published)
     and (if was.has_filed() { now.published == was.published and now.filed == was.filed })
     and (if was.has_released() {
-      now.released == was.released and now.campaign == was.campaign
+      now.released == was.released
+        and now.campaign == was.campaign
+        and now.outcome() == was.outcome()
     })
 }
 
@@ -38,7 +43,26 @@ pub fn Progress.new(puzzle: PuzzleNumber) -> Progress { Progress { puzzle } }
 // A saved formula or campaign that the rules refuse doesn't count, so the player can try again.
 fn Progress.has_filed(self) -> Bool { climb_after(@puzzle, @published, @filed) is not none }
 
-fn Progress.has_released(self) -> Bool { @released is some(booked) and @can_afford(booked) }
+fn Progress.has_released(self) -> Bool { @outcome() is not none }
+
+// The results, once the single is out.
+pub fn Progress.outcome(self) -> Outcome? {
+  claim if @released is some(booked) and climb_after(@puzzle, @published, @filed) is some(climb) {
+    real = outcome_after(@puzzle, climb, booked)
+    old_budget = cost(real.cheapest) + 2 + max(8 - @published.size, 0)
+    if @is_release_final or cost(booked) <= old_budget { result == real } else { result is none }
+  } else {
+    result is none
+  }
+
+  booked = try @released
+  climb = try climb_after(@puzzle, @published, @filed)
+  outcome = outcome_after(@puzzle, climb, booked)
+
+  // An earlier version's release counts just if it did then, when the real price set the budget.
+  old_budget = cost(outcome.cheapest) + cushion + climb.weeks_saved
+  if @is_release_final or cost(booked) <= old_budget { outcome } else { none }
+}
 
 fn Progress.can_afford(self, campaign: Campaign) -> Bool {
   climb_after(@puzzle, @published, @filed) is some(climb) and cost(campaign) <= climb.budget
@@ -95,7 +119,8 @@ pub fn play(edit saved: Progress, shown: Progress, move: Move) -> Bool {
 
   claim if move == :release {
     if is_as_shown and not shown.has_released() and shown.can_afford(shown.campaign) {
-      saved.released == shown.campaign and saved.has_released()
+      saved.released == shown.campaign
+        and (if saved.outcome() returns outcome { outcome?.campaign == shown.campaign })
     } else {
       identical(saved, old saved)
     }
@@ -141,5 +166,7 @@ fn Progress.book_campaign(edit self, week: Int, channel: Channel, amount: Amount
 }
 
 fn Progress.release(edit self) {
-  if not @has_released() and @can_afford(@campaign) { @released = @campaign }
+  if @has_released() or not @can_afford(@campaign) { return }
+  @released = @campaign
+  @is_release_final = true
 }

@@ -1,4 +1,4 @@
-import ./helpers { guess_of, sample_formula }
+import ./helpers { did, guess_of, sample_formula }
 import ./puzzle { deal }
 
 fn make(edit progress: Progress, move: Move) { _ = play(edit progress, copy progress, move) }
@@ -26,6 +26,19 @@ test "once the single is out, no move changes the game" {
   make(edit progress, :book_campaign(1, :sales, 3))
   expect progress.published.is_empty() and progress.filed == sample_formula
   expect progress.campaign == no_campaign and progress.released == no_campaign
+}
+
+test "the whole budget can be spent, and no more" {
+  var progress = after_weeks(8)
+  pencil_and_file(edit progress, deal(1).secret)
+
+  // That's 31 bookings, and the budget is 30.
+  progress.campaign = [did(0, 3, 0), did(0, 5, 0), did(0, 5, 0), did(0, 6, 0), did(6, 6, 0)]
+  make(edit progress, :release)
+  expect progress.outcome() is none
+  make(edit progress, :book_campaign(5, :plays, 5))
+  make(edit progress, :release)
+  expect progress.outcome()?.award() == :gold
 }
 
 // A frozen tab could once publish a chart that dropped the filed formula, so such saves may exist.

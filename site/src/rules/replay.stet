@@ -1,6 +1,8 @@
 // Works a game out again from its number and its moves. This is the page's only way to a puzzle, as
-// package.stet enforces, and what it hands out before a formula is filed has no secret in it.
-import ./climb { Climb }
+// package.stet enforces, and what it hands out before the release has no secret in it.
+import ./campaign { Campaign, cost, promises_kept }
+import ./cheapest { cheapest_campaign }
+import ./climb { Climb, Outcome }
 import ./chart { is_in_order, one_order_fits }
 import ./figures { Figures }
 import ./formula { Formula }
@@ -48,15 +50,32 @@ pub fn climb_after(number: PuzzleNumber, plans: [Plan], filed: Formula?) -> Clim
   }
 
   claim if result is some(climb) {
-    climb.is_judged_by(deal(number).secret)
-      and climb.season == deal(number).autumn
+    climb.season == deal(number).autumn
       and filed == climb.filed
       and climb.weeks_saved == max(8 - plans.size, 0)
+  }
+
+  // A player who files the secret can afford to keep every promise on the real chart.
+  claim if result is some(climb) and filed == deal(number).secret {
+    any campaign: Campaign {
+      cost(campaign) <= climb.budget
+        and promises_kept(deal(number).autumn, campaign, deal(number).secret) == 5
+    }
   }
 
   formula = try filed
   puzzle = deal(number)
   public_climb(puzzle.secret, puzzle.spring, plans, formula, puzzle.autumn)
+}
+
+// This gives the secret away, so it's only for a single that's out.
+pub fn outcome_after(number: PuzzleNumber, climb: Climb, campaign: Campaign) -> Outcome {
+  // The second single meets the same secret as the first, whatever was filed.
+  claim result.secret == deal(number).secret and result.campaign == campaign
+  claim result.filed == climb.filed and result.season == climb.season
+  claim result.cheapest == cheapest_campaign(climb.season, deal(number).secret)
+
+  climb.outcome(campaign, deal(number).secret)
 }
 
 fn public_trial(secret: Formula, season: Season, plans: [Plan]) -> PublicTrial {

@@ -74,15 +74,12 @@ pub fn Trial.publish(edit self, plan: Plan) {
 pub fn Trial.file(self, formula: Formula, autumn: Season) -> Climb? {
   claim (result is not none) == @notebook.candidates.has(formula)
   claim if result is some(climb) { climb.filed == formula }
-
-  // The second single meets the same secret as the first, whatever was filed.
-  claim if result is some(climb) { climb.is_judged_by(@secret) }
   claim if result is some(climb) {
     climb.season == autumn and climb.weeks_saved == 8 - @spent.size
   }
 
   if not @notebook.candidates.has(formula) { return none }
-  Climb(@secret, autumn, formula, @weeks_left())
+  Climb(autumn, formula, @weeks_left())
 }
 
 // Once one formula is left, it's the secret.

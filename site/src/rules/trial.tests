@@ -1,4 +1,4 @@
-import ./campaign { Campaign }
+import ./campaign { Campaign, cost }
 import ./figures { silence }
 import ./helpers { did, sample_formula }
 import ./plan { even_plan }
@@ -36,15 +36,18 @@ test "filing early adds to the budget, and a dropped formula can't be filed" {
   expect trial.file(sample_formula, puzzle.autumn) is none
 }
 
-test "a wrong formula's climb is priced and judged by the secret" {
+test "a wrong formula's climb is priced by that formula, and judged by the secret" {
   puzzle = deal(1)
   trial = Trial(puzzle.secret, puzzle.spring)
-  climb = trial.file(sample_formula, puzzle.autumn) else panic("nothing has been dropped yet")
-  expect climb.least_cost() == 28
+  var filed = copy puzzle.secret
+  filed.caps.sales = :uncapped
+  climb = trial.file(filed, puzzle.autumn) else panic("nothing has been dropped yet")
+  expect climb.least_cost() == 26
 
   campaign: Campaign = [did(0, 3, 0), did(0, 5, 0), did(0, 5, 0), did(0, 6, 0), did(0, 7, 0)]
-  outcome = climb.release(campaign) else panic("it's within the budget")
+  outcome = climb.outcome(campaign, puzzle.secret)
   expect outcome.secret == puzzle.secret and outcome.award() == :silver
+  expect cost(outcome.cheapest) == 28
   expect outcome.charts().filter_map(chart => chart.position_of(puzzle.autumn.single))
     == [5, 4, 3, 1, 2]
 }

@@ -35,7 +35,8 @@ action file() {
   left = game.trial.notebook.candidates.size
   if left > 1 {
     detail = "It's one of {left.with_commas()} that still fit. Filing ends the first single's run, "
-      + "and you won't learn if you were right until the second is out."
+      + "and you won't learn if you were right until the second is out. The budget will come from "
+      + "your formula, so a wrong one may leave you short."
     if not await dialog.confirm("Take the gamble?", detail, accept: "File it") { return }
   }
 

@@ -44,6 +44,7 @@ pub view Planner(climb: Climb) {
 
 view Briefing(climb: Climb) {
   live kept = promises_kept(climb.season, game.campaign, climb.filed)
+  live is_over_budget = cost(game.campaign) > climb.budget
 
   <section class="panel briefing dark" aria-labelledby="stage-title">
     <header><h2 id="stage-title" tabindex="-1">"The climb"</h2></header>
@@ -58,7 +59,7 @@ view Briefing(climb: Climb) {
     </div>
     <Budget climb={climb}/>
     <p class="forecast" role="status">"You expect to keep {@kept} of {autumn_weeks} promises."</p>
-    <button class="primary big" disabled={not game.is_within_budget} on.click={release(@kept)}>
+    <button class="primary big" disabled={@is_over_budget} on.click={release(@kept)}>
       "Release the single"
     </button>
   </section>
@@ -88,9 +89,9 @@ view Budget(climb: Climb) {
     </p>
     <div class="meter" style.--filled="{min(@spent * 100 / climb.budget, 100)}%"></div>
     <small class="terms">
-      "On the real chart it can be done for {pounds(climb.least_cost())}, which is the price of "
-      "platinum. You have {pounds(cushion)} on top, and {pounds(climb.weeks_saved)} for the weeks "
-      "that you saved."
+      "By your formula it can be done for {pounds(climb.least_cost())}. You have {pounds(cushion)} "
+      "on top, and {pounds(climb.weeks_saved)} for the weeks that you saved. Platinum takes the "
+      "exact formula and the lowest price."
     </small>
   </div>
 }

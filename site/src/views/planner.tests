@@ -1,4 +1,4 @@
-import test_tabs { css, open_tab, role }
+import test_tabs { BrowserTab, css, open_tab, role }
 import ../playing { book, book_sales, crack, gamble, pencil_in, publish, style_of }
 
 with test_tabs
@@ -22,6 +22,7 @@ test "a gamble is asked about first, and can be called off" {
   pencil_in(tab)
   tab.click("File this formula")
   expect tab.has_text(css("dialog"), "It's one of 1,368 that still fit.")
+  expect tab.has_text(css("dialog"), "The budget will come from your formula")
   tab.press("escape")
   expect tab.is_visible("Week 2 of 8")
 
@@ -136,4 +137,58 @@ test "the planner prices a wrong formula's own climb, and the real price waits f
   tab.click("Release the single")
   expect tab.texts(css(".reached")) == ["#5", "#4", "#3", "#1", "#2"]
   expect tab.is_visible("A silver disc") and tab.texts(css(".prize dd")).last() == "£280"
+}
+
+// Publishes one even week, and files this formula.
+fn gamble_on(tab: BrowserTab, weights: Str, caps: [Str], linger: Str) {
+  publish(tab, 1)
+  tab.click(weights)
+  for cap in caps { tab.click(cap) }
+  tab.click("Keep {linger} of last week")
+  tab.click("File this formula")
+  tab.click("File it")
+}
+
+test "a right gamble is priced in the same words as a wrong one, and can go platinum" {
+  (tab, wrong) = (open_tab("/"), open_tab("/", browser: "another"))
+  gamble(wrong)
+  publish(tab, 1)
+  pencil_in(tab)
+  tab.click("File this formula")
+  tab.click("File it")
+  expect tab.has_text(css(".terms"), "By your formula it can be done for £280.")
+  expect tab.texts(css(".spent")) == ["£0 of £370"]
+  expect tab.texts(css(".terms"))[0].replace("£280", "£260") == wrong.texts(css(".terms"))[0]
+
+  book_sales(tab, [3, 5, 5, 6, 6])
+  tab.type("Radio plays in week 5", "3")
+  tab.click("Release the single")
+  expect tab.is_visible("Platinum!")
+}
+
+test "a formula that needs more than the real chart gets more, and all of it can be spent" {
+  tab = open_tab("/")
+  caps = ["Cap plays at 8", "Cap sales at 6", "Count all concerts"]
+  gamble_on(tab, "Plays 4, sales 4, concerts 2", caps, "¾")
+  expect tab.has_text(css(".terms"), "done for £490") and tab.texts(css(".spent")) == ["£0 of £580"]
+
+  book_sales(tab, [12, 12, 12, 12, 10])
+  tab.click("Release the single")
+  tab.click("Release it")
+  tab.reload()
+  expect tab.texts(css(".prize dd")) == ["1", "4 of 5", "£580", "£280"]
+}
+
+test "a wrong formula's budget may be too small for the real chart" {
+  tab = open_tab("/")
+  tab.store(:local, "weekly-chart", `{"puzzle":2}`)
+  caps = ["Cap plays at 4", "Cap sales at 6", "Count all concerts"]
+  gamble_on(tab, "Plays 1, sales 8, concerts 1", caps, "½")
+  expect tab.has_text(css(".terms"), "done for £260") and tab.texts(css(".spent")) == ["£0 of £350"]
+
+  book_sales(tab, [2, 6, 6, 6, 6])
+  expect tab.is_visible("You expect to keep 5 of 5 promises.")
+  tab.click("Release the single")
+  expect tab.texts(css(".reached")) == ["#6", "#5", "#5", "#6", "#5"]
+  expect tab.is_visible("The bargain bin") and tab.texts(css(".prize dd")).last() == "£380"
 }
