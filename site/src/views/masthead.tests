@@ -99,3 +99,17 @@ test "the stages advance, and the results lead to the next puzzle" {
   tab.click("Play puzzle 2")
   expect tab.texts(current_stage) == ["Crack it"] and tab.is_visible("Puzzle 2")
 }
+
+test "Enter twice on the puzzle's button keeps the game, and the keyboard can still start another" {
+  tab = open_tab("/")
+  for week in 1..=3 { publish(tab, week) }
+  tab.focus("Puzzle 1")
+  for _ in 0..2 { tab.press("enter") }
+  expect tab.is_visible("Puzzle 1") and tab.is_visible("Week 4 of 8")
+  tab.reload()
+  expect tab.is_visible("Puzzle 1") and tab.is_visible("Week 4 of 8")
+
+  tab.focus("Puzzle 1")
+  for key in ["enter", "tab", "ctrl+a", "5", "7", "enter"] { tab.press(key) }
+  expect tab.is_visible("Puzzle 57") and tab.is_visible("Week 1 of 8")
+}
