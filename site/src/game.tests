@@ -250,3 +250,46 @@ test "a press changes the game that's on the screen, and never any other" {
   make(tab, press)
   expect save_of(tab) != on_screen
 }
+
+// The first Enter may bring up a warning or a question, and the second comes too soon to be an
+// answer to it.
+fn press_enter_twice(tab: BrowserTab, is_held: Bool) {
+  if is_held {
+    tab.key_down("enter")
+    for _ in 0..5 { tab.key_repeat("enter") }
+    tab.key_up("enter")
+  } else {
+    for _ in 0..2 { tab.press("enter") }
+  }
+}
+
+test "Enter, pressed twice or held, doesn't get past any question or warning" {
+  set_time_limit(120s)
+  tab = open_tab("/")
+  playing.pencil_in(tab)
+  for label in ["File this formula", "Release the single"] {
+    for control in [label, "Puzzle 1"] {
+      for is_held in [false, true] {
+        before = save_of(tab)
+        tab.focus(control)
+        press_enter_twice(tab, is_held)
+        expect save_of(tab) == before
+        tab.press("escape")
+      }
+    }
+
+    if label == "File this formula" { make(tab, :file) }
+  }
+}
+
+test "nor past a warning that only comes once the chooser is open" {
+  tab = open_tab("/")
+  tab.click("Puzzle 1")
+  tab.focus(each("Puzzle number", "Start"))
+
+  // Another tab begins a game, which this one hears of either at once or at the first press.
+  begun = `{"published":[{"plays":4,"sales":4,"concerts":4}]}`
+  tab.store(:local, "weekly-chart", begun, is_heard: each(false, true))
+  press_enter_twice(tab, each(false, true))
+  expect save_of(tab) == begun and tab.is_visible("The game that you're playing will be lost.")
+}
