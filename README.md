@@ -17,7 +17,7 @@ It's written in Stet, whose pages are experimental. It has been tried only in Ch
 
 ## Open questions for the owner
 
-1. **Should each puzzle keep its own save?** Today there's one, and no undo. The chooser warns, but Enter pressed twice on its button gets past that. A save that can't be read opens as a fresh puzzle 1 with no message, though its text is kept under `weekly-chart.unread`.
+1. **Should a save that can't be read say so?** A save that can't be read opens as a fresh puzzle 1 with no message, though its text is kept under `weekly-chart.unread`.
 2. **Should a dropped press say why?** When another tab has changed the game, the page just catches up.
 
 ## The rules
@@ -38,7 +38,7 @@ The brief left the rest open, and these are the choices made here.
 - Until you release the second single, the first single's chart positions are all that you learn of the secret. Releasing shows everything, including the real lowest price.
 - Publishing a week, filing and releasing are final, in every tab, until you start a puzzle afresh.
 - A move counts only in the game that you were looking at. If another tab has changed anything that this one hasn't shown, or while you were being asked about filing or releasing, your press does nothing, and you see the game as it now is.
-- One game is saved at a time. Starting a puzzle replaces it, with a warning if you've made any move and haven't yet released the single.
+- One game is saved at a time. Starting a puzzle replaces it, with a warning if you've made any move and haven't yet released the single. There's no undo, so the warning takes the focus, and Enter does nothing there. Tab goes on to the number.
 - No two songs share a release day, so every tie has a winner.
 - What a number deals must never change, since a save holds only the number and the moves.
 - The second single's budget is the price of the cheapest climb by the formula that you filed, plus £20, plus £10 for each week of testing that you didn't use. If that formula is wrong, the budget may be too small for the real chart.
@@ -90,7 +90,7 @@ Tests run those last two on all 999 puzzles, and the search on a sample of wrong
 - That no climb is cheaper than the one that's found. It's compared with a brute-force search for all 999 secrets, and for a sample of other formulas.
 - That the dashed line is just the score that's needed, and the desk's advice and suggestions. The 87% comes from a test that plays every puzzle by the desk's own functions, without the page.
 - That game.stet hands the rules the real number and moves, and makes each move on the newest save. The proofs about the secret and about final moves rely on that. Tests cover a second tab that plays on while a question is open, and every control in a tab that has missed a save.
-- The page: its tables, counts, sums and drawings are read back and compared with worked answers. Other tests cover reloads, double clicks, an old save, a damaged one, full storage, a phone's width, the tooltips by keyboard and random clicking.
+- The page: its tables, counts, sums and drawings are read back and compared with worked answers. Other tests cover reloads, double clicks, Enter pressed twice or held, old saves, a damaged one, full storage, a phone's width, the tooltips by keyboard and random clicking.
 
 The secret isn't hidden from someone who reads the code, since it's dealt in the browser. And a browser has no lock on its storage, so if two tabs save within a few milliseconds, one move can be lost.
 

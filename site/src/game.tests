@@ -285,11 +285,13 @@ test "Enter, pressed twice or held, doesn't get past any question or warning" {
 test "nor past a warning that only comes once the chooser is open" {
   tab = open_tab("/")
   tab.click("Puzzle 1")
-  tab.focus(each("Puzzle number", "Start"))
+  control = each("Puzzle number", "Start")
+  tab.focus(control)
 
   // Another tab begins a game, which this one hears of either at once or at the first press.
+  // Hearing doesn't take the focus from a field, where the warning then shows before any press.
   begun = `{"published":[{"plays":4,"sales":4,"concerts":4}]}`
-  tab.store(:local, "weekly-chart", begun, is_heard: each(false, true))
+  tab.store(:local, "weekly-chart", begun, is_heard: control == "Start" and each(false, true))
   press_enter_twice(tab, each(false, true))
   expect save_of(tab) == begun and tab.is_visible("The game that you're playing will be lost.")
 }

@@ -37,6 +37,10 @@ li {
   font-weight: 700;
 }
 
+.alert {
+  margin: 0;
+}
+
 @media (width < 58rem) {
   ol {
     display: none;

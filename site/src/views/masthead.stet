@@ -56,6 +56,12 @@ view Chooser(on.close) {
   <dialog.Dialog aria-labelledby="chooser-title" on.close={on.close()}>
     <h2 id="chooser-title">"Start a puzzle"</h2>
     <form on.submit={start()}>
+      // The warning takes the focus, so that a second Enter starts nothing.
+      if game.has_begun and @stage != :results {
+        <p class="alert warning" tabindex="-1" autofocus>
+          "The game that you're playing will be lost."
+        </p>
+      }
       <label>
         "Puzzle number"
         <input aria-label="Puzzle number" inputmode="numeric" value={edit @chosen}/>
@@ -63,9 +69,6 @@ view Chooser(on.close) {
           "From 1 to {last_puzzle}. A friend who picks the same number gets the same chart."
         </small>
       </label>
-      if game.has_begun and @stage != :results {
-        <p class="alert warning">"The game that you're playing will be lost."</p>
-      }
       <footer>
         <button type="button" on.click={on.close()}>"Cancel"</button>
         <button class="primary" disabled={@chosen is none}>"Start"</button>
