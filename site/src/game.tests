@@ -1,6 +1,6 @@
-// Two tabs on one game. A move that can't be taken back has to stay made, whatever the other does.
-import test_tabs { BrowserTab, css, open_tab, wait }
-import ./playing { book_sales, gamble }
+// The saved game. A move that can't be taken back has to stay made, whatever another tab does.
+import test_tabs { BrowserTab, css, open_blank_tab, open_tab, wait }
+import ./playing { book_sales, gamble, lost_save, messages }
 
 with test_tabs
 
@@ -294,4 +294,23 @@ test "nor past a warning that only comes once the chooser is open" {
   tab.store(:local, "weekly-chart", begun, is_heard: control == "Start" and each(false, true))
   press_enter_twice(tab, each(false, true))
   expect save_of(tab) == begun and tab.is_visible("The game that you're playing will be lost.")
+}
+
+fn open_on(save: Str?) -> BrowserTab {
+  tab = open_blank_tab()
+  tab.store(:local, "weekly-chart", save)
+  tab.visit("/")
+  tab
+}
+
+test "a save that can't be read is owned up to until the first move, and its text is kept" {
+  tab = open_on(`{"puzzle":57,`)
+  expect tab.is_visible("Puzzle 1") and tab.is_visible("Week 1 of 8")
+  expect messages(tab) == [lost_save]
+
+  tab.click("Cap sales at 6")
+  expect messages(tab).is_empty()
+  tab.reload()
+  expect messages(tab).is_empty() and tab.is_checked("Cap sales at 6")
+  expect tab.stored(:local, "weekly-chart.unread") == `{"puzzle":57,`
 }

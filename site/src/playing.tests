@@ -1,6 +1,6 @@
 // Steps that the page tests share. They play the first puzzle, whose secret weights plays by 2,
 // sales by 6 and concerts by 2, caps sales at 6 and concerts at 4, and keeps a quarter of a score.
-import test_tabs { BrowserTab, wait }
+import test_tabs { BrowserTab, css, wait }
 
 // The plan has to fit the budget. Clearing the faders first stops one from pulling another down.
 pub fn book(tab: BrowserTab, plays: Int, sales: Int, concerts: Int) {
@@ -51,3 +51,8 @@ pub fn book_sales(tab: BrowserTab, sales: [Int]) {
 }
 
 pub fn style_of(tab: BrowserTab, target: Str) -> Text { tab.attribute(target, "style") else "" }
+
+pub const lost_save = "Your saved game couldn't be read, so this is a fresh one."
+
+// The messages that are on show, in a place where a screen reader announces them.
+pub fn messages(tab: BrowserTab) -> List<Text> { tab.texts(css(`[role="alert"] .toast`)) }
