@@ -314,3 +314,43 @@ test "a save that can't be read is owned up to until the first move, and its tex
   expect messages(tab).is_empty() and tab.is_checked("Cap sales at 6")
   expect tab.stored(:local, "weekly-chart.unread") == `{"puzzle":57,`
 }
+
+test "the page says that a game is fresh if, and only if, it stands in for one that was saved" {
+  damaged = ["", "null", `{"puzzle":1000}`, `{"plan":{"plays":12,"sales":12,"concerts":12}}`]
+  tab = open_on(none)
+  expect messages(tab).is_empty()
+  for save in damaged[..] + ["\{\}", `{"puzzle":57}`] {
+    tab.store(:local, "weekly-chart", save)
+    tab.reload()
+    expect messages(tab) == if damaged.has(save) { [lost_save] } else { [] }
+  }
+
+  // A tab that's open when its save is damaged still has the game.
+  tab.store(:local, "weekly-chart", damaged[0])
+  expect tab.is_visible("Puzzle 57") and messages(tab).is_empty()
+}
+
+test "only a move ends that message, even one that changes nothing or can't be saved" {
+  tab = open_on("damaged")
+  tab.reload()
+  for label in ["How to play", "Got it", "Puzzle 1", "Cancel"] { tab.click(label) }
+  for key in ["escape", "f8", "enter", "escape"] { tab.press(key) }
+  wait(10m)
+  expect messages(tab) == [lost_save]
+
+  is_full = each(false, true)
+  tab.set_storage_full(is_full)
+  if each(false, true) {
+    playing.publish(tab, 1)
+  } else {
+    tab.click("Puzzle 1")
+    tab.type("Puzzle number", "1")
+    tab.click("Start")
+  }
+
+  expect messages(tab).is_empty() and tab.is_visible("Puzzle 1")
+  tab.reload()
+  expect messages(tab).is_empty() == not is_full
+  expect tab.stored(:local, if is_full { "weekly-chart" } else { "weekly-chart.unread" })
+    == "damaged"
+}
