@@ -17,8 +17,7 @@ It's written in Stet, whose pages are experimental. It has been tried only in Ch
 
 ## Open questions for the owner
 
-1. **Should a save that can't be read say so?** A save that can't be read opens as a fresh puzzle 1 with no message, though its text is kept under `weekly-chart.unread`.
-2. **Should a dropped press say why?** When another tab has changed the game, the page just catches up.
+1. **Should a dropped press say why?** When another tab has changed the game, the page just catches up.
 
 ## The rules
 
@@ -39,6 +38,7 @@ The brief left the rest open, and these are the choices made here.
 - Publishing a week, filing and releasing are final, in every tab, until you start a puzzle afresh.
 - A move counts only in the game that you were looking at. If another tab has changed anything that this one hasn't shown, or while you were being asked about filing or releasing, your press does nothing, and you see the game as it now is.
 - One game is saved at a time. Starting a puzzle replaces it, with a warning if you've made any move and haven't yet released the single. There's no undo, so the warning takes the focus, and Enter does nothing there. Tab goes on to the number.
+- A save that can't be read opens as a fresh puzzle 1, and the page says so until your first move. Its text is then kept under `weekly-chart.unread`.
 - No two songs share a release day, so every tie has a winner.
 - What a number deals must never change, since a save holds only the number and the moves.
 - The second single's budget is the price of the cheapest climb by the formula that you filed, plus £20, plus £10 for each week of testing that you didn't use. If that formula is wrong, the budget may be too small for the real chart.
@@ -102,4 +102,4 @@ The secret isn't hidden from someone who reads the code, since it's dealt in the
 | site/src/game.stet | Keeps the game in the browser, and passes the player's moves to it |
 | site/src/views | One file for each part of the page, with its styles and tests beside it |
 
-The page uses Stet's look, data table, tabs, dialogs, tooltips and icons. It leaves out toasts, since each message belongs beside the thing that it's about and shouldn't fade. The faders are the browser's own sliders, since they have one thumb.
+The page uses Stet's look, data table, tabs, dialogs, toasts, tooltips and icons. Its toasts don't fade and have no buttons, since it's the next move that ends one. The faders are the browser's own sliders, since they have one thumb.

@@ -9,6 +9,7 @@
   --vinyl: #1d1a20;
   --paper: light-dark(#fffdf7, #221e26);
   --page-margin: max(clamp(0.6rem, 2vw, 1.25rem), 50vw - 46rem);
+  --message-room: 0px;
   --gold: #ffd45e;
   --ours: light-dark(#d93a25, #ff7a63);
   --ours-soft: light-dark(#fdeae2, #3a2320);
@@ -21,6 +22,7 @@
 
 .page {
   min-height: 100dvh;
+  padding-bottom: var(--message-room);
   background: light-dark(#efe5d0, #100e12);
 }
 
@@ -113,6 +115,32 @@ button.big {
   font: 700 1.2rem var(--font-heading);
   letter-spacing: 0.04em;
   text-transform: uppercase;
+}
+
+.toasts {
+  --toasts-inset: auto 0 0.5rem 0;
+  margin-inline: auto;
+}
+
+.toast {
+  background: var(--gold);
+  color: var(--vinyl);
+  font-weight: 600;
+}
+
+/* A message stays until the next move, so it has no buttons, and the page leaves room for it. */
+.toast > :not(:first-child) {
+  display: none;
+}
+
+:root:has(.toast) {
+  --message-room: 4.5rem;
+  scroll-padding-bottom: var(--message-room);
+}
+
+/* Here it keeps clear of the dialog's buttons, and of a phone's keyboard. */
+dialog .toasts {
+  --toasts-inset: 0.5rem 0 auto 0;
 }
 
 @keyframes stamp {

@@ -5,6 +5,7 @@ import ./views/charts { Charts }
 import ./views/desk { Desk }
 import ./views/help { Premise }
 import ./views/masthead { Masthead }
+import ./views/messages { Messages }
 import ./views/notebook { Notebook }
 import ./views/planner { Planner }
 import ./views/results { Results }
@@ -25,6 +26,7 @@ view Page() {
         <Notebook/>
       </main>
     }
+    <Messages/>
     <tooltips.Tooltips/>
     <dialog.ConfirmDialog/>
   </div>

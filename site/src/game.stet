@@ -13,10 +13,22 @@ live saved = storage.slot("weekly-chart", Progress(1), on.outside_change: @picke
 // it asks, since another tab may play on meanwhile.
 pub live shown = @saved.value
 
+// Whether the game is a fresh one that stands in for a save that couldn't be read.
+pub live is_save_lost = @saved.is_unreadable and @saved.found is none
+
 // Returns false if another tab has changed the game. The move is then dropped, and this tab catches
 // up.
 fn play(seen: Progress, move: Move) -> ignorable Bool {
-  @saved.change(it => progress.play(edit it, seen, move))
+  is_made = @saved.change(it => progress.play(edit it, seen, move))
+
+  // The slot doesn't save a move that changes nothing, such as starting puzzle 1 afresh. Going by
+  // way of another puzzle makes it set the unreadable text aside.
+  if @saved.is_unreadable and @shown == Progress(1) {
+    @saved.set(Progress(2))
+    @saved.set(Progress(1))
+  }
+
+  is_made
 }
 
 // The puzzle

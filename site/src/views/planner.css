@@ -80,7 +80,7 @@
 
   .running-total {
     position: sticky;
-    bottom: 0.5rem;
+    bottom: calc(0.5rem + var(--message-room));
     display: block;
     grid-column: 1 / -1;
     justify-self: center;

@@ -1,0 +1,20 @@
+// Says when something of the player's has been lost, which would otherwise pass unnoticed.
+import widgets/toasts
+import ../game
+
+pub view Messages() {
+  task tell_of_lost_save {
+    run while game.is_save_lost
+
+    await keep_showing("Your saved game couldn't be read, so this is a fresh one.")
+  }
+
+  // An alert is announced even if it's there as the page opens.
+  <toasts.ToastList role="alert"/>
+}
+
+// Only a toast with a button goes when its task stops. style.css hides the button, since it's the
+// next move that ends a message.
+fn keep_showing(text: Str) {
+  _ = await toasts.show_with_button(text, "OK", kind: :warning, duration: 0s)
+}
