@@ -1,6 +1,6 @@
 // The saved game. A move that can't be taken back has to stay made, whatever another tab does.
 import test_tabs { BrowserTab, css, open_blank_tab, open_tab, wait }
-import ./playing { book_sales, gamble, lost_save, messages }
+import ./playing { book_sales, dropped_move, gamble, lost_save, messages }
 
 with test_tabs
 
@@ -42,13 +42,17 @@ test "a late yes doesn't replace the campaign that another tab has released" {
   expect save_of(tab) == finished and tab.is_visible("A silver disc")
 }
 
-test "a late yes doesn't release a campaign that it wasn't asked about" {
+test "a late yes doesn't release a campaign that it wasn't asked about, and the tab says why" {
   (tab, other) = (open_tab("/"), open_tab("/"))
   gamble(tab)
   tab.click("Release the single")
   book_sales(other, [3])
   tab.click("Release it")
   expect tab.texts(css(".spent")) == ["£30 of £350"]
+  expect messages(tab) == [dropped_move] and messages(other).is_empty()
+
+  tab.type("Concerts in week 2", "1")
+  expect messages(tab).is_empty() and messages(other).is_empty()
 }
 
 test "a late yes doesn't file or release in another puzzle" {

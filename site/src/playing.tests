@@ -53,6 +53,7 @@ pub fn book_sales(tab: BrowserTab, sales: [Int]) {
 pub fn style_of(tab: BrowserTab, target: Str) -> Text { tab.attribute(target, "style") else "" }
 
 pub const lost_save = "Your saved game couldn't be read, so this is a fresh one."
+pub const dropped_move = "Another tab changed the game, so your move wasn't made."
 
 // The messages that are on show, in a place where a screen reader announces them.
 pub fn messages(tab: BrowserTab) -> List<Text> { tab.texts(css(`[role="alert"] .toast`)) }
