@@ -184,7 +184,24 @@ test "a tab whose saves fail isn't mistaken for one that has fallen behind" {
   tab.set_storage_full(true)
   playing.book(tab, 6, 6, 0)
   for next_week in 2..=3 { playing.publish(tab, next_week) }
-  expect tab.is_visible("Week 4 of 8")
+  expect tab.is_visible("Week 4 of 8") and messages(tab).is_empty()
+}
+
+test "the message about a dropped move stays until this tab makes one that counts" {
+  (tab, other) = (open_tab("/"), open_tab("/"))
+  for number in [2, 3] {
+    tab.store(:local, "weekly-chart", "\{\"puzzle\":{number}\}", is_heard: false)
+    tab.type("Concerts this week", "1")
+    wait(1s)
+    expect messages(tab) == [dropped_move] and tab.value("Concerts this week") == "4"
+  }
+
+  other.reload()
+  other.click("Cap sales at 8")
+  for label in ["How to play", "Got it", "Coming up"] { tab.click(label) }
+  expect tab.is_checked("Cap sales at 8") and messages(tab) == [dropped_move]
+  tab.click("Erase")
+  expect messages(tab).is_empty() and messages(other).is_empty()
 }
 
 // Every control that saves something.
@@ -233,7 +250,7 @@ const differences: List<(Text, Text)> = [
   (`"campaign":[{"plays":0`, `"campaign":[{"plays":1`),
 ]
 
-test "a press changes the game that's on the screen, and never any other" {
+test "a press changes the game that's on the screen, or else changes none and says so" {
   set_time_limit(120s)
   press = Press.all[each(0..Press.all.size)]
   tab = open_tab("/")
@@ -245,14 +262,14 @@ test "a press changes the game that's on the screen, and never any other" {
     expect newest != on_screen
     tab.store(:local, "weekly-chart", newest, is_heard: false)
     make(tab, press)
-    expect save_of(tab) == newest
+    expect save_of(tab) == newest and messages(tab) == [dropped_move]
 
     tab.store(:local, "weekly-chart", on_screen)
     tab.reload()
   }
 
   make(tab, press)
-  expect save_of(tab) != on_screen
+  expect save_of(tab) != on_screen and messages(tab).is_empty()
 }
 
 // The first Enter may bring up a warning or a question, and the second comes too soon to be an

@@ -1,5 +1,5 @@
 import test_tabs { BrowserTab, css, open_tab, wait }
-import ../playing { lost_save, messages }
+import ../playing { dropped_move, gamble, lost_save, messages }
 
 with test_tabs
 
@@ -26,4 +26,25 @@ test "the message about a lost save stays in view on any screen, and above the c
   expect is_in_view(tab, width, height, css("dialog form")) and tab.count(css("dialog .toast")) == 1
   tab.click("Cancel")
   expect messages(tab) == [lost_save]
+}
+
+test "so does the message about a dropped move, wherever the press was" {
+  (width, height) = each((320, 568), (640, 360), (1280, 800))
+  tab = open_tab("/")
+  tab.resize(width, height)
+  tab.click("Puzzle 1")
+  tab.store(:local, "weekly-chart", `{"guess":{"caps":{"sales":"six"}}}`, is_heard: false)
+  tab.click("Start")
+  expect messages(tab) == [dropped_move] and tab.count(css("dialog .toast")) == 1
+  expect is_in_view(tab, width, height, css("dialog form"))
+  tab.click("Cancel")
+
+  gamble(tab)
+  planned = tab.stored(:local, "weekly-chart") else panic("moves have been made")
+  rebooked = planned.replace(`"campaign":[{"plays":0`, `"campaign":[{"plays":1`)
+  tab.store(:local, "weekly-chart", rebooked, is_heard: false)
+  tab.focus("Concerts in week 5")
+  tab.press("right")
+  expect messages(tab) == [dropped_move] and is_in_view(tab, width, height, "Concerts in week 5")
+  expect width == 1280 or is_in_view(tab, width, height, css(".running-total"))
 }
