@@ -15,10 +15,6 @@ There are 999 numbered puzzles, and a number gives everyone the same one. The ga
 
 It's written in Stet, whose pages are experimental. It has been tried only in Chromium.
 
-## Open questions for the owner
-
-1. **Should a dropped press say why?** When another tab has changed the game, the page just catches up.
-
 ## The rules
 
     score = a weight × plays, up to a cap
@@ -36,7 +32,7 @@ The brief left the rest open, and these are the choices made here.
 - You see every song's figures and position, including what the rivals have booked for next week.
 - Until you release the second single, the first single's chart positions are all that you learn of the secret. Releasing shows everything, including the real lowest price.
 - Publishing a week, filing and releasing are final, in every tab, until you start a puzzle afresh.
-- A move counts only in the game that you were looking at. If another tab has changed anything that this one hasn't shown, or while you were being asked about filing or releasing, your press does nothing, and you see the game as it now is.
+- A move counts only in the game that you were looking at. If another tab has changed anything that this one hasn't shown, or while you were being asked about filing or releasing, your move isn't made, and you see the game as it now is. The page says why, until your next move that counts or a reload. A tab that only follows another says nothing.
 - One game is saved at a time. Starting a puzzle replaces it, with a warning if you've made any move and haven't yet released the single. There's no undo, so the warning takes the focus, and Enter does nothing there. Tab goes on to the number.
 - A save that can't be read opens as a fresh puzzle 1, and the page says so until your first move. Its text is then kept under `weekly-chart.unread`.
 - No two songs share a release day, so every tie has a winner.
@@ -90,6 +86,7 @@ Tests run those last two on all 999 puzzles, and the search on a sample of wrong
 - That no climb is cheaper than the one that's found. It's compared with a brute-force search for all 999 secrets, and for a sample of other formulas.
 - That the dashed line is just the score that's needed, and the desk's advice and suggestions. The 87% comes from a test that plays every puzzle by the desk's own functions, without the page.
 - That game.stet hands the rules the real number and moves, and makes each move on the newest save. The proofs about the secret and about final moves rely on that. Tests cover a second tab that plays on while a question is open, and every control in a tab that has missed a save.
+- The messages about an unreadable save and a dropped move: when they come and go, and that they're in view on a phone and above the chooser. They're marked as alerts, but no real screen reader has been tried.
 - The page: its tables, counts, sums and drawings are read back and compared with worked answers. Other tests cover reloads, double clicks, Enter pressed twice or held, old saves, a damaged one, full storage, a phone's width, the tooltips by keyboard and random clicking.
 
 The secret isn't hidden from someone who reads the code, since it's dealt in the browser. And a browser has no lock on its storage, so if two tabs save within a few milliseconds, one move can be lost.

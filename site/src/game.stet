@@ -16,10 +16,14 @@ pub live shown = @saved.value
 // Whether the game is a fresh one that stands in for a save that couldn't be read.
 pub live is_save_lost = @saved.is_unreadable and @saved.found is none
 
+// How many moves have been dropped since the last one that was made.
+pub var dropped_moves = 0
+
 // Returns false if another tab has changed the game. The move is then dropped, and this tab catches
 // up.
 fn play(seen: Progress, move: Move) -> ignorable Bool {
   is_made = @saved.change(it => progress.play(edit it, seen, move))
+  @dropped_moves = if is_made { 0 } else { @dropped_moves + 1 }
 
   // The slot doesn't save a move that changes nothing, such as starting puzzle 1 afresh. Going by
   // way of another puzzle makes it set the unreadable text aside.

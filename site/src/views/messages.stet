@@ -9,6 +9,14 @@ pub view Messages() {
     await keep_showing("Your saved game couldn't be read, so this is a fresh one.")
   }
 
+  // Each dropped move is announced afresh.
+  task tell_of_dropped_move {
+    run while game.dropped_moves > 0
+    restart on game.dropped_moves
+
+    await keep_showing("Another tab changed the game, so your move wasn't made.")
+  }
+
   // An alert is announced even if it's there as the page opens.
   <toasts.ToastList role="alert"/>
 }
