@@ -4,7 +4,7 @@ A deduction game. You run a tiny record label, and an invented music chart ranks
 
 1. **Experiment.** For up to eight weeks, spend £120 on radio plays, shop sales and concerts for your first single. The desk shows where the remaining formulas would put it, and a good plan is one that they disagree about.
 2. **Deduce.** The notebook starts with 6,912 formulas, and each chart drops some. Pencil in the weights, the caps and the lingering. If your guess is out, the notebook names two songs that it would swap, and shows the sums. File a formula when you're sure, or gamble early for a larger budget.
-3. **Cash in.** Plan five weeks for a second single with your formula: top 5, 4, 3, 2 and then No. 1. The real chart judges it. Platinum takes the exact formula and the lowest price.
+3. **Cash in.** Plan five weeks for a second single: top 5, 4, 3, 2 and then No. 1. Release it a week at a time, or all at once. Each real chart drops more formulas, so you can watch the odds, rebook the weeks to come, and plan with another formula. Platinum takes filing the exact formula, and the lowest price.
 
 There are 999 numbered puzzles, and a number gives everyone the same one. The game is saved in the browser.
 
@@ -23,24 +23,36 @@ It's written in Stet, whose pages are experimental. It has been tried only in Ch
           + ¼, ½ or ¾ of last week's score, rounded down
 
 - Scores are whole numbers, every song uses the same formula, and ties go to the older release.
-- The notebook drops a formula only when it would misorder two songs on a published chart, and it can name them.
+- The notebook drops a formula if, and only if, it would misorder two songs on a published chart of either single, and it can name them.
+- Once a week is out, its bookings and its chart never change until you start a puzzle, and the results show that same chart.
+- Until the second single's week 5 is out, published positions are all that you learn of the secret. Then the results show everything, including the real lowest price.
 
 The brief left the rest open, and these are the choices made here.
 
 - The weights are at least 1 and add up to 10, so that no formula is a multiple of another. Each cap is 4, 6, 8 or none.
 - The secret always caps something. The notebook still keeps the formulas that cap nothing until a chart rules them out, since that's its only ground for dropping one.
 - You see every song's figures and position, including what the rivals have booked for next week.
-- Until you release the second single, the first single's chart positions are all that you learn of the secret. Releasing shows everything, including the real lowest price.
+- When 12 formulas or fewer are left, the notebook lists them. Picking one only pencils it in.
 - Publishing a week, filing and releasing are final, in every tab, until you start a puzzle afresh.
-- A move counts only in the game that you were looking at. If another tab has changed anything that this one hasn't shown, or while you were being asked about filing or releasing, your move isn't made, and you see the game as it now is. The page says why, until your next move that counts or a reload. A tab that only follows another says nothing.
-- One game is saved at a time. Starting a puzzle replaces it, with a warning if you've made any move and haven't yet released the single. There's no undo, so the warning takes the focus, and Enter does nothing there. Tab goes on to the number.
+- A move counts only in the game that you were looking at. If another tab has changed anything that this one hasn't shown, or while you were being asked about filing or releasing, your move isn't made, and you see the game as it now is. Releasing a week and switching formula are moves too. The page says why, until your next move that counts or a reload. A tab that only follows another says nothing.
+- One game is saved at a time. Starting a puzzle replaces it, with a warning if you've made any move and the second single's week 5 isn't out. There's no undo, so the warning takes the focus, and Enter does nothing there. Tab goes on to the number.
 - A save that can't be read opens as a fresh puzzle 1, and the page says so until your first move. Its text is then kept under `weekly-chart.unread`.
 - No two songs share a release day, so every tie has a winner.
 - What a number deals must never change, since a save holds only the number and the moves.
 - The second single's budget is the price of the cheapest climb by the formula that you filed, plus £20, plus £10 for each week of testing that you didn't use. If that formula is wrong, the budget may be too small for the real chart.
-- A finished game stays finished, with the same award. Earlier versions set the budget from the real lowest price, so a release that they saved counts just if it was within that budget. A climb that they left unreleased keeps its bookings, and gets today's budget.
+- A finished game stays finished, with the same award. Earlier versions set the budget from the real lowest price, so a release that they saved counts just if it was within that budget. A climb that they left unreleased keeps its bookings, has no week out, and gets today's budget.
 - A puzzle isn't sure to come down to one formula in eight weeks, and then you file your best guess.
 - The desk offers to find a better plan only when several formulas are left and all agree about yours. If you never move a fader, and take that offer whenever it's made, 868 of the 999 puzzles (87%) come down to one formula.
+
+During the climb:
+
+- The weeks come out in order, and none can while the five weeks' total is over the budget. "Release the single" releases all that are left, as if in turn.
+- Releasing asks first if your forecast breaks the promise of a week that it would release. A promise that's already broken isn't asked about.
+- A week that's out shows its real order and no scores, not even your own formula's. "You expect to keep 4 of 5 promises" counts those weeks as they really went.
+- The odds count the notebook's formulas that would keep a coming week's promise with the bookings as they stand, and those that would keep every coming promise.
+- Forecasts start from the filed formula. You can switch to any other that's penciled in and still in the notebook, and back again on the same terms. If a chart drops the one in use, the planner says so, and goes on using it until you switch.
+- The filed formula alone sets the price and the budget, and is the one that platinum judges.
+- The results compare each week with the forecast that you had when you released it.
 
 ## What's proved
 
