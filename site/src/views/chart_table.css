@@ -23,6 +23,15 @@
   padding-block: 0.35rem;
 }
 
+/* The table lines numbers up on the right, but a position has its movement there. */
+.chart-table :global(th:first-child) {
+  text-align: start;
+}
+
+.chart-table :global(th:first-child button) {
+  flex-direction: row;
+}
+
 .place,
 .billing {
   display: flex;
@@ -135,6 +144,7 @@ mark {
 
   .place {
     flex-direction: column;
+    align-items: start;
     gap: 0;
   }
 
