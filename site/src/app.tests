@@ -183,14 +183,14 @@ test "the drawing follows each song from its first chart" {
   book(tab, 0, 0, 0)
   publish(tab, 3)
 
-  // The weeks are 60 apart from 44, and the positions are 21 apart from 15.
+  // The weeks are 60 apart from 0, and the positions are 24 apart from 14.
   expect tab.texts(css(".run.ours text")) == ["3", "1", "6"]
-  expect tab.attribute(css(".run.ours > path"), "d")
-    == "M44 57 C74 57 74 15 104 15 C134 15 134 120 164 120"
+  expect tab.attribute(css(".run.ours .stretched path"), "d")
+    == "M0 62 C30 62 30 14 60 14 C90 14 90 134 120 134"
 
   // Polite Thunder comes in third in week 3, with 30 points behind 60 and 48.
   expect tab.count(css(".run")) == 6
-  expect tab.count(css(`.run > path[d="M164 57"]`)) == 1
+  expect tab.count(css(`.run path[d="M120 62"]`)) == 1
 }
 
 test "each chart has a headline, with the formulas that it ruled out" {

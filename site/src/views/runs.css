@@ -1,6 +1,11 @@
 .runs {
-  width: 100%;
-  max-height: 17rem;
+  box-sizing: content-box;
+  width: calc(100% - 57px);
+  padding: 0 15px 0 42px;
+}
+
+svg {
+  overflow: visible;
 }
 
 line {
@@ -10,7 +15,7 @@ line {
 
 text {
   fill: var(--muted-foreground);
-  font-size: 10px;
+  font-size: 14px;
   text-anchor: middle;
   dominant-baseline: central;
 }
@@ -26,7 +31,8 @@ text {
 .run path {
   fill: none;
   stroke: var(--line);
-  stroke-width: 1.75;
+  stroke-width: 2;
+  vector-effect: non-scaling-stroke;
 }
 
 .run:hover path {
@@ -47,6 +53,5 @@ text {
 
 .ours text {
   fill: white;
-  font-size: 11px;
   font-weight: 700;
 }

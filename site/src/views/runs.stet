@@ -1,15 +1,16 @@
-// A drawing of every song's position, week by week.
+// A drawing of every song's position, week by week. Only its lines stretch to fit the width, so its
+// labels are the same size on any screen.
 import ../rules/chart { Chart, Placing, Song, placings }
 import ./sleeve { Sleeve, hue_of }
 
 const positions = 8
-const row_height = 21
-const first_column = 44
-const columns_width = 420
+const row_height = 24
+const width = 420
+const height = (positions + 1) * row_height + 4
 
-fn x_of(week: Int, weeks: Int) -> Int { first_column + (week - 1) * columns_width / (weeks - 1) }
+fn x_of(week: Int, weeks: Int) -> Int { (week - 1) * width / (weeks - 1) }
 
-fn y_of(position: Int) -> Int { position * row_height - 6 }
+fn y_of(position: Int) -> Int { position * row_height - 10 }
 
 // The line levels off at each week, so that it's plain where two songs cross.
 fn path_through(run: [Placing], weeks: Int) -> Text {
@@ -30,7 +31,7 @@ fn path_through(run: [Placing], weeks: Int) -> Text {
 pub view Runs(charts: List<Chart>, weeks: Int, shown_week: Int) {
   live songs = charts.last()?.entries.map(entry => entry.song) else []
 
-  <svg class="runs" viewBox="0 0 490 196" role="img" aria-label="Each song's position by week">
+  <svg class="runs" height={height} role="img" aria-label="Each song's position by week">
     <Grid weeks={weeks} shown_week={shown_week}/>
     // Ours is drawn last, so that it's on top.
     for song in @songs.sorted_by(song => song.is_ours) key song.title {
@@ -40,28 +41,42 @@ pub view Runs(charts: List<Chart>, weeks: Int, shown_week: Int) {
 }
 
 view Grid(weeks: Int, shown_week: Int) {
-  <rect class="shown" x={x_of(shown_week, weeks) - 22} width="44" height="196" rx="6"/>
+  <Column week={shown_week} weeks={weeks}>
+    <rect class="shown" x="-15" width="30" height={height} rx="6"/>
+  </Column>
   for position in 1..=positions {
-    <line x1="22" x2="486" y1={y_of(position)} y2={y_of(position)}/>
-    <text x="8" y={y_of(position)}>"{position}"</text>
+    <line x2="100%" y1={y_of(position)} y2={y_of(position)}/>
+    <text x="-30" y={y_of(position)}>"{position}"</text>
   }
-  for week in 1..=weeks { <text x={x_of(week, weeks)} y="185">"Wk {week}"</text> }
+  <text x="-30" y={y_of(positions + 1)}>"Wk"</text>
+  for week in 1..=weeks {
+    <Column week={week} weeks={weeks}><text y={y_of(positions + 1)}>"{week}"</text></Column>
+  }
+}
+
+// Draws its children around one week's place, at their own size.
+view Column(week: Int, weeks: Int, children: view()) {
+  <svg x="{F64(x_of(week, weeks)) * 100.0 / F64(width)}%">children()</svg>
 }
 
 view Run(song: Song, run: List<Placing>, weeks: Int) {
   <g class="run" class.ours={song.is_ours} style.--hue={hue_of(song)}>
     <title>{song.title}</title>
-    <path d={path_through(run, weeks)}/>
+    <svg class="stretched" viewBox="0 0 {width} {height}" preserveAspectRatio="none">
+      <path d={path_through(run, weeks)}/>
+    </svg>
     for placing in run key placing.week {
-      (x, y) = (x_of(placing.week, weeks), y_of(placing.position))
-      if song.is_ours {
-        <circle cx={x} cy={y} r="9.5"/>
-        <text x={x} y={y}>"{placing.position}"</text>
-      } else if placing == run.last() {
-        <Sleeve song={song} size={18} x={x - 9} y={y - 9}/>
-      } else {
-        <circle cx={x} cy={y} r="3"/>
-      }
+      y = y_of(placing.position)
+      <Column week={placing.week} weeks={weeks}>
+        if song.is_ours {
+          <circle cy={y} r="11"/>
+          <text y={y}>"{placing.position}"</text>
+        } else if placing == run.last() {
+          <Sleeve song={song} size={20} x={-10} y={y - 10}/>
+        } else {
+          <circle cy={y} r="3.5"/>
+        }
+      </Column>
     }
   </g>
 }
