@@ -1,6 +1,7 @@
 // The game that's being played. It's saved after every change, and is the same in every tab.
 import storage
 import ./rules/figures { Amount, Channel }
+import ./rules/formula { Formula }
 import ./rules/guess { Mark }
 import ./rules/plan { Plan }
 import ./rules/progress { Move, Progress }
@@ -91,6 +92,8 @@ pub live can_file = @verdict is :possible(_) and @guess.formula() is not none
 pub fn support(mark: Mark) -> Int { mark.support(@trial.notebook) }
 
 pub fn pencil_in(mark: Mark) { play(@shown, :pencil_in(mark)) }
+
+pub fn pick(formula: Formula) { play(@shown, :pick(formula)) }
 
 pub fn erase() { play(@shown, :erase) }
 

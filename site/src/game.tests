@@ -210,6 +210,7 @@ type Press =
   | suggestion
   | publish
   | pencil
+  | pick
   | erase
   | file
   | climb_fader
@@ -232,6 +233,7 @@ fn make(tab: BrowserTab, press: Press) {
     :suggestion => tab.click("Find a better test")
     :publish => playing.publish(tab, 5)
     :pencil => tab.click("Cap sales at 8")
+    :pick => tab.click(playing.last_six[0])
     :erase => tab.click("Erase")
     :file => for label in ["File this formula", "File it"] { tab.click(label) }
     :climb_fader => tab.type("Concerts in week 2", "1")

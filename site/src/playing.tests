@@ -50,6 +50,18 @@ pub fn book_sales(tab: BrowserTab, sales: [Int]) {
   for at, amount in sales { tab.type("Shop sales in week {at + 1}", "{amount}") }
 }
 
+// The formulas that four even weeks leave. The fourth is the secret.
+pub const last_six: List<Text> = [
+  "2 × plays up to 8 + 6 × sales up to 6 + 2 × concerts up to 4 + ¼ of last week",
+  "2 × plays up to 8 + 6 × sales up to 8 + 2 × concerts up to 4 + ¼ of last week",
+  "2 × plays up to 8 + 6 × sales + 2 × concerts up to 4 + ¼ of last week",
+  "2 × plays + 6 × sales up to 6 + 2 × concerts up to 4 + ¼ of last week",
+  "2 × plays + 6 × sales up to 8 + 2 × concerts up to 4 + ¼ of last week",
+  "2 × plays + 6 × sales + 2 × concerts up to 4 + ¼ of last week",
+]
+
+pub fn shortlist(tab: BrowserTab) -> List<Text> { tab.texts(css(".shortlist .formula")) }
+
 pub fn style_of(tab: BrowserTab, target: Str) -> Text { tab.attribute(target, "style") else "" }
 
 pub const lost_save = "Your saved game couldn't be read, so this is a fresh one."

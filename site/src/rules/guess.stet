@@ -25,6 +25,18 @@ pub data Guess {
   linger: Linger? = none,
 }
 
+// Fills in every blank.
+pub fn Guess.of(formula: Formula) -> Guess {
+  claim result.formula() == formula
+
+  caps = formula.caps
+  Guess {
+    weights: formula.weights,
+    caps: PerChannel { plays: caps.plays, sales: caps.sales, concerts: caps.concerts },
+    linger: formula.linger,
+  }
+}
+
 pub fn Guess.pencil_in(edit self, mark: Mark) {
   match mark {
     :weights(weights) => @weights = weights

@@ -2,6 +2,8 @@
 import ./chart { Chart, Entry, is_in_order, may_be_above }
 import ./formula { Formula, all_formulas }
 
+const longest_list = 12
+
 pub type Notebook { pub readonly charts: List<Chart>, pub readonly candidates: List<Formula> }
   // A formula is dropped if, and only if, it would misorder two songs on a published chart.
   claim every formula: Formula { @candidates.has(formula) == fits(formula, @charts) }
@@ -69,6 +71,13 @@ pub fn first_objection(charts: [Chart], formula: Formula) -> Objection? {
   }
 
   none
+}
+
+// Every formula that's left, once they're few enough to read through.
+pub fn Notebook.shortlist(self) -> List<Formula> {
+  claim if @candidates.size <= 12 { result == @candidates } else { result.is_empty() }
+
+  if @candidates.size <= longest_list { @candidates } else { [] }
 }
 
 // How many formulas were left at the start, and after each chart.

@@ -74,6 +74,7 @@ pub type Move =
   | use_plan(Plan)
   | publish
   | pencil_in(Mark)
+  | pick(Formula)
   | erase
   | file
   | book_campaign(week: Int, channel: Channel, amount: Amount)
@@ -133,6 +134,7 @@ pub fn play(edit saved: Progress, shown: Progress, move: Move) -> Bool {
     :use_plan(plan) => saved.plan = plan
     :publish => saved.publish()
     :pencil_in(mark) => saved.guess.pencil_in(mark)
+    :pick(formula) => saved.guess = Guess.of(formula)
     :erase => saved.guess = Guess {}
     :file => saved.file()
     :book_campaign(week, channel, amount) => saved.book_campaign(week, channel, amount)

@@ -58,6 +58,10 @@ footer {
   .spread {
     grid-row: span 3;
   }
+
+  footer {
+    grid-column: 2;
+  }
 }
 
 @media (width < 25rem) {

@@ -2,6 +2,7 @@
 import widgets/dialog
 import ../game
 import ./blanks { Blanks }
+import ./shortlist { Shortlist }
 import ./verdict { VerdictNote }
 import ./weights { WeightTriangle }
 
@@ -18,6 +19,7 @@ pub view Notebook() {
     </div>
     <Blanks/>
     <VerdictNote/>
+    <Shortlist/>
     <footer>
       <button disabled={game.guess.marks().is_empty()} on.click={game.erase()}>"Erase"</button>
       <button class="primary big" disabled={not game.can_file} on.click={file()}>
