@@ -49,7 +49,7 @@ test "no more formulas survive a week than voted for the position that came" (
   tally = forecast(trial.notebook.candidates, single, trial.season.rivals_in(2))
   trial.publish(second)
 
-  position = trial.notebook.charts[1].position_of(single.song) else panic("it's on the chart")
+  position = trial.notebook.first_charts[1].position_of(single.song) else panic("it's on the chart")
   expect 1 <= trial.notebook.candidates.size <= tally[position - 1]
 }
 

@@ -93,7 +93,7 @@ pub fn Guess.verdict(self, notebook: Notebook) -> Verdict {
   }
 
   claim if result is :ruled_out(example, objection) {
-    @allows(example) and is_true(objection, example, notebook.charts)
+    @allows(example) and is_true(objection, example, notebook.charts(objection.single))
   }
 
   marks = @marks()
@@ -102,7 +102,12 @@ pub fn Guess.verdict(self, notebook: Notebook) -> Verdict {
 
   example = all_formulas()
       .filter(formula => marks.all(mark => mark.is_true_of(formula)))
-      .max_by(formula => notebook.objection_to(formula)?.week else 0)
+      .max_by(formula => charts_to_drop(formula, notebook))
     else panic("any blanks can be filled")
   :ruled_out(example, notebook.objection_to(example) else panic("the example was dropped"))
+}
+
+fn charts_to_drop(formula: Formula, notebook: Notebook) -> Int {
+  objection = notebook.objection_to(formula) else return 0
+  notebook.charts_by(objection.single, objection.week)
 }

@@ -1,3 +1,4 @@
+import ./chart { rank }
 import ./helpers { sample_formula }
 import ./plan { even_plan }
 import ./puzzle { PuzzleNumber, deal }
@@ -27,6 +28,16 @@ test "a guess with blanks is explained by the formula that lasted longest" {
   notebook = after_two_weeks(1)
   expect Guess {}.verdict(notebook) == :possible(60)
   expect Guess { linger: :half }.verdict(notebook) is :ruled_out(_, Objection { week: 2, .. })
+}
+
+test "a formula that fell in the second single's week 1 outlasted any that fell in the first's" {
+  puzzle = deal(1)
+  var notebook = after_two_weeks(1)
+  notebook.record(:second, rank(puzzle.autumn.entries_after([even_plan]), puzzle.secret))
+
+  // Some formulas with these weights fell in week 2, and the last 12 of them have only just gone.
+  guess = Guess { weights: PerChannel { plays: 5, sales: 3, concerts: 2 } }
+  expect guess.verdict(notebook) is :ruled_out(_, Objection { single: :second, week: 1, .. })
 }
 
 test "a guess is ruled out only by two songs that its example would swap" (

@@ -8,7 +8,7 @@ fn radio_above_shops() -> Chart {
 
 test "a chart drops just the formulas that contradict it" {
   var notebook = Notebook()
-  notebook.record(radio_above_shops())
+  notebook.record(:first, radio_above_shops())
 
   // Radio is the newer song, so equal weights would have put it second. That leaves 16 of the 36
   // sets of weights, each with any caps and lingering.
@@ -19,18 +19,30 @@ test "a chart drops just the formulas that contradict it" {
 test "an objection names the first chart that contradicts a formula" {
   (tour, radio) = (debut("Tour", 3, did(0, 0, 1)), debut("Radio", 2, did(1, 0, 0)))
   var notebook = Notebook()
-  notebook.record(radio_above_shops())
+  notebook.record(:first, radio_above_shops())
   expect notebook.objection_to(sample_formula) is none
 
-  notebook.record(Chart { entries: [debut("Big", 4, did(4, 4, 4)), tour, radio] })
-  notebook.record(Chart { entries: [tour, radio] })
-  expected = Objection { week: 2, position: 2, upper: tour, lower: radio }
+  notebook.record(:first, Chart { entries: [debut("Big", 4, did(4, 4, 4)), tour, radio] })
+  notebook.record(:first, Chart { entries: [tour, radio] })
+  expected = Objection { single: :first, week: 2, position: 2, upper: tour, lower: radio }
+  expect notebook.objection_to(sample_formula) == expected
+}
+
+test "the second single's charts drop formulas too, and its weeks count from 1 again" {
+  (tour, radio) = (debut("Tour", 3, did(0, 0, 1)), debut("Radio", 2, did(1, 0, 0)))
+  var notebook = Notebook()
+  for _ in 0..2 { notebook.record(:first, radio_above_shops()) }
+  notebook.record(:second, Chart { entries: [tour, radio] })
+
+  // The weights that are left are 2, 1, 7 and 3, 1, 6 and 3, 2, 5 and 4, 1, 5.
+  expect notebook.counts_by_week() == [6912, 16 * 192, 16 * 192, 4 * 192]
+  expected = Objection { single: :second, week: 1, position: 1, upper: tour, lower: radio }
   expect notebook.objection_to(sample_formula) == expected
 }
 
 test "charts that no formula could make leave the notebook empty" {
   var notebook = Notebook()
-  notebook.record(Chart {
+  notebook.record(:first, Chart {
     entries: [debut("None", 1, did(0, 0, 0)), debut("Some", 2, did(1, 0, 0))],
   })
 
@@ -51,6 +63,6 @@ test "the formulas that are left are those that rank the songs the same way" (
 
   chart = rank(entries, secret)
   var notebook = Notebook()
-  notebook.record(chart)
+  notebook.record(:first, chart)
   expect notebook.candidates == all_formulas().filter(formula => rank(entries, formula) == chart)
 }

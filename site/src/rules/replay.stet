@@ -18,18 +18,18 @@ pub type PublicTrial {
   pub readonly spent: List<Figures>,
   pub readonly notebook: Notebook,
 }
-  claim @notebook.charts.size == @spent.size <= spring_weeks
+  claim @notebook.first_charts.size == @spent.size <= spring_weeks
 
 pub fn PublicTrial.weeks_left(self) -> Size { spring_weeks - @spent.size }
 
 pub fn trial_after(number: PuzzleNumber, plans: [Plan]) -> PublicTrial {
   claim result == public_trial(deal(number).secret, deal(number).spring, plans)
-  claim every chart in result.notebook.charts { is_in_order(chart, deal(number).secret) }
+  claim every chart in result.notebook.first_charts { is_in_order(chart, deal(number).secret) }
 
   // Each saved plan has its chart, with that week's songs.
   claim result.season == deal(number).spring and result.spent.size == min(plans.size, 8)
   claim every at, figures in result.spent { figures == plans[at] }
-  claim every at, chart in result.notebook.charts {
+  claim every at, chart in result.notebook.first_charts {
     is_permutation(chart.entries, result.season.entries_after(result.spent[..at + 1]))
   }
 
@@ -150,10 +150,12 @@ pub proof fn dropped_stays_dropped(
 
   // The earlier weeks have the same songs in the secret's order, so they have the same charts.
   if trial_after(number, plans) returns earlier and trial_after(number, longer) returns later {
-    prove every at, chart in earlier.notebook.charts { chart == later.notebook.charts[at] } by {
+    prove every at, chart in earlier.notebook.first_charts {
+      chart == later.notebook.first_charts[at]
+    } by {
       prove earlier.spent[..at + 1] == later.spent[..at + 1]
       prove is_permutation(chart.entries, earlier.season.entries_after(earlier.spent[..at + 1]))
-      one_order_fits(chart, later.notebook.charts[at], deal(number).secret)
+      one_order_fits(chart, later.notebook.first_charts[at], deal(number).secret)
     }
   }
 }

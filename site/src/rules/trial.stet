@@ -16,12 +16,13 @@ pub type Trial {
   pub readonly notebook: Notebook,
 }
   // One formula orders every song on every chart.
-  claim every chart in @notebook.charts { is_in_order(chart, @secret) }
+  claim every chart in @notebook.first_charts { is_in_order(chart, @secret) }
   // So the notebook can never lose the right answer, however the money is spent.
   claim @notebook.candidates.has(@secret)
-  claim @notebook.charts.size == @spent.size <= spring_weeks
+  claim @notebook.first_charts.size == @spent.size <= spring_weeks
+  claim @notebook.second_charts.is_empty()
   // Each chart has that week's songs, and nothing else.
-  claim every at, chart in @notebook.charts {
+  claim every at, chart in @notebook.first_charts {
     is_permutation(chart.entries, @season.entries_after(@spent[..at + 1]))
   }
 
@@ -41,7 +42,7 @@ pub fn Trial.publish(edit self, plan: Plan) {
   claim @secret == old @secret and @season == old @season
 
   // A chart that has been published never changes.
-  claim @notebook.charts[..old @spent.size] == old @notebook.charts
+  claim @notebook.first_charts[..old @spent.size] == old @notebook.first_charts
   claim if old @weeks_left() == 0 {
     identical(self, old self)
   } else {
@@ -49,12 +50,12 @@ pub fn Trial.publish(edit self, plan: Plan) {
   }
 
   claim if old @weeks_left() > 0 {
-    is_permutation(@notebook.charts[@spent.size - 1].entries, @season.entries_after(@spent))
+    is_permutation(@notebook.first_charts[@spent.size - 1].entries, @season.entries_after(@spent))
   }
 
   // The single comes where the forecast's way of counting says that the secret would put it.
   claim if old @weeks_left() > 0 {
-    @notebook.charts[@spent.size - 1].position_of(@season.single)
+    @notebook.first_charts[@spent.size - 1].position_of(@season.single)
       == @season.single_after(@spent).position_among(@season.rivals_in(@spent.size), @secret)
   }
 
@@ -67,7 +68,7 @@ pub fn Trial.publish(edit self, plan: Plan) {
     @season.rivals_in(@spent.size),
     @secret,
   )
-  @notebook.record(chart)
+  @notebook.record(:first, chart)
 }
 
 // Ends the experiments. The label accepts any formula that the notebook hasn't dropped.
@@ -94,8 +95,10 @@ pub proof fn notebooks_agree(real: Trial, imagined: Trial, other: Formula) {
   claim real.notebook == imagined.notebook
 
   // Each week, both charts have the same songs, and both are in the other formula's order.
-  prove every at, chart in real.notebook.charts { chart == imagined.notebook.charts[at] } by {
+  prove every at, chart in real.notebook.first_charts {
+    chart == imagined.notebook.first_charts[at]
+  } by {
     prove is_permutation(chart.entries, real.season.entries_after(real.spent[..at + 1]))
-    one_order_fits(chart, imagined.notebook.charts[at], other)
+    one_order_fits(chart, imagined.notebook.first_charts[at], other)
   }
 }

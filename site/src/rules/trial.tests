@@ -9,8 +9,8 @@ test "a week's chart has every song that's out, with the figures that we paid fo
   var trial = Trial(puzzle.secret, puzzle.spring)
   for plan in [did(12, 0, 0), did(0, 0, 0), did(1, 2, 3)] { trial.publish(plan) }
 
-  expect trial.notebook.charts.map(chart => chart.entries.size) == [4, 5, 6]
-  ours = trial.notebook.charts[2].entries.filter(entry => entry.song.is_ours)
+  expect trial.notebook.first_charts.map(chart => chart.entries.size) == [4, 5, 6]
+  ours = trial.notebook.first_charts[2].entries.filter(entry => entry.song.is_ours)
   expect ours.map(entry => entry.earlier + [entry.figures])
     == [[did(12, 0, 0), silence, did(1, 2, 3)]]
 }
@@ -22,7 +22,7 @@ test "the run ends after eight weeks, with the secret still in the notebook" (
   var trial = Trial(puzzle.secret, puzzle.spring)
   for _ in 0..9 { trial.publish(even_plan) }
 
-  expect trial.notebook.charts.size == 8 and trial.weeks_left() == 0
+  expect trial.notebook.first_charts.size == 8 and trial.weeks_left() == 0
   expect trial.notebook.candidates.has(puzzle.secret)
 }
 

@@ -8,7 +8,7 @@ import ./help { Premise }
 import ./runs { Runs }
 
 pub view Charts() {
-  live charts = game.trial.notebook.charts
+  live charts = game.trial.notebook.first_charts
   live weeks = List.filled_by(min(game.week, spring_weeks), at => at + 1)
   live disputed: List<Song> = match game.objection {
     some(found) if found.week == game.shown_week => [found.upper.song, found.lower.song]
@@ -58,7 +58,7 @@ pub view Charts() {
 
 fn news(week: Int) -> Text {
   song = game.trial.season.single
-  charts = game.trial.notebook.charts
+  charts = game.trial.notebook.first_charts
   now = charts.get(week - 1)?.position_of(song)
     else return "Here's what everyone has booked for week {week}."
   verb = match charts.get(week - 2)?.position_of(song) {

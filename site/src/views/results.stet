@@ -96,9 +96,12 @@ view Reveal(outcome: Outcome, charts: List<Chart>) {
       <dt>"A cheapest climb"</dt>
       <dd class="cheapest">{outcome.cheapest.map(figures_text).join(" › ")}</dd>
     </dl>
-    if first_objection(charts, outcome.filed) is some(objection) {
+    if first_objection(:second, charts, outcome.filed) is some(objection) {
       <div class="slip">
-        <p>"Week {objection.week} gave it away. Your formula would have swapped these two:"</p>
+        <p>
+          "The second single's week {objection.week} gave it away. "
+          "The formula that you filed would have swapped these two:"
+        </p>
         <Evidence objection={objection} formula={outcome.filed}/>
       </div>
     } else if not outcome.is_cracked() {

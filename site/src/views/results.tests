@@ -33,6 +33,7 @@ test "a wrong formula meets the real chart, which names the songs that it swaps"
   expect tab.texts(css(".surprise")).last() == "Forecast #1"
   expect tab.texts(css(".secret b"))[1] == "6 × sales up to 6"
   expect tab.texts(css(".yours b"))[1] == "6 × sales"
+  expect tab.has_text(css(".slip"), "The second single's week 5 gave it away.")
   expect tab.texts(css(".named")) == ["Ring Road Romeo", "Told You So"]
   expect tab.texts(css(".total")) == ["52", "53"]
 

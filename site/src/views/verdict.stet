@@ -35,7 +35,7 @@ view Refutation(example: Formula, objection: Objection) {
       <FormulaText formula={example}/>
       ". "
     }
-    "It would swap these two in "
+    "It would swap these two in the {objection.single.name} single's "
     <button class="link" on.click={show(objection.week)}>"week {objection.week}"</button>
     ":"
   </p>

@@ -31,6 +31,7 @@ test "a dropped formula is answered with two songs, their sums and their chart" 
   expect tab.texts(css(".total")) == ["60", "61"]
   expect tab.count(css(".tie")) == 0 and tab.count(css(".disputed")) == 0
 
+  expect tab.has_text(css(".verdict"), "It would swap these two in the first single's week 2:")
   tab.click("week 2")
   expect tab.texts(css(".disputed .title")) == ["Test Pressing", "Launderette Waltz"]
 }
