@@ -7,10 +7,10 @@ limits site
   // The page can't show what it can't reach. Only replay.stet may deal a puzzle, and it offers
   // just the functions whose claims say what they give out.
   only site/src/rules/replay may use site/src/rules/puzzle.stet
-  only site/src/rules/replay may use site/src/rules/replay.stet except site/src/rules/replay.trial_after, site/src/rules/replay.climb_after, site/src/rules/replay.outcome_after, site/src/rules/replay.PublicTrial.weeks_left
+  only site/src/rules/replay may use site/src/rules/replay.stet except site/src/rules/replay.trial_after, site/src/rules/replay.climb_after, site/src/rules/replay.notebook_after, site/src/rules/replay.outcome_after, site/src/rules/replay.PublicTrial.weeks_left
 
   // A view could learn the secret by trying out moves that the player hasn't made.
-  only site/src/game, site/src/rules/progress may use site/src/rules/replay.trial_after, site/src/rules/replay.climb_after
+  only site/src/game, site/src/rules/progress may use site/src/rules/replay.trial_after, site/src/rules/replay.climb_after, site/src/rules/replay.notebook_after
   only site/src/rules/progress may use site/src/rules/replay.outcome_after
   only site/src/game may use site/src/rules/progress.stet
 

@@ -16,7 +16,7 @@ pub fn cost(campaign: [Figures]) -> Int { campaign.sum(bookings) }
 pub fn promise_for(week: Int) -> Int { autumn_weeks + 1 - week }
 
 // The chart for the last of the given weeks.
-fn chart_after(season: Season, weeks: [Figures], formula: Formula) -> Chart {
+pub fn chart_after(season: Season, weeks: [Figures], formula: Formula) -> Chart {
   claim is_in_order(result, formula) and is_permutation(result.entries, season.entries_after(weeks))
   claim result.position_of(season.single) == position_after(season, weeks, formula)
 
@@ -63,6 +63,7 @@ pub fn promises_kept(season: Season, campaign: Campaign, formula: Formula) -> In
 
 pub fn charts_for(season: Season, campaign: Campaign, formula: Formula) -> List<Chart> {
   claim result.size == autumn_weeks
+  claim every at, chart in result { chart == chart_after(season, campaign[..at + 1], formula) }
   claim every at, chart in result {
     is_in_order(chart, formula)
       and is_permutation(chart.entries, season.entries_after(campaign[..at + 1]))

@@ -3,12 +3,16 @@
 import json { Json }
 import ./campaign { Campaign, cost, no_campaign }
 import ./climb { Outcome, cushion }
-import ./figures { Amount, Channel }
+import ./figures { Amount, Channel, Figures }
 import ./formula { Formula }
 import ./guess { Guess, Mark }
 import ./plan { Plan, even_plan, rebalance }
-import ./puzzle { PuzzleNumber, spring_weeks }
+import ./puzzle { PuzzleNumber, autumn_weeks, spring_weeks }
 import ./replay { climb_after, dropped_stays_dropped, outcome_after }
+
+// Each of the second single's weeks that came out by itself, as the formula that forecast it. The
+// last week is never here, since it ends the game.
+pub type WeeksOut = List<Formula> where it.size < autumn_weeks
 
 pub type Progress {
   pub readonly puzzle: PuzzleNumber = 1,
@@ -17,6 +21,8 @@ pub type Progress {
   pub readonly guess: Guess = Guess {},
   pub readonly filed: Formula? = none,
   pub readonly campaign: Campaign = no_campaign,
+  pub readonly weeks_out: WeeksOut = [],
+  // The whole campaign, once its last week is out.
   pub readonly released: Campaign? = none,
   // Releasing sets this. Earlier versions didn't, so it's false in the games that they finished.
   pub readonly is_release_final: Bool = false,
@@ -25,14 +31,18 @@ pub type Progress {
 
 pub Progress is Json
 
-// A published week stays as it was. Filing ends the first single's run, and releasing ends the
-// game.
+// A published week stays as it was. Filing ends the first single's run. A week of the second that's
+// out keeps its bookings, right into the results, and its last week ends the game.
 spec fn takes_nothing_back(was: Progress, now: Progress) -> Bool {
   now.puzzle == was.puzzle
     and was.published.is_prefix_of(now.published)
     and (if was.has_filed() { now.published == was.published and now.filed == was.filed })
+    and was.weeks_out.is_prefix_of(now.weeks_out)
+    and now.campaign[..was.weeks_out.size] == was.bookings_out()
+    and (if not was.has_released() and now.has_released() { now.released == now.campaign })
     and (if was.has_released() {
       now.released == was.released
+        and now.weeks_out == was.weeks_out
         and now.campaign == was.campaign
         and now.outcome() == was.outcome()
     })
@@ -45,7 +55,14 @@ fn Progress.has_filed(self) -> Bool { climb_after(@puzzle, @published, @filed) i
 
 fn Progress.has_released(self) -> Bool { @outcome() is not none }
 
-// The results, once the single is out.
+// What was booked in the second single's weeks that are out, while it's still climbing.
+pub fn Progress.bookings_out(self) -> List<Figures> {
+  claim result == @campaign[..@weeks_out.size]
+
+  @campaign[..@weeks_out.size]
+}
+
+// The results, once the last week is out.
 pub fn Progress.outcome(self) -> Outcome? {
   claim if @released is some(booked) and climb_after(@puzzle, @published, @filed) is some(climb) {
     real = outcome_after(@puzzle, climb, booked)
@@ -68,6 +85,8 @@ fn Progress.can_afford(self, campaign: Campaign) -> Bool {
   climb_after(@puzzle, @published, @filed) is some(climb) and cost(campaign) <= climb.budget
 }
 
+fn Progress.can_release(self) -> Bool { not @has_released() and @can_afford(@campaign) }
+
 pub type Move =
   | start(PuzzleNumber)
   | book(Channel, Amount)
@@ -78,6 +97,8 @@ pub type Move =
   | erase
   | file
   | book_campaign(week: Int, channel: Channel, amount: Amount)
+  | release_week
+  // This releases all the weeks that are left.
   | release
 
 // This is the only way to change a game. `shown` is the game that the player was looking at, which
@@ -93,12 +114,14 @@ pub fn play(edit saved: Progress, shown: Progress, move: Move) -> Bool {
   // Each step that can't be taken back is only ever taken by its own move.
   claim if move is not :start(_) | :publish { saved.published == old saved.published }
   claim if move is not :start(_) | :file { saved.filed == old saved.filed }
-  claim if move != :release {
+  claim if move is not :start(_) | :release_week { saved.weeks_out == old saved.weeks_out }
+  spec is_last_release = move == :release or (move == :release_week and shown.weeks_out.size == 4)
+  claim if not is_last_release {
     saved.released is none or saved.released == old saved.released
   }
 
-  // Whatever an old save holds, the game doesn't end until the player releases the single.
-  claim if move != :release and not old saved.has_released() { not saved.has_released() }
+  // Whatever an old save holds, the game doesn't end until the player releases the last week.
+  claim if not is_last_release and not old saved.has_released() { not saved.has_released() }
 
   claim if move == :publish {
     if is_as_shown and shown.published.size < 8 and not shown.has_filed() {
@@ -118,7 +141,26 @@ pub fn play(edit saved: Progress, shown: Progress, move: Move) -> Bool {
     }
   }
 
-  claim if move == :release {
+  // Releasing a week adds just that week, and only while all five are within the budget.
+  claim if move == :release_week and not is_last_release {
+    if is_as_shown and not shown.has_released() and shown.can_afford(shown.campaign) {
+      saved.weeks_out.size == shown.weeks_out.size + 1
+        and saved == Progress { ..shown, weeks_out: saved.weeks_out }
+    } else {
+      identical(saved, old saved)
+    }
+  }
+
+  // The weeks to come can still be rebooked.
+  claim if move is :book_campaign(week, channel, amount) and is_as_shown {
+    if week > shown.weeks_out.size and not shown.has_released() {
+      saved.campaign[week - 1].get(channel) == amount
+    } else {
+      identical(saved, old saved)
+    }
+  }
+
+  claim if is_last_release {
     if is_as_shown and not shown.has_released() and shown.can_afford(shown.campaign) {
       saved.released == shown.campaign
         and (if saved.outcome() returns outcome { outcome?.campaign == shown.campaign })
@@ -138,6 +180,7 @@ pub fn play(edit saved: Progress, shown: Progress, move: Move) -> Bool {
     :erase => saved.guess = Guess {}
     :file => saved.file()
     :book_campaign(week, channel, amount) => saved.book_campaign(week, channel, amount)
+    :release_week => saved.release_week()
     :release => saved.release()
   }
 
@@ -164,11 +207,20 @@ fn Progress.file(edit self) {
 }
 
 fn Progress.book_campaign(edit self, week: Int, channel: Channel, amount: Amount) {
-  if not @has_released() { @campaign[week - 1].set(channel, amount) }
+  if week <= @weeks_out.size or @has_released() { return }
+  @campaign[week - 1].set(channel, amount)
+}
+
+fn Progress.release_week(edit self) {
+  if @weeks_out.size == autumn_weeks - 1 {
+    @release()
+  } else if @can_release() and @filed is some(formula) {
+    @weeks_out.push(formula)
+  }
 }
 
 fn Progress.release(edit self) {
-  if @has_released() or not @can_afford(@campaign) { return }
+  if not @can_release() { return }
   @released = @campaign
   @is_release_final = true
 }

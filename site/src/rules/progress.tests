@@ -41,6 +41,31 @@ test "the whole budget can be spent, and no more" {
   expect progress.outcome()?.award() == :gold
 }
 
+test "weeks come out in turn, keep their bookings, and wait while the five are over the budget" {
+  var progress = after_weeks(8)
+  pencil_and_file(edit progress, deal(1).secret)
+  for week in 1..=5 { make(edit progress, :book_campaign(week, :sales, 6)) }
+  for _ in 0..2 { make(edit progress, :release_week) }
+
+  // That would be 31 bookings, and the budget is 30.
+  for week in [2, 5] { make(edit progress, :book_campaign(week, :plays, 1)) }
+  for move in [Move.release_week, :release] { make(edit progress, move) }
+  expect progress.bookings_out() == [did(0, 6, 0), did(0, 6, 0)] and progress.outcome() is none
+
+  make(edit progress, :book_campaign(3, :sales, 5))
+  for _ in 0..2 { make(edit progress, :release_week) }
+  expect progress.bookings_out().size == 4 and progress.outcome() is none
+  make(edit progress, :release_week)
+  expect progress.outcome()?.campaign
+    == [did(0, 6, 0), did(0, 6, 0), did(0, 5, 0), did(0, 6, 0), did(1, 6, 0)]
+}
+
+test "no week comes out before a formula is filed" {
+  var progress = after_weeks(1)
+  make(edit progress, :release_week)
+  expect progress == after_weeks(1)
+}
+
 // A frozen tab could once publish a chart that dropped the filed formula, so such saves may exist.
 test "a save whose formula has been dropped can file another" {
   saved = json.encode(Progress { ..after_weeks(3), filed: sample_formula })

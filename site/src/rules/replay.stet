@@ -1,6 +1,6 @@
 // Works a game out again from its number and its moves. This is the page's only way to a puzzle, as
-// package.stet enforces, and what it hands out before the release has no secret in it.
-import ./campaign { Campaign, cost, promises_kept }
+// package.stet enforces, and what it hands out before the last week has no secret in it.
+import ./campaign { Campaign, chart_after, cost, promises_kept }
 import ./cheapest { cheapest_campaign }
 import ./climb { Climb, Outcome }
 import ./chart { is_in_order, one_order_fits }
@@ -68,7 +68,25 @@ pub fn climb_after(number: PuzzleNumber, plans: [Plan], filed: Formula?) -> Clim
   public_climb(puzzle.secret, puzzle.spring, plans, formula, puzzle.autumn)
 }
 
-// This gives the secret away, so it's only for a single that's out.
+// The notebook once these weeks of the second single are out. It has their real charts, and they're
+// all that the page knows of that run.
+pub fn notebook_after(number: PuzzleNumber, plans: [Plan], weeks_out: [Figures]) -> Notebook {
+  spec dealt = deal(number)
+  claim result == public_notebook(dealt.secret, dealt.spring, plans, dealt.autumn, weeks_out)
+  claim result.first_charts == trial_after(number, plans).notebook.first_charts
+  claim result.second_charts.size == weeks_out.size
+  claim every at, chart in result.second_charts {
+    chart == chart_after(dealt.autumn, weeks_out[..at + 1], dealt.secret)
+  }
+
+  // However the money is spent, the right answer is never lost.
+  claim result.candidates.has(dealt.secret)
+
+  puzzle = deal(number)
+  public_notebook(puzzle.secret, puzzle.spring, plans, puzzle.autumn, weeks_out)
+}
+
+// This gives the secret away, so it's only for a single whose last week is out.
 pub fn outcome_after(number: PuzzleNumber, climb: Climb, campaign: Campaign) -> Outcome {
   // The second single meets the same secret as the first, whatever was filed.
   claim result.secret == deal(number).secret and result.campaign == campaign
@@ -91,6 +109,27 @@ fn public_climb(
   autumn: Season,
 ) -> Climb? {
   replay(secret, spring, plans).file(filed, autumn)
+}
+
+fn public_notebook(
+  secret: Formula,
+  spring: Season,
+  plans: [Plan],
+  autumn: Season,
+  weeks_out: [Figures],
+) -> Notebook {
+  claim result.first_charts == replay(secret, spring, plans).notebook.first_charts
+  claim result.second_charts.size == weeks_out.size
+  claim every at, chart in result.second_charts {
+    chart == chart_after(autumn, weeks_out[..at + 1], secret)
+  }
+
+  var notebook = replay(secret, spring, plans).notebook
+  for week in 1..=weeks_out.size {
+    notebook.record(:second, chart_after(autumn, weeks_out[..week], secret))
+  }
+
+  notebook
 }
 
 fn replay(secret: Formula, season: Season, plans: [Plan]) -> Trial {
@@ -133,6 +172,31 @@ pub proof fn filing_tells_nothing(
   }
 
   only_positions_tell(secret, other, spring, plans)
+}
+
+// Nor does releasing a week tell more than its positions. If any other formula that's still in the
+// notebook had been the secret, the page would have been given exactly the same of both singles.
+pub proof fn releasing_tells_only_positions(
+  secret: Formula,
+  other: Formula,
+  spring: Season,
+  plans: [Plan],
+  filed: Formula,
+  autumn: Season,
+  weeks_out: [Figures],
+) {
+  claim if public_notebook(secret, spring, plans, autumn, weeks_out) returns shown
+      and public_notebook(other, spring, plans, autumn, weeks_out) returns otherwise {
+    if shown.candidates.has(other) {
+      shown == otherwise
+        and public_trial(secret, spring, plans) == public_trial(other, spring, plans)
+        and public_climb(secret, spring, plans, filed, autumn)
+          == public_climb(other, spring, plans, filed, autumn)
+    }
+  }
+
+  only_positions_tell(secret, other, spring, plans)
+  filing_tells_nothing(secret, other, spring, plans, filed, autumn)
 }
 
 // Another week never brings back a formula that was dropped.
