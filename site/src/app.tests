@@ -110,6 +110,8 @@ test "a finished game that the first version saved opens on the same result" {
   tab = open_old_save(cheap_formula, [3, 5, 5, 6, 7], is_released: true)
   expect tab.is_visible("A silver disc")
   expect tab.texts(css(".prize dd")) == ["1", "4 of 5", "£260", "£280"]
+  expect tab.texts(css(".reached")) == ["#5", "#4", "#3", "#1", "#2"]
+  expect tab.texts(css(".surprise"))[3..] == ["As forecast", "Forecast #1"]
 }
 
 test "a single that was out stays out, though it cost more than its budget now is" {
@@ -125,10 +127,11 @@ test "a climb that was being planned keeps its bookings, and gets its own formul
   expect tab.is_visible("£370 of £350") and tab.is_visible("£20 over")
   for sales in ["12", "11"] {
     tab.type("Shop sales in week 5", sales)
-    expect tab.is_disabled("Release the single")
+    expect tab.is_disabled("Release the single") and tab.is_disabled("Release week 1")
   }
 
   tab.type("Shop sales in week 5", "10")
+  expect tab.count(css(".week-out")) == 0 and not tab.is_disabled("Release week 1")
   tab.click("Release the single")
   expect tab.texts(css(".prize dd")) == ["1", "4 of 5", "£350", "£280"]
 }
@@ -137,6 +140,8 @@ test "a climb that was being planned keeps its bookings, and gets its own formul
 test "a release that didn't count doesn't end the game, now that the budget is larger" {
   tab = open_old_save(dear_formula, [6, 6, 6, 8, 12], is_released: true)
   expect tab.is_visible("The climb") and tab.texts(css(".spent")) == ["£380 of £580"]
+  for label in ["Release week 1", "Release it"] { tab.click(label) }
+  expect tab.count(css(".week-out")) == 1
   tab.click("Release the single")
   tab.click("Release it")
   expect tab.texts(css(".prize dd")) == ["1", "4 of 5", "£380", "£280"]
@@ -185,12 +190,12 @@ test "the drawing follows each song from its first chart" {
 
   // The weeks are 60 apart from 0, and the positions are 24 apart from 14.
   expect tab.texts(css(".run.ours text")) == ["3", "1", "6"]
-  expect tab.attribute(css(".run.ours .stretched path"), "d")
+  expect tab.attribute(css(".run.ours .real"), "d")
     == "M0 62 C30 62 30 14 60 14 C90 14 90 134 120 134"
 
   // Polite Thunder comes in third in week 3, with 30 points behind 60 and 48.
   expect tab.count(css(".run")) == 6
-  expect tab.count(css(`.run path[d="M120 62"]`)) == 1
+  expect tab.count(css(`.run .real[d="M120 62"]`)) == 1
 }
 
 test "each chart has a headline, with the formulas that it ruled out" {

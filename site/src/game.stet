@@ -6,7 +6,7 @@ import ./rules/guess { Mark }
 import ./rules/plan { Plan }
 import ./rules/progress { Move, Progress }
 import ./rules/puzzle { PuzzleNumber }
-import ./rules/replay { climb_after, trial_after }
+import ./rules/replay { climb_after, notebook_after, trial_after }
 
 live saved = storage.slot("weekly-chart", Progress(1), on.outside_change: @picked_week = none)
 
@@ -81,15 +81,21 @@ pub action publish() {
 
 // The notebook
 
-pub live counts = @trial.notebook.counts_by_week()
+pub live notebook = if @bookings_out.is_empty() or @climb is none {
+  @trial.notebook
+} else {
+  notebook_after(@number, @published, @bookings_out)
+}
+
+pub live counts = @notebook.counts_by_week()
 pub live guess = @saved.value.guess
-pub live verdict = @guess.verdict(@trial.notebook)
+pub live verdict = @guess.verdict(@notebook)
 pub live objection = if @verdict is :ruled_out(_, found) { found } else { none }
 
 // The guess has to be complete, and still in the notebook.
 pub live can_file = @verdict is :possible(_) and @guess.formula() is not none
 
-pub fn support(mark: Mark) -> Int { mark.support(@trial.notebook) }
+pub fn support(mark: Mark) -> Int { mark.support(@notebook) }
 
 pub fn pencil_in(mark: Mark) { play(@shown, :pencil_in(mark)) }
 
@@ -106,8 +112,13 @@ pub live campaign = @saved.value.campaign
 pub live climb = climb_after(@number, @published, @filed)
 pub live outcome = @shown.outcome()
 
+live bookings_out = @saved.value.bookings_out()
+pub live weeks_out = @bookings_out.size
+
 pub fn book_campaign(campaign_week: Int, channel: Channel, amount: Amount) {
   play(@shown, :book_campaign(campaign_week, channel, amount))
 }
+
+pub fn release_week(seen: Progress) -> Bool { play(seen, :release_week) }
 
 pub fn release(seen: Progress) { play(seen, :release) }

@@ -55,6 +55,28 @@ test "a late yes doesn't release a campaign that it wasn't asked about, and the 
   expect messages(tab).is_empty() and messages(other).is_empty()
 }
 
+test "a late yes doesn't release the week after the one that another tab has released" {
+  (tab, other) = (open_tab("/"), open_tab("/"))
+  gamble(tab)
+  tab.click("Release week 1")
+  book_sales(other, [3])
+  other.click("Release week 1")
+  tab.click("Release it")
+  expect tab.texts(css(".charted")) == ["#5"] and messages(tab) == [dropped_move]
+  tab.click("Puzzle 1")
+  expect tab.is_visible("The game that you're playing will be lost.")
+}
+
+test "a frozen tab can't rebook a week that's out, or release the next in its place" {
+  tab = open_tab("/")
+  gamble(tab)
+  book_sales(tab, [3, 5])
+  newest = behind_the_back_of(tab, other => other.click("Release week 1"))
+  if each(false, true) { tab.click("Release week 1") } else { book_sales(tab, [4]) }
+  expect save_of(tab) == newest and messages(tab) == [dropped_move]
+  expect tab.texts(css(".booked")) == ["Booked: 3 sales"]
+}
+
 test "a late yes doesn't file or release in another puzzle" {
   (tab, other) = (open_tab("/"), open_tab("/"))
   playing.pencil_in(tab)
@@ -214,6 +236,7 @@ type Press =
   | erase
   | file
   | climb_fader
+  | release_week
   | release
   | play_on
   | start
@@ -222,7 +245,7 @@ type Press =
 fn play_up_to(tab: BrowserTab, press: Press) {
   for next_week in 1..=4 { playing.publish(tab, next_week) }
   playing.pencil_in(tab)
-  if press is :climb_fader | :release | :play_on { make(tab, :file) }
+  if press is :climb_fader | :release_week | :release | :play_on { make(tab, :file) }
   if press is :play_on { make(tab, :release) }
   wait(2s)
 }
@@ -237,6 +260,7 @@ fn make(tab: BrowserTab, press: Press) {
     :erase => tab.click("Erase")
     :file => for label in ["File this formula", "File it"] { tab.click(label) }
     :climb_fader => tab.type("Concerts in week 2", "1")
+    :release_week => for label in ["Release week 1", "Release it"] { tab.click(label) }
     :release => for label in ["Release the single", "Release it"] { tab.click(label) }
     :play_on => tab.click("Play puzzle 2")
     :start => start_next_puzzle(tab)
@@ -290,7 +314,7 @@ test "Enter, pressed twice or held, doesn't get past any question or warning" {
   set_time_limit(120s)
   tab = open_tab("/")
   playing.pencil_in(tab)
-  for label in ["File this formula", "Release the single"] {
+  for label in ["File this formula", "Release week 1", "Release the single"] {
     for control in [label, "Puzzle 1"] {
       for is_held in [false, true] {
         before = save_of(tab)

@@ -46,6 +46,27 @@ pub fn gamble(tab: BrowserTab) {
   tab.click("File it")
 }
 
+// Publishes one even week, and files this formula.
+pub fn gamble_on(tab: BrowserTab, weights: Str, caps: [Str], linger: Str) {
+  publish(tab, 1)
+  pencil_in_all(tab, weights, caps, linger)
+  tab.click("File this formula")
+  tab.click("File it")
+}
+
+pub fn pencil_in_all(tab: BrowserTab, weights: Str, caps: [Str], linger: Str) {
+  tab.click(weights)
+  for cap in caps { tab.click(cap) }
+  tab.click("Keep {linger} of last week")
+}
+
+// Files a formula in puzzle 2 that its second single's first chart will drop.
+pub fn gamble_badly(tab: BrowserTab) {
+  tab.store(:local, "weekly-chart", `{"puzzle":2}`)
+  caps = ["Cap plays at 4", "Cap sales at 6", "Count all concerts"]
+  gamble_on(tab, "Plays 1, sales 8, concerts 1", caps, "½")
+}
+
 pub fn book_sales(tab: BrowserTab, sales: [Int]) {
   for at, amount in sales { tab.type("Shop sales in week {at + 1}", "{amount}") }
 }

@@ -76,6 +76,29 @@ pub fn charts_for(season: Season, campaign: Campaign, formula: Formula) -> List<
   List.filled_by(autumn_weeks, at => chart_after(season, campaign[..at + 1], formula))
 }
 
+// What the planner shows: the real charts of the weeks that are out, and then the formula's
+// forecast.
+pub fn expected_charts(
+  out: [Chart],
+  season: Season,
+  campaign: Campaign,
+  formula: Formula,
+) -> List<Chart> {
+  require out.size <= autumn_weeks
+  claim result.size == autumn_weeks
+  claim every at, chart in result {
+    chart == if at < out.size { out[at] } else { chart_after(season, campaign[..at + 1], formula) }
+  }
+
+  out + charts_for(season, campaign, formula)[out.size..]
+}
+
+pub fn keeps_promise(chart: Chart, single: Song, week: Int) -> Bool {
+  claim result == is_in_top(6 - week, chart, single)
+
+  chart.position_of(single) is some(position) and position <= promise_for(week)
+}
+
 // The least that the single can score in a week and still keep its promise.
 pub fn score_needed(season: Season, week: Int, formula: Formula) -> Int {
   rival = rank(season.rivals_in(week), formula).entries[promise_for(week) - 1]

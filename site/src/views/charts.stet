@@ -51,7 +51,12 @@ pub view Charts() {
     if @charts.is_empty() {
       <div class="wide-only"><Premise/></div>
     } else {
-      <Runs charts={@charts} weeks={spring_weeks} shown_week={game.shown_week}/>
+      <Runs
+        charts={@charts}
+        weeks={spring_weeks}
+        weeks_out={@charts.size}
+        shown_week={game.shown_week}
+      />
     }
   </section>
 }

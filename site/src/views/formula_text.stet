@@ -1,5 +1,5 @@
-// A formula in words.
-import ../rules/figures { Channel }
+// A formula, or a week's figures, in words.
+import ../rules/figures { Channel, Figures }
 import ../rules/formula { Formula }
 
 pub fn term_text(formula: Formula, channel: Channel) -> Text {
@@ -18,4 +18,11 @@ pub view FormulaText(formula: Formula) {
     }
     <b>{linger_text(formula)}</b>
   </span>
+}
+
+pub fn figures_text(figures: Figures) -> Text {
+  parts = Channel.all
+    .filter(channel => figures.get(channel) > 0)
+    .map(channel => figures.get(channel).with_noun(channel.singular, channel.noun))
+  if parts.is_empty() { "nothing" } else { parts.join(", ") }
 }

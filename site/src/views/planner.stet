@@ -1,23 +1,31 @@
-// The second stage, where the player plans the second single's climb with the filed formula.
-import widgets/dialog
+// The second stage, where the player plans the second single's climb and releases it.
 import ../game
-import ../rules/campaign { charts_for, cost, promises_kept }
+import ../rules/campaign { cost, expected_charts, keeps_promise }
 import ../rules/climb { Climb, cushion }
 import ../rules/figures { Channel, pounds }
 import ../rules/puzzle { autumn_weeks }
 import ./desk { Single }
 import ./formula_text { FormulaText }
+import ./releasing { ReleaseTheRest }
 import ./scored_charts { ScoredCharts }
 import ./week_card { WeekCard }
+import ./week_out { WeekOut }
 
 pub view Planner(climb: Climb) {
-  live charts = charts_for(climb.season, game.campaign, climb.filed)
-  live top_score = @charts.map(chart => chart.entries[0].score(climb.filed)).max() else 0
+  live out = game.notebook.second_charts
+  live charts = expected_charts(@out, climb.season, game.campaign, climb.filed)
+  live top_score =
+    @charts[@out.size..].map(chart => chart.entries[0].score(climb.filed)).max() else 0
+  live are_kept =
+    List.filled_by(autumn_weeks, at => keeps_promise(@charts[at], climb.season.single, at + 1))
 
   <main class="briefed">
-    <Briefing climb={climb}/>
+    <Briefing climb={climb} are_kept={@are_kept}/>
     <div class="weeks">
-      for at, chart in @charts key at {
+      for at, chart in @out key at {
+        <WeekOut single={climb.season.single} week={at + 1} chart={chart}/>
+      }
+      for at, chart in @charts if at >= @out.size key at {
         <WeekCard climb={climb} week={at + 1} chart={chart} top_score={@top_score + 1}/>
       }
       <p class="key">
@@ -34,7 +42,9 @@ pub view Planner(climb: Climb) {
       </p>
     </div>
     <ScoredCharts
+      key={@out.size}
       charts={@charts}
+      weeks_out={@out.size}
       formula={climb.filed}
       title="Your forecast"
       note="The rivals' bookings are certain. The scores are only as good as your formula."
@@ -42,16 +52,16 @@ pub view Planner(climb: Climb) {
   </main>
 }
 
-view Briefing(climb: Climb) {
-  live kept = promises_kept(climb.season, game.campaign, climb.filed)
-  live is_over_budget = cost(game.campaign) > climb.budget
+// `are_kept` says of each week's promise whether it was kept, or else is forecast to be.
+view Briefing(climb: Climb, are_kept: List<Bool>) {
+  live kept = are_kept.count(is_kept => is_kept)
 
   <section class="panel briefing dark" aria-labelledby="stage-title">
     <header><h2 id="stage-title" tabindex="-1">"The climb"</h2></header>
     <Single song={climb.season.single} caption="Your second single"/>
     <p>
       "You've promised the band a countdown: top 5, 4, 3, 2, and then No. 1. "
-      "Book all five weeks now, from one pot."
+      "Book all five weeks from one pot. Each can be rebooked until it's out."
     </p>
     <div class="filed">
       <h3>"Every forecast uses your formula"</h3>
@@ -59,24 +69,8 @@ view Briefing(climb: Climb) {
     </div>
     <Budget climb={climb}/>
     <p class="forecast" role="status">"You expect to keep {@kept} of {autumn_weeks} promises."</p>
-    <button class="primary big" disabled={@is_over_budget} on.click={release(@kept)}>
-      "Release the single"
-    </button>
+    <ReleaseTheRest climb={climb} are_kept={are_kept[game.weeks_out..]}/>
   </section>
-}
-
-action release(promises_expected: Int) {
-  skip if running
-
-  // Another tab may play on while the player is being asked.
-  seen = game.shown
-  if promises_expected < autumn_weeks {
-    detail = "By your own formula, this plan breaks a promise. A single only comes out once."
-    if not await dialog.confirm("Release it anyway?", detail, accept: "Release it") { return }
-  }
-
-  game.release(seen)
-  Window.focus("stage-title")
 }
 
 view Budget(climb: Climb) {

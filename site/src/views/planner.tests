@@ -1,5 +1,7 @@
-import test_tabs { BrowserTab, css, open_tab, role }
-import ../playing { book, book_sales, crack, gamble, pencil_in, publish, style_of }
+import test_tabs { css, open_tab, role }
+import ../playing {
+  book, book_sales, crack, gamble, gamble_badly, gamble_on, pencil_in, publish, style_of,
+}
 
 with test_tabs
 
@@ -139,16 +141,6 @@ test "the planner prices a wrong formula's own climb, and the real price waits f
   expect tab.is_visible("A silver disc") and tab.texts(css(".prize dd")).last() == "£280"
 }
 
-// Publishes one even week, and files this formula.
-fn gamble_on(tab: BrowserTab, weights: Str, caps: [Str], linger: Str) {
-  publish(tab, 1)
-  tab.click(weights)
-  for cap in caps { tab.click(cap) }
-  tab.click("Keep {linger} of last week")
-  tab.click("File this formula")
-  tab.click("File it")
-}
-
 test "a right gamble is priced in the same words as a wrong one, and can go platinum" {
   (tab, wrong) = (open_tab("/"), open_tab("/", browser: "another"))
   gamble(wrong)
@@ -181,9 +173,7 @@ test "a formula that needs more than the real chart gets more, and all of it can
 
 test "a wrong formula's budget may be too small for the real chart" {
   tab = open_tab("/")
-  tab.store(:local, "weekly-chart", `{"puzzle":2}`)
-  caps = ["Cap plays at 4", "Cap sales at 6", "Count all concerts"]
-  gamble_on(tab, "Plays 1, sales 8, concerts 1", caps, "½")
+  gamble_badly(tab)
   expect tab.has_text(css(".terms"), "done for £260") and tab.texts(css(".spent")) == ["£0 of £350"]
 
   book_sales(tab, [2, 6, 6, 6, 6])

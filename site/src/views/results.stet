@@ -3,11 +3,11 @@ import ../game
 import ../rules/campaign { cost, position_after, promise_for }
 import ../rules/chart { Chart }
 import ../rules/climb { Award, Outcome }
-import ../rules/figures { Channel, Figures, pounds }
+import ../rules/figures { pounds }
 import ../rules/notebook { first_objection }
 import ../rules/puzzle { autumn_weeks }
 import ./disc { Disc }
-import ./formula_text { FormulaText }
+import ./formula_text { FormulaText, figures_text }
 import ./objection { Evidence }
 import ./scored_charts { ScoredCharts }
 import ./week_card { promise_text }
@@ -23,6 +23,7 @@ pub view Results(outcome: Outcome) {
     <Reveal outcome={outcome} charts={@charts}/>
     <ScoredCharts
       charts={@charts}
+      weeks_out={autumn_weeks}
       formula={outcome.secret}
       title="The real charts"
       note="These are the scores that nobody was meant to see."
@@ -108,11 +109,4 @@ view Reveal(outcome: Outcome, charts: List<Chart>) {
       <p>"No chart ever showed the difference."</p>
     }
   </section>
-}
-
-fn figures_text(figures: Figures) -> Text {
-  parts = Channel.all
-    .filter(channel => figures.get(channel) > 0)
-    .map(channel => figures.get(channel).with_noun(channel.singular, channel.noun))
-  if parts.is_empty() { "nothing" } else { parts.join(", ") }
 }

@@ -55,3 +55,17 @@ text {
   fill: white;
   font-weight: 700;
 }
+
+path.ahead {
+  stroke-dasharray: 5 4;
+}
+
+.run circle.ahead {
+  fill: var(--paper);
+  stroke: var(--line);
+  stroke-width: 2;
+}
+
+.ours .ahead + text {
+  fill: var(--ours);
+}

@@ -28,14 +28,15 @@ fn path_through(run: [Placing], weeks: Int) -> Text {
   path
 }
 
-pub view Runs(charts: List<Chart>, weeks: Int, shown_week: Int) {
+// Any charts after the first `weeks_out` are forecasts, and are drawn dashed and hollow.
+pub view Runs(charts: List<Chart>, weeks: Int, weeks_out: Int, shown_week: Int) {
   live songs = charts.last()?.entries.map(entry => entry.song) else []
 
   <svg class="runs" height={height} role="img" aria-label="Each song's position by week">
     <Grid weeks={weeks} shown_week={shown_week}/>
     // Ours is drawn last, so that it's on top.
     for song in @songs.sorted_by(song => song.is_ours) key song.title {
-      <Run song={song} run={placings(song, charts)} weeks={weeks}/>
+      <Run song={song} run={placings(song, charts)} weeks={weeks} weeks_out={weeks_out}/>
     }
   </svg>
 }
@@ -59,22 +60,26 @@ view Column(week: Int, weeks: Int, children: view()) {
   <svg x="{F64(x_of(week, weeks)) * 100.0 / F64(width)}%">children()</svg>
 }
 
-view Run(song: Song, run: List<Placing>, weeks: Int) {
+view Run(song: Song, run: List<Placing>, weeks: Int, weeks_out: Int) {
   <g class="run" class.ours={song.is_ours} style.--hue={hue_of(song)}>
     <title>{song.title}</title>
     <svg class="stretched" viewBox="0 0 {width} {height}" preserveAspectRatio="none">
-      <path d={path_through(run, weeks)}/>
+      <path class="real" d={path_through(run.filter(placing => placing.week <= weeks_out), weeks)}/>
+      <path
+        class="ahead"
+        d={path_through(run.filter(placing => placing.week >= weeks_out), weeks)}
+      />
     </svg>
     for placing in run key placing.week {
       y = y_of(placing.position)
       <Column week={placing.week} weeks={weeks}>
         if song.is_ours {
-          <circle cy={y} r="11"/>
+          <circle class.ahead={placing.week > weeks_out} cy={y} r="11"/>
           <text y={y}>"{placing.position}"</text>
         } else if placing == run.last() {
           <Sleeve song={song} size={20} x={-10} y={y - 10}/>
         } else {
-          <circle cy={y} r="3.5"/>
+          <circle class.ahead={placing.week > weeks_out} cy={y} r="3.5"/>
         }
       </Column>
     }

@@ -13,6 +13,11 @@
   flex-direction: column;
 }
 
+h2 small {
+  font-size: 0.75rem;
+  letter-spacing: 0;
+}
+
 .standing {
   display: flex;
   align-items: baseline;

@@ -1,4 +1,4 @@
-// One week of the second single's campaign, as the player's formula expects it to go.
+// A coming week of the second single's campaign, as the player's formula expects it to go.
 import ../game
 import ../rules/campaign { position_after, promise_for, score_needed }
 import ../rules/chart { Chart, Entry }
@@ -6,6 +6,7 @@ import ../rules/climb { Climb }
 import ../rules/figures { Channel }
 import ../rules/formula { Formula }
 import ./fader { Fader }
+import ./releasing { ReleaseWeek }
 import ./sleeve { Sleeve }
 
 // Every week is drawn to the same scale, on which `top_score` fills the height.
@@ -16,7 +17,7 @@ pub view WeekCard(climb: Climb, week: Int, chart: Chart, top_score: Int) {
 
   <section class="panel week" class.kept={@position <= promise_for(week)} aria-label="Week {week}">
     <header>
-      <h2>"Week {week}"</h2>
+      <h2>"Week {week} " <small>"Forecast"</small></h2>
       <p>{promise_text(week)}</p>
     </header>
     <Skyline chart={chart} formula={climb.filed} needed={@needed} top_score={top_score}/>
@@ -40,6 +41,9 @@ pub view WeekCard(climb: Climb, week: Int, chart: Chart, top_score: Int) {
         />
       }
     </div>
+    if week == game.weeks_out + 1 {
+      <ReleaseWeek climb={climb} week={week} forecast={@position}/>
+    }
   </section>
 }
 

@@ -1,0 +1,71 @@
+// The two ways to release the second single, and the questions that they ask first.
+import widgets/dialog
+import ../game
+import ../rules/campaign { cost, promise_for }
+import ../rules/climb { Climb }
+import ../rules/puzzle { autumn_weeks }
+
+fn is_over_budget(climb: Climb) -> Bool { cost(game.campaign) > climb.budget }
+
+// Each week has a button of its own, which goes once it's pressed. So the second half of a double
+// click is dropped, and a second Enter finds the focus on the news.
+pub view ReleaseWeek(climb: Climb, week: Int, forecast: Int) {
+  <button class="primary" disabled={is_over_budget(climb)} on.click={release_week(week, forecast)}>
+    "Release week {week}"
+  </button>
+}
+
+action release_week(week: Int, forecast: Int) {
+  skip if running
+
+  // Another tab may play on while the player is being asked.
+  seen = game.shown
+  if forecast > promise_for(week) {
+    detail =
+      "Your forecast is No. {forecast}, which breaks this week's promise. Once a week is out, "
+        + "its bookings are final."
+    if not await dialog.confirm("Release week {week} anyway?", detail, accept: "Release it") {
+      return
+    }
+  }
+
+  is_still_climbing = game.release_week(seen) and week < autumn_weeks
+  Window.focus(if is_still_climbing { "news-{week}" } else { "stage-title" })
+}
+
+// `are_kept` has the forecast for each promise that's still to come.
+pub view ReleaseTheRest(climb: Climb, are_kept: [Bool]) {
+  <div class="rest">
+    <button
+      class="big"
+      disabled={is_over_budget(climb)}
+      on.click={release_the_rest(are_kept.has(false))}
+    >
+      "Release the single"
+    </button>
+    <small>"This releases {weeks_left()}, and ends the game."</small>
+  </div>
+}
+
+action release_the_rest(is_breaking_a_promise: Bool) {
+  skip if running
+
+  seen = game.shown
+  if is_breaking_a_promise {
+    detail = "By your forecast, this plan breaks a promise that's still to come. This releases "
+      + "{weeks_left()}, with no chance to rebook."
+    if not await dialog.confirm("Release it anyway?", detail, accept: "Release it") { return }
+  }
+
+  game.release(seen)
+  Window.focus("stage-title")
+}
+
+fn weeks_left() -> Text {
+  match game.weeks_out {
+    0 => "all five weeks at once"
+    3 => "weeks 4 and 5 at once"
+    4 => "week 5"
+    out => "weeks {out + 1} to 5 at once"
+  }
+}
