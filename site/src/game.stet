@@ -3,6 +3,7 @@ import storage
 import ./rules/figures { Amount, Channel }
 import ./rules/formula { Formula }
 import ./rules/guess { Mark }
+import ./rules/notebook { WhichSingle }
 import ./rules/plan { Plan }
 import ./rules/progress { Move, Progress }
 import ./rules/puzzle { PuzzleNumber }
@@ -59,12 +60,6 @@ pub live week = @trial.spent.size + 1
 pub live single = @trial.season.single_after(@trial.spent + [@plan])
 pub live rivals = if @trial.weeks_left() > 0 { @trial.season.rivals_in(@week) } else { [] }
 
-// The chart that's on show is the latest one, unless the player has picked another.
-var picked_week: Int? = none
-pub live shown_week = @picked_week else max(@trial.spent.size, 1)
-
-pub fn show_week(picked: Int) { @picked_week = picked }
-
 pub fn book(channel: Channel, amount: Amount) { play(@shown, :book(channel, amount)) }
 
 pub fn use_plan(chosen: Plan) { play(@shown, :use_plan(chosen)) }
@@ -87,6 +82,19 @@ pub live notebook = if @bookings_out.is_empty() or @climb is none {
   notebook_after(@number, @published, @bookings_out)
 }
 
+// The chart that's on show is the latest one, unless the player has picked another.
+var picked_week: (WhichSingle, Int)? = none
+
+live latest_week: (WhichSingle, Int) = match @notebook.second_charts.size {
+  0 => (:first, max(@trial.spent.size, 1))
+  count => (:second, count)
+}
+
+pub live shown_single = (@picked_week else @latest_week).0
+pub live shown_week = (@picked_week else @latest_week).1
+
+pub fn show_week(which: WhichSingle, picked: Int) { @picked_week = (which, picked) }
+
 pub live counts = @notebook.counts_by_week()
 pub live guess = @saved.value.guess
 pub live verdict = @guess.verdict(@notebook)
@@ -103,7 +111,10 @@ pub fn pick(formula: Formula) { play(@shown, :pick(formula)) }
 
 pub fn erase() { play(@shown, :erase) }
 
-pub fn file(seen: Progress) { play(seen, :file) }
+pub fn file(seen: Progress) {
+  @picked_week = none
+  play(seen, :file)
+}
 
 // The second single
 
@@ -119,6 +130,9 @@ pub fn book_campaign(campaign_week: Int, channel: Channel, amount: Amount) {
   play(@shown, :book_campaign(campaign_week, channel, amount))
 }
 
-pub fn release_week(seen: Progress) -> Bool { play(seen, :release_week) }
+pub fn release_week(seen: Progress) -> Bool {
+  @picked_week = none
+  play(seen, :release_week)
+}
 
 pub fn release(seen: Progress) { play(seen, :release) }

@@ -67,6 +67,10 @@ pub fn gamble_badly(tab: BrowserTab) {
   gamble_on(tab, "Plays 1, sales 8, concerts 1", caps, "½")
 }
 
+pub fn open_notebook(tab: BrowserTab) { tab.click("Notebook and charts") }
+
+pub fn open_plan(tab: BrowserTab) { tab.click("The plan") }
+
 pub fn book_sales(tab: BrowserTab, sales: [Int]) {
   for at, amount in sales { tab.type("Shop sales in week {at + 1}", "{amount}") }
 }

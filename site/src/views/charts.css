@@ -11,3 +11,7 @@
   flex-wrap: wrap;
   gap: 0 1rem;
 }
+
+.segmented {
+  justify-self: start;
+}

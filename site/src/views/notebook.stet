@@ -13,7 +13,7 @@ pub view Notebook() {
       <p class="trail">{game.counts.map(count => count.with_commas()).join(" › ")}</p>
     </header>
     <div class="spread">
-      <Remaining count={game.trial.notebook.candidates.size}/>
+      <Remaining count={game.notebook.candidates.size}/>
       <p class="hint">"Pick a record for the weights. Its gold rim wears away as formulas drop."</p>
       <WeightTriangle/>
     </div>
@@ -22,9 +22,11 @@ pub view Notebook() {
     <Shortlist/>
     <footer>
       <button disabled={game.guess.marks().is_empty()} on.click={game.erase()}>"Erase"</button>
-      <button class="primary big" disabled={not game.can_file} on.click={file()}>
-        "File this formula"
-      </button>
+      if game.climb is none {
+        <button class="primary big" disabled={not game.can_file} on.click={file()}>
+          "File this formula"
+        </button>
+      }
     </footer>
   </section>
 }
@@ -34,7 +36,7 @@ action file() {
 
   // Another tab may play on while the player is being asked.
   seen = game.shown
-  left = game.trial.notebook.candidates.size
+  left = game.notebook.candidates.size
   if left > 1 {
     detail = "It's one of {left.with_commas()} that still fit. Filing ends the first single's run, "
       + "and you won't learn if you were right until the second is out. The budget will come from "

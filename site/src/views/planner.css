@@ -1,5 +1,24 @@
-.briefing {
-  grid-row: span 2;
+.pages,
+.sheet {
+  display: grid;
+  grid-template-columns: minmax(0, 1fr);
+  align-items: start;
+  gap: 1rem;
+}
+
+.pages {
+  gap: 0.6rem;
+}
+
+.pages > :global([role="tablist"] button) {
+  font: 700 1.15rem var(--font-heading);
+  text-transform: uppercase;
+}
+
+@media (width >= 75rem) {
+  .sheet-notebook {
+    grid-template-columns: 25rem minmax(0, 1fr);
+  }
 }
 
 .weeks {
@@ -62,7 +81,6 @@
 
 @media (width < 75rem) {
   .briefing {
-    grid-row: auto;
     grid-template-columns: repeat(auto-fit, minmax(15rem, 1fr));
     align-items: center;
     column-gap: 2rem;

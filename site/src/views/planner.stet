@@ -1,55 +1,89 @@
 // The second stage, where the player plans the second single's climb and releases it.
+import widgets/tabs
 import ../game
 import ../rules/campaign { cost, expected_charts, keeps_promise }
+import ../rules/chart { Chart }
 import ../rules/climb { Climb, cushion }
 import ../rules/figures { Channel, pounds }
 import ../rules/puzzle { autumn_weeks }
+import ./charts { Charts }
 import ./desk { Single }
 import ./formula_text { FormulaText }
+import ./notebook { Notebook }
 import ./releasing { ReleaseTheRest }
 import ./scored_charts { ScoredCharts }
 import ./week_card { WeekCard }
 import ./week_out { WeekOut }
 
+table Sheet | label: Str {
+  plan      | "The plan"
+  notebook  | "Notebook and charts"
+}
+
 pub view Planner(climb: Climb) {
-  live out = game.notebook.second_charts
-  live charts = expected_charts(@out, climb.season, game.campaign, climb.filed)
-  live top_score =
-    @charts[@out.size..].map(chart => chart.entries[0].score(climb.filed)).max() else 0
+  var sheet = Sheet.plan
+  live charts =
+    expected_charts(game.notebook.second_charts, climb.season, game.campaign, climb.filed)
   live are_kept =
     List.filled_by(autumn_weeks, at => keeps_promise(@charts[at], climb.season.single, at + 1))
 
   <main class="briefed">
     <Briefing climb={climb} are_kept={@are_kept}/>
-    <div class="weeks">
-      for at, chart in @out key at {
-        <WeekOut single={climb.season.single} week={at + 1} chart={chart}/>
-      }
-      for at, chart in @charts if at >= @out.size key at {
-        <WeekCard climb={climb} week={at + 1} chart={chart} top_score={@top_score + 1}/>
-      }
-      <p class="key">
-        "Your tower stacks points from "
-        <b class="channel-lingering">"last week"</b>
-        for channel in Channel.all {
-          if channel == :concerts { " and " } else { ", " }
-          <b class="channel-{channel.name}">{channel.noun}</b>
+    <div class="pages">
+      <tabs.Tabs
+        id="pages"
+        aria-label="The climb"
+        items={Sheet.all}
+        selected={@sheet}
+        on.select={@sheet = value}
+      >
+        view label(it) { {it.label} }
+      </tabs.Tabs>
+      <tabs.Panel id="pages" class="sheet sheet-{@sheet.name}">
+        match @sheet {
+          :plan => <Plan climb={climb} charts={@charts}/>
+          :notebook => {
+            <Notebook/>
+            <Charts/>
+          }
         }
-        ". Reach the dashed line to keep that week's promise."
-      </p>
-      <p class="running-total" class.over={cost(game.campaign) > climb.budget} aria-hidden="true">
-        "{pounds(cost(game.campaign))} of {pounds(climb.budget)}"
-      </p>
+      </tabs.Panel>
     </div>
-    <ScoredCharts
-      key={@out.size}
-      charts={@charts}
-      weeks_out={@out.size}
-      formula={climb.filed}
-      title="Your forecast"
-      note="The rivals' bookings are certain. The scores are only as good as your formula."
-    />
   </main>
+}
+
+view Plan(climb: Climb, charts: List<Chart>) {
+  live top_score =
+    charts[game.weeks_out..].map(chart => chart.entries[0].score(climb.filed)).max() else 0
+
+  <div class="weeks">
+    for at, chart in charts[..game.weeks_out] key at {
+      <WeekOut single={climb.season.single} week={at + 1} chart={chart}/>
+    }
+    for at, chart in charts if at >= game.weeks_out key at {
+      <WeekCard climb={climb} week={at + 1} chart={chart} top_score={@top_score + 1}/>
+    }
+    <p class="key">
+      "Your tower stacks points from "
+      <b class="channel-lingering">"last week"</b>
+      for channel in Channel.all {
+        if channel == :concerts { " and " } else { ", " }
+        <b class="channel-{channel.name}">{channel.noun}</b>
+      }
+      ". Reach the dashed line to keep that week's promise."
+    </p>
+    <p class="running-total" class.over={cost(game.campaign) > climb.budget} aria-hidden="true">
+      "{pounds(cost(game.campaign))} of {pounds(climb.budget)}"
+    </p>
+  </div>
+  <ScoredCharts
+    key={game.weeks_out}
+    charts={charts}
+    weeks_out={game.weeks_out}
+    formula={climb.filed}
+    title="Your forecast"
+    note="The rivals' bookings are certain. The scores are only as good as your formula."
+  />
 }
 
 // `are_kept` says of each week's promise whether it was kept, or else is forecast to be.

@@ -3,7 +3,7 @@ import ../game
 import ./formula_text { FormulaText }
 
 pub view Shortlist() {
-  live formulas = game.trial.notebook.shortlist()
+  live formulas = game.notebook.shortlist()
 
   if not @formulas.is_empty() {
     <div class="shortlist" role="radiogroup" aria-labelledby="shortlist-title">

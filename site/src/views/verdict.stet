@@ -15,7 +15,7 @@ pub view VerdictNote() {
 }
 
 fn encouragement(count: Int) -> Text {
-  others = game.trial.notebook.candidates.size - 1
+  others = game.notebook.candidates.size - 1
   if game.guess.marks().is_empty() {
     "The small numbers count the formulas that are left. Pick anything crossed out to see why."
   } else if game.guess.formula() is none {
@@ -36,13 +36,13 @@ view Refutation(example: Formula, objection: Objection) {
       ". "
     }
     "It would swap these two in the {objection.single.name} single's "
-    <button class="link" on.click={show(objection.week)}>"week {objection.week}"</button>
+    <button class="link" on.click={show(objection)}>"week {objection.week}"</button>
     ":"
   </p>
   <Evidence objection={objection} formula={example}/>
 }
 
-fn show(week: Int) {
-  game.show_week(week)
+fn show(objection: Objection) {
+  game.show_week(objection.single, objection.week)
   Window.scroll_into_view("charts")
 }

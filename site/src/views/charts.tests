@@ -1,0 +1,83 @@
+// The notebook and the published charts, during the climb.
+import test_tabs { css, open_tab, role }
+import ../playing {
+  book_sales, gamble, last_six, open_notebook, open_plan, pencil_in, publish, shortlist,
+}
+
+with test_tabs
+
+test "the notebook goes on, and each week that's out drops formulas" {
+  tab = open_tab("/")
+  gamble(tab)
+  book_sales(tab, [3, 5, 5, 6, 7])
+  tab.click("Release week 1")
+  open_notebook(tab)
+  expect tab.texts(css(".remaining b")) == ["18"] and tab.count(css(".shortlist")) == 0
+  expect tab.is_checked("Count all sales") and not tab.is_visible("File this formula")
+  expect tab.texts(css(".news"))
+    == ["Told You So enters at No. 5. This chart rules out 1,350 formulas."]
+
+  tab.click("The first single")
+  expect tab.texts(css(".news"))
+    == ["Test Pressing enters at No. 3. This chart rules out 5,544 formulas."]
+  expect tab.texts(css("#charts [role=tab]")) == ["Wk 1"]
+
+  open_plan(tab)
+  tab.click("Release week 2")
+  open_notebook(tab)
+  expect shortlist(tab) == last_six and tab.is_visible("6,912 › 1,368 › 18 › 6")
+  expect tab.texts(css(".news"))
+    == ["Told You So climbs to No. 4. This chart rules out 12 formulas."]
+  expect tab.count(css(".score")) == 0
+}
+
+test "an objection leads to the chart of the single that it means" {
+  tab = open_tab("/")
+  gamble(tab)
+  book_sales(tab, [3])
+  tab.click("Release week 1")
+  open_notebook(tab)
+  tab.click("Plays 1, sales 1, concerts 8")
+  expect tab.has_text(css(".verdict"), "in the first single's week 1:")
+  expect tab.count(css(".disputed")) == 0
+  tab.click("week 1")
+  expect tab.is_visible("Test Pressing") and tab.count(css(".disputed")) == 2
+
+  tab.click("Plays 3, sales 5, concerts 2")
+  expect tab.has_text(css(".verdict"), "in the second single's week 1:")
+  expect tab.count(css(".disputed")) == 0
+  tab.click("week 1")
+  expect tab.texts(css(".disputed .title")) == tab.texts(css(".named"))
+  expect tab.attribute("The second single", "aria-pressed") == "true"
+}
+
+test "a climb that was filed blind has no chart until a week is out" {
+  tab = open_tab("/")
+  pencil_in(tab)
+  for label in ["Coming up", "File this formula", "File it"] { tab.click(label) }
+  open_notebook(tab)
+  expect tab.has_text(css(".news"), "You filed before any chart was published.")
+
+  open_plan(tab)
+  for label in ["Release week 1", "Release it"] { tab.click(label) }
+  open_notebook(tab)
+  expect tab.texts(css(".segmented button")) == ["The second single"]
+}
+
+test "a week that was never published isn't left on show, whichever tab files" {
+  (tab, other) = (open_tab("/"), open_tab("/", browser: "elsewhere"))
+  publish(tab, 1)
+  pencil_in(tab)
+  tab.click("Coming up")
+  if each(false, true) {
+    gamble(other)
+    tab.store(:local, "weekly-chart", other.stored(:local, "weekly-chart"), is_heard: false)
+    tab.click("Erase")
+  } else {
+    for label in ["File this formula", "File it"] { tab.click(label) }
+  }
+
+  open_notebook(tab)
+  expect tab.attribute(role(:tab, "Wk 1"), "aria-selected") == "true"
+  expect tab.texts(css(".position")) == ["1", "2", "3", "4"]
+}
