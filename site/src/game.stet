@@ -100,8 +100,8 @@ pub live guess = @saved.value.guess
 pub live verdict = @guess.verdict(@notebook)
 pub live objection = if @verdict is :ruled_out(_, found) { found } else { none }
 
-// The guess has to be complete, and still in the notebook.
-pub live can_file = @verdict is :possible(_) and @guess.formula() is not none
+// To be filed or planned with, the guess has to be complete, and still in the notebook.
+pub live is_guess_usable = @verdict is :possible(_) and @guess.formula() is not none
 
 pub fn support(mark: Mark) -> Int { mark.support(@notebook) }
 
@@ -125,6 +125,14 @@ pub live outcome = @shown.outcome()
 
 live bookings_out = @saved.value.bookings_out()
 pub live weeks_out = @bookings_out.size
+
+pub live formula_in_use = @saved.value.formula_in_use()
+
+pub fn formula_for(campaign_week: Int) -> Formula {
+  @shown.formula_for(campaign_week) else panic("a formula has been filed")
+}
+
+pub fn switch_formula() -> Bool { play(@shown, :switch_formula) }
 
 pub fn book_campaign(campaign_week: Int, channel: Channel, amount: Amount) {
   play(@shown, :book_campaign(campaign_week, channel, amount))

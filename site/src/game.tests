@@ -67,6 +67,18 @@ test "a late yes doesn't release the week after the one that another tab has rel
   expect tab.is_visible("The game that you're playing will be lost.")
 }
 
+test "a late yes doesn't release a week whose forecast another tab has changed" {
+  (tab, other) = (open_tab("/"), open_tab("/"))
+  gamble(tab)
+  playing.open_notebook(other)
+  other.click("Cap sales at 6")
+  tab.click("Release week 1")
+  other.click("Plan with this formula")
+  tab.click("Release it")
+  expect tab.count(css(".week-out")) == 0 and messages(tab) == [dropped_move]
+  expect tab.texts(css(".filed b"))[1] == "6 × sales up to 6"
+}
+
 test "a frozen tab can't rebook a week that's out, or release the next in its place" {
   tab = open_tab("/")
   gamble(tab)
@@ -236,6 +248,7 @@ type Press =
   | erase
   | file
   | climb_fader
+  | switch
   | release_week
   | release
   | play_on
@@ -245,7 +258,12 @@ type Press =
 fn play_up_to(tab: BrowserTab, press: Press) {
   for next_week in 1..=4 { playing.publish(tab, next_week) }
   playing.pencil_in(tab)
-  if press is :climb_fader | :release_week | :release | :play_on { make(tab, :file) }
+  if press is :climb_fader | :switch | :release_week | :release | :play_on { make(tab, :file) }
+  if press is :switch {
+    playing.open_notebook(tab)
+    make(tab, :pencil)
+  }
+
   if press is :play_on { make(tab, :release) }
   wait(2s)
 }
@@ -260,6 +278,10 @@ fn make(tab: BrowserTab, press: Press) {
     :erase => tab.click("Erase")
     :file => for label in ["File this formula", "File it"] { tab.click(label) }
     :climb_fader => tab.type("Concerts in week 2", "1")
+    :switch => {
+      playing.open_notebook(tab)
+      tab.click("Plan with this formula")
+    }
     :release_week => for label in ["Release week 1", "Release it"] { tab.click(label) }
     :release => for label in ["Release the single", "Release it"] { tab.click(label) }
     :play_on => tab.click("Play puzzle 2")

@@ -8,7 +8,7 @@ import ./formula { Formula }
 import ./guess { Guess, Mark }
 import ./plan { Plan, even_plan, rebalance }
 import ./puzzle { PuzzleNumber, autumn_weeks, spring_weeks }
-import ./replay { climb_after, dropped_stays_dropped, outcome_after }
+import ./replay { climb_after, dropped_stays_dropped, notebook_after, outcome_after }
 
 // Each of the second single's weeks that came out by itself, as the formula that forecast it. The
 // last week is never here, since it ends the game.
@@ -20,6 +20,8 @@ pub type Progress {
   pub readonly plan: Plan = even_plan,
   pub readonly guess: Guess = Guess {},
   pub readonly filed: Formula? = none,
+  // The formula that forecasts use in place of the filed one, if the player has switched.
+  pub readonly switched_to: Formula? = none,
   pub readonly campaign: Campaign = no_campaign,
   pub readonly weeks_out: WeeksOut = [],
   // The whole campaign, once its last week is out.
@@ -43,6 +45,7 @@ spec fn takes_nothing_back(was: Progress, now: Progress) -> Bool {
     and (if was.has_released() {
       now.released == was.released
         and now.weeks_out == was.weeks_out
+        and now.switched_to == was.switched_to
         and now.campaign == was.campaign
         and now.outcome() == was.outcome()
     })
@@ -60,6 +63,17 @@ pub fn Progress.bookings_out(self) -> List<Figures> {
   claim result == @campaign[..@weeks_out.size]
 
   @campaign[..@weeks_out.size]
+}
+
+pub fn Progress.formula_in_use(self) -> Formula? {
+  claim result == if @switched_to is none { @filed } else { @switched_to }
+
+  if @switched_to is some(formula) { formula } else { @filed }
+}
+
+// The formula that forecasts a week of the second single, or that did when the week was released.
+pub fn Progress.formula_for(self, week: Int) -> Formula? {
+  if @weeks_out.get(week - 1) is some(formula) { formula } else { @formula_in_use() }
 }
 
 // The results, once the last week is out.
@@ -96,6 +110,7 @@ pub type Move =
   | pick(Formula)
   | erase
   | file
+  | switch_formula
   | book_campaign(week: Int, channel: Channel, amount: Amount)
   | release_week
   // This releases all the weeks that are left.
@@ -151,6 +166,25 @@ pub fn play(edit saved: Progress, shown: Progress, move: Move) -> Bool {
     }
   }
 
+  // Pencil marks change no forecast, and a week is released with the one that the player had.
+  claim if move is not :start(_) | :file | :switch_formula {
+    every week in 1..=5 { saved.formula_for(week) == old saved.formula_for(week) }
+  }
+
+  // Switching changes nothing but the formula for the weeks to come.
+  claim if move == :switch_formula {
+    if is_as_shown
+        and shown.has_filed()
+        and not shown.has_released()
+        and shown.guess.formula() is some(formula)
+        and notebook_after(shown.puzzle, shown.published, shown.bookings_out()).candidates
+          .has(formula) {
+      saved == Progress { ..shown, switched_to: formula }
+    } else {
+      identical(saved, old saved)
+    }
+  }
+
   // The weeks to come can still be rebooked.
   claim if move is :book_campaign(week, channel, amount) and is_as_shown {
     if week > shown.weeks_out.size and not shown.has_released() {
@@ -179,6 +213,7 @@ pub fn play(edit saved: Progress, shown: Progress, move: Move) -> Bool {
     :pick(formula) => saved.guess = Guess.of(formula)
     :erase => saved.guess = Guess {}
     :file => saved.file()
+    :switch_formula => saved.switch_formula()
     :book_campaign(week, channel, amount) => saved.book_campaign(week, channel, amount)
     :release_week => saved.release_week()
     :release => saved.release()
@@ -206,6 +241,14 @@ fn Progress.file(edit self) {
   @released = none
 }
 
+fn Progress.switch_formula(edit self) {
+  formula = @guess.formula() else return
+  if not @has_filed() or @has_released() { return }
+  if notebook_after(@puzzle, @published, @bookings_out()).candidates.has(formula) {
+    @switched_to = formula
+  }
+}
+
 fn Progress.book_campaign(edit self, week: Int, channel: Channel, amount: Amount) {
   if week <= @weeks_out.size or @has_released() { return }
   @campaign[week - 1].set(channel, amount)
@@ -214,7 +257,7 @@ fn Progress.book_campaign(edit self, week: Int, channel: Channel, amount: Amount
 fn Progress.release_week(edit self) {
   if @weeks_out.size == autumn_weeks - 1 {
     @release()
-  } else if @can_release() and @filed is some(formula) {
+  } else if @can_release() and @formula_in_use() is some(formula) {
     @weeks_out.push(formula)
   }
 }

@@ -60,6 +60,25 @@ test "weeks come out in turn, keep their bookings, and wait while the five are o
     == [did(0, 6, 0), did(0, 6, 0), did(0, 5, 0), did(0, 6, 0), did(1, 6, 0)]
 }
 
+test "a switch needs a formula that both singles' charts allow, and leaves the filed one alone" {
+  var progress = after_weeks(1)
+  filed = Formula { ..deal(1).secret, linger: :half }
+  progress.guess = guess_of(filed)
+  make(edit progress, :switch_formula)
+  expect progress.formula_in_use() is none
+
+  make(edit progress, :file)
+  for _ in 0..2 { make(edit progress, :release_week) }
+  for formula in [deal(1).secret, filed, sample_formula] {
+    make(edit progress, :pick(formula))
+    make(edit progress, :switch_formula)
+    expect progress.formula_in_use() == deal(1).secret and progress.filed == filed
+  }
+
+  make(edit progress, :release)
+  expect progress.formula_for(2) == filed and progress.formula_for(3) == deal(1).secret
+}
+
 test "no week comes out before a formula is filed" {
   var progress = after_weeks(1)
   make(edit progress, :release_week)

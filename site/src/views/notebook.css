@@ -43,6 +43,13 @@ footer {
   gap: 0.5rem;
 }
 
+.in-use {
+  align-self: center;
+  font-family: var(--font-hand);
+  font-style: italic;
+  text-align: center;
+}
+
 /* On a tablet the notebook lies open below the desk and the chart, as two pages. */
 @media (48rem <= width < 75rem) {
   .notebook {

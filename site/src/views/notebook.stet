@@ -6,7 +6,8 @@ import ./shortlist { Shortlist }
 import ./verdict { VerdictNote }
 import ./weights { WeightTriangle }
 
-pub view Notebook() {
+// During the climb, `on.switch` hears when the penciled formula has taken over the forecasts.
+pub view Notebook(on.switch) {
   <section class="panel notebook" aria-labelledby="notebook-title" tabindex="-1">
     <header>
       <h2 id="notebook-title">"The notebook"</h2>
@@ -23,8 +24,18 @@ pub view Notebook() {
     <footer>
       <button disabled={game.guess.marks().is_empty()} on.click={game.erase()}>"Erase"</button>
       if game.climb is none {
-        <button class="primary big" disabled={not game.can_file} on.click={file()}>
+        <button class="primary big" disabled={not game.is_guess_usable} on.click={file()}>
           "File this formula"
+        </button>
+      } else if game.guess.formula() == game.formula_in_use {
+        <p class="in-use">"The forecasts are using this formula."</p>
+      } else {
+        <button
+          class="primary big"
+          disabled={not game.is_guess_usable}
+          on.click={if game.switch_formula() { on.switch() }}
+        >
+          "Plan with this formula"
         </button>
       }
     </footer>

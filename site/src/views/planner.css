@@ -8,6 +8,7 @@
 
 .pages {
   gap: 0.6rem;
+  outline: none;
 }
 
 .pages > :global([role="tablist"] button) {
@@ -25,6 +26,33 @@
   display: grid;
   grid-template-columns: repeat(5, minmax(0, 1fr));
   gap: 0.6rem;
+}
+
+.dropped-formula {
+  display: grid;
+  grid-column: 1 / -1;
+  grid-template-columns: repeat(auto-fit, minmax(min(18rem, 100%), 1fr));
+  align-items: center;
+  gap: 0.4rem 2rem;
+  padding: 0.7rem;
+  border-left: 4px solid var(--ours);
+  border-radius: 4px;
+  background: var(--ours-soft);
+}
+
+.dropped-formula p {
+  margin: 0;
+}
+
+/* It follows the weeks that are out, unless that would break their row. */
+@media (width >= 52rem) {
+  .dropped-formula {
+    grid-row: 2;
+  }
+}
+
+.badge {
+  justify-self: start;
 }
 
 .key {

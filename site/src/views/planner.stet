@@ -5,11 +5,13 @@ import ../rules/campaign { cost, expected_charts, keeps_promise }
 import ../rules/chart { Chart }
 import ../rules/climb { Climb, cushion }
 import ../rules/figures { Channel, pounds }
+import ../rules/formula { Formula }
 import ../rules/puzzle { autumn_weeks }
 import ./charts { Charts }
 import ./desk { Single }
 import ./formula_text { FormulaText }
 import ./notebook { Notebook }
+import ./objection { Evidence }
 import ./releasing { ReleaseTheRest }
 import ./scored_charts { ScoredCharts }
 import ./week_card { WeekCard }
@@ -22,14 +24,20 @@ table Sheet | label: Str {
 
 pub view Planner(climb: Climb) {
   var sheet = Sheet.plan
-  live charts =
-    expected_charts(game.notebook.second_charts, climb.season, game.campaign, climb.filed)
+  live formula = game.formula_in_use else panic("a formula has been filed")
+  live charts = expected_charts(game.notebook.second_charts, climb.season, game.campaign, @formula)
   live are_kept =
     List.filled_by(autumn_weeks, at => keeps_promise(@charts[at], climb.season.single, at + 1))
 
+  // The button that was pressed goes with its sheet, so the focus needs a new place.
+  fn turn_to(chosen: Sheet) {
+    @sheet = chosen
+    Window.focus("sheets")
+  }
+
   <main class="briefed">
-    <Briefing climb={climb} are_kept={@are_kept}/>
-    <div class="pages">
+    <Briefing climb={climb} formula={@formula} are_kept={@are_kept}/>
+    <div id="sheets" class="pages" tabindex="-1">
       <tabs.Tabs
         id="pages"
         aria-label="The climb"
@@ -41,9 +49,14 @@ pub view Planner(climb: Climb) {
       </tabs.Tabs>
       <tabs.Panel id="pages" class="sheet sheet-{@sheet.name}">
         match @sheet {
-          :plan => <Plan climb={climb} charts={@charts}/>
+          :plan => <Plan
+            climb={climb}
+            formula={@formula}
+            charts={@charts}
+            on.rethink={turn_to(:notebook)}
+          />
           :notebook => {
-            <Notebook/>
+            <Notebook on.switch={turn_to(:plan)}/>
             <Charts/>
           }
         }
@@ -52,16 +65,23 @@ pub view Planner(climb: Climb) {
   </main>
 }
 
-view Plan(climb: Climb, charts: List<Chart>) {
+view Plan(climb: Climb, formula: Formula, charts: List<Chart>, on.rethink) {
   live top_score =
-    charts[game.weeks_out..].map(chart => chart.entries[0].score(climb.filed)).max() else 0
+    charts[game.weeks_out..].map(chart => chart.entries[0].score(formula)).max() else 0
 
   <div class="weeks">
     for at, chart in charts[..game.weeks_out] key at {
       <WeekOut single={climb.season.single} week={at + 1} chart={chart}/>
     }
+    <DroppedFormula formula={formula} on.rethink={on.rethink()}/>
     for at, chart in charts if at >= game.weeks_out key at {
-      <WeekCard climb={climb} week={at + 1} chart={chart} top_score={@top_score + 1}/>
+      <WeekCard
+        climb={climb}
+        formula={formula}
+        week={at + 1}
+        chart={chart}
+        top_score={@top_score + 1}
+      />
     }
     <p class="key">
       "Your tower stacks points from "
@@ -80,14 +100,31 @@ view Plan(climb: Climb, charts: List<Chart>) {
     key={game.weeks_out}
     charts={charts}
     weeks_out={game.weeks_out}
-    formula={climb.filed}
+    formula={formula}
     title="Your forecast"
     note="The rivals' bookings are certain. The scores are only as good as your formula."
   />
 }
 
+view DroppedFormula(formula: Formula, on.rethink) {
+  live found = game.notebook.objection_to(formula)
+
+  if @found is some(objection) {
+    <div class="dropped-formula" role="alert">
+      <p>
+        <b class="danger">"Your formula is out. "</b>
+        "In the {objection.single.name} single's week {objection.week} it would swap these two. "
+        "The forecasts still use it, until you "
+        <button class="link" on.click={on.rethink()}>"choose another"</button>
+        "."
+      </p>
+      <Evidence objection={objection} formula={formula}/>
+    </div>
+  }
+}
+
 // `are_kept` says of each week's promise whether it was kept, or else is forecast to be.
-view Briefing(climb: Climb, are_kept: List<Bool>) {
+view Briefing(climb: Climb, formula: Formula, are_kept: List<Bool>) {
   live kept = are_kept.count(is_kept => is_kept)
 
   <section class="panel briefing dark" aria-labelledby="stage-title">
@@ -98,16 +135,23 @@ view Briefing(climb: Climb, are_kept: List<Bool>) {
       "Book all five weeks from one pot. Each can be rebooked until it's out."
     </p>
     <div class="filed">
-      <h3>"Every forecast uses your formula"</h3>
-      <FormulaText formula={climb.filed}/>
+      <h3>
+        if formula == climb.filed {
+          "Every forecast uses your formula"
+        } else {
+          "Every forecast now uses"
+        }
+      </h3>
+      <FormulaText formula={formula}/>
+      if not game.notebook.candidates.has(formula) { <span class="badge danger">"Ruled out"</span> }
     </div>
-    <Budget climb={climb}/>
+    <Budget climb={climb} has_switched={formula != climb.filed}/>
     <p class="forecast" role="status">"You expect to keep {@kept} of {autumn_weeks} promises."</p>
     <ReleaseTheRest climb={climb} are_kept={are_kept[game.weeks_out..]}/>
   </section>
 }
 
-view Budget(climb: Climb) {
+view Budget(climb: Climb, has_switched: Bool) {
   live spent = cost(game.campaign)
 
   <div class="budget" class.over={@spent > climb.budget}>
@@ -117,9 +161,10 @@ view Budget(climb: Climb) {
     </p>
     <div class="meter" style.--filled="{min(@spent * 100 / climb.budget, 100)}%"></div>
     <small class="terms">
-      "By your formula it can be done for {pounds(climb.least_cost())}. You have {pounds(cushion)} "
-      "on top, and {pounds(climb.weeks_saved)} for the weeks that you saved. Platinum takes the "
-      "exact formula and the lowest price."
+      if has_switched { "By the formula that you filed " } else { "By your formula " }
+      "it can be done for {pounds(climb.least_cost())}. You have {pounds(cushion)} "
+      "on top, and {pounds(climb.weeks_saved)} for the weeks that you saved. Platinum takes "
+      "filing the exact formula, and the lowest price."
     </small>
   </div>
 }

@@ -1,6 +1,7 @@
 import test_tabs { css, open_tab, role }
 import ../playing {
-  book, book_sales, crack, gamble, gamble_badly, gamble_on, pencil_in, publish, style_of,
+  book, book_sales, crack, gamble, gamble_badly, gamble_on, last_six, open_notebook, open_plan,
+  pencil_in, pencil_in_all, publish, shortlist, style_of,
 }
 
 with test_tabs
@@ -181,4 +182,86 @@ test "a wrong formula's budget may be too small for the real chart" {
   tab.click("Release the single")
   expect tab.texts(css(".reached")) == ["#6", "#5", "#5", "#6", "#5"]
   expect tab.is_visible("The bargain bin") and tab.texts(css(".prize dd")).last() == "£380"
+}
+
+test "pencil marks change no forecast, but planning with them does, and the filed formula stands" {
+  tab = open_tab("/")
+  gamble(tab)
+  book_sales(tab, [3, 5, 5, 6, 7])
+  for week in 1..=4 { tab.click("Release week {week}") }
+  expect tab.texts(css(".charted")) == ["#5", "#4", "#3", "#1"]
+  open_notebook(tab)
+  expect shortlist(tab) == last_six and tab.is_visible("The forecasts are using this formula.")
+  tab.click(last_six[3])
+  open_plan(tab)
+  expect tab.texts(css(".expected")) == ["#1"]
+
+  open_notebook(tab)
+  tab.click("Plan with this formula")
+  expect tab.texts(css(".expected")) == ["#2"] and tab.texts(css(".margin")) == ["6 points short"]
+  tab.reload()
+  expect tab.texts(css(".filed .formula")) == [last_six[3]]
+  expect tab.texts(css(".spent")) == ["£260 of £350"]
+  expect tab.has_text(css(".terms"), "By the formula that you filed it can be done for £260.")
+
+  tab.type("Radio plays in week 5", "3")
+  tab.type("Shop sales in week 5", "6")
+  tab.click("Release week 5")
+  expect tab.texts(css(".reached")) == ["#5", "#4", "#3", "#1", "#1"]
+  expect tab.is_visible("A gold disc") and tab.texts(css(".prize dd"))[2..] == ["£280", "£280"]
+}
+
+test "the player can switch back to the filed formula, while it's in the notebook" {
+  tab = open_tab("/")
+  gamble(tab)
+  book_sales(tab, [3, 5, 5, 6, 7])
+  for (cap, last_week) in [("Cap sales at 6", "#2"), ("Count all sales", "#1")] {
+    open_notebook(tab)
+    tab.click(cap)
+    tab.click("Plan with this formula")
+    expect tab.texts(css(".expected")).last() == last_week
+  }
+
+  open_notebook(tab)
+  tab.click("Erase")
+  expect tab.is_disabled("Plan with this formula")
+}
+
+test "a formula that's dropped is owned up to, and forecasts until the player switches" {
+  tab = open_tab("/")
+  gamble_badly(tab)
+  book_sales(tab, [2, 6, 6, 6, 6])
+  expect tab.count(css(".dropped-formula")) == 0 and not tab.is_visible("Ruled out")
+  tab.click("Release week 1")
+  expect tab.has_text(css(".dropped-formula"), "Your formula is out. In the second single's week 1")
+  expect tab.texts(css(".rank")) == ["#5", "#6"] and tab.texts(css(".total")) == ["11", "16"]
+  expect tab.texts(css(".named")) == ["Polite Thunder", "Told You So"]
+    and tab.is_visible("Ruled out")
+  expect tab.texts(css(".expected")) == ["#4", "#3", "#2", "#1"]
+  expect not tab.is_disabled("Release week 2")
+
+  tab.click("choose another")
+  expect tab.is_visible("6,912 › 2,664 › 63")
+  caps = ["Cap plays at 6", "Count all sales", "Cap concerts at 6"]
+  pencil_in_all(tab, "Plays 2, sales 6, concerts 2", caps, "½")
+  tab.click("Plan with this formula")
+  expect tab.count(css(".dropped-formula")) == 0 and tab.texts(css(".spent")) == ["£260 of £350"]
+  expect tab.texts(css(".charted")) == ["#6"]
+
+  open_notebook(tab)
+  filed_caps = ["Cap plays at 4", "Cap sales at 6", "Count all concerts"]
+  pencil_in_all(tab, "Plays 1, sales 8, concerts 1", filed_caps, "½")
+  expect tab.is_disabled("Plan with this formula")
+
+  open_plan(tab)
+  for at, sales in [8, 9, 8, 0] { tab.type("Shop sales in week {at + 2}", "{sales}") }
+  expect tab.texts(css(".expected")) == ["#4", "#3", "#2", "#7"]
+  for label in ["Release the single", "Release it"] { tab.click(label) }
+  tab.reload()
+  expect tab.texts(css(".reached")) == ["#6", "#4", "#3", "#2", "#7"]
+  expect tab.is_visible("A silver disc") and tab.texts(css(".prize dd"))[2..] == ["£270", "£380"]
+  expect tab.texts(css(".surprise"))
+    == ["Forecast #5", "As forecast", "As forecast", "As forecast", "As forecast"]
+  expect tab.texts(css(".yours"))
+    == ["1 × plays up to 4 + 8 × sales up to 6 + 1 × concerts + ½ of last week"]
 }

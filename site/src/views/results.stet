@@ -40,7 +40,7 @@ table headline(award: Award) -> Str {
 
 table remark(award: Award) -> Str {
   :platinum    => "The right formula, every promise kept, and not a penny wasted."
-  :gold        => "Every promise kept. Platinum takes the exact formula and the lowest price too."
+  :gold        => "Every promise kept. Platinum takes filing the exact formula, and the lowest price too."
   :silver      => "It was nearly a countdown. Gold takes all five promises."
   :bargain_bin => "The band isn't returning your calls. Silver takes three promises."
 }
@@ -67,7 +67,7 @@ fn play_on() {
 
 view WeekResult(outcome: Outcome, week: Int) {
   live real = position_after(outcome.season, outcome.campaign[..week], outcome.secret)
-  live expected = position_after(outcome.season, outcome.campaign[..week], outcome.filed)
+  live expected = position_after(outcome.season, outcome.campaign[..week], game.formula_for(week))
   live is_kept = @real <= promise_for(week)
 
   <li class="panel" class.kept={@is_kept} style.--week={week}>

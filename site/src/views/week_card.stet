@@ -1,4 +1,4 @@
-// A coming week of the second single's campaign, as the player's formula expects it to go.
+// A coming week of the second single's campaign, as the formula in use expects it to go.
 import ../game
 import ../rules/campaign { position_after, promise_for, score_needed }
 import ../rules/chart { Chart, Entry }
@@ -10,17 +10,17 @@ import ./releasing { ReleaseWeek }
 import ./sleeve { Sleeve }
 
 // Every week is drawn to the same scale, on which `top_score` fills the height.
-pub view WeekCard(climb: Climb, week: Int, chart: Chart, top_score: Int) {
-  live position = position_after(climb.season, game.campaign[..week], climb.filed)
-  live needed = score_needed(climb.season, week, climb.filed)
-  live short = @needed - climb.filed.score(game.campaign[..week])
+pub view WeekCard(climb: Climb, formula: Formula, week: Int, chart: Chart, top_score: Int) {
+  live position = position_after(climb.season, game.campaign[..week], formula)
+  live needed = score_needed(climb.season, week, formula)
+  live short = @needed - formula.score(game.campaign[..week])
 
   <section class="panel week" class.kept={@position <= promise_for(week)} aria-label="Week {week}">
     <header>
       <h2>"Week {week} " <small>"Forecast"</small></h2>
       <p>{promise_text(week)}</p>
     </header>
-    <Skyline chart={chart} formula={climb.filed} needed={@needed} top_score={top_score}/>
+    <Skyline chart={chart} formula={formula} needed={@needed} top_score={top_score}/>
     <p class="standing">
       <b class="expected">"#{@position}"</b>
       <span class="margin">
