@@ -101,6 +101,11 @@
   font: 700 1.7rem var(--font-heading);
 }
 
+.overall-odds {
+  display: block;
+  font: 700 1.3rem var(--font-heading);
+}
+
 .meter {
   height: 8px;
   border-radius: 4px;

@@ -6,6 +6,7 @@ import ../rules/chart { Chart }
 import ../rules/climb { Climb, cushion }
 import ../rules/figures { Channel, pounds }
 import ../rules/formula { Formula }
+import ../rules/odds { Odds }
 import ../rules/puzzle { autumn_weeks }
 import ./charts { Charts }
 import ./desk { Single }
@@ -14,7 +15,7 @@ import ./notebook { Notebook }
 import ./objection { Evidence }
 import ./releasing { ReleaseTheRest }
 import ./scored_charts { ScoredCharts }
-import ./week_card { WeekCard }
+import ./week_card { WeekCard, odds_text }
 import ./week_out { WeekOut }
 
 table Sheet | label: Str {
@@ -25,6 +26,7 @@ table Sheet | label: Str {
 pub view Planner(climb: Climb) {
   var sheet = Sheet.plan
   live formula = game.formula_in_use else panic("a formula has been filed")
+  live odds = Odds(climb.season, game.notebook.candidates)
   live charts = expected_charts(game.notebook.second_charts, climb.season, game.campaign, @formula)
   live are_kept =
     List.filled_by(autumn_weeks, at => keeps_promise(@charts[at], climb.season.single, at + 1))
@@ -36,7 +38,7 @@ pub view Planner(climb: Climb) {
   }
 
   <main class="briefed">
-    <Briefing climb={climb} formula={@formula} are_kept={@are_kept}/>
+    <Briefing climb={climb} formula={@formula} odds={@odds} are_kept={@are_kept}/>
     <div id="sheets" class="pages" tabindex="-1">
       <tabs.Tabs
         id="pages"
@@ -52,6 +54,7 @@ pub view Planner(climb: Climb) {
           :plan => <Plan
             climb={climb}
             formula={@formula}
+            odds={@odds}
             charts={@charts}
             on.rethink={turn_to(:notebook)}
           />
@@ -65,7 +68,7 @@ pub view Planner(climb: Climb) {
   </main>
 }
 
-view Plan(climb: Climb, formula: Formula, charts: List<Chart>, on.rethink) {
+view Plan(climb: Climb, formula: Formula, odds: Odds, charts: List<Chart>, on.rethink) {
   live top_score =
     charts[game.weeks_out..].map(chart => chart.entries[0].score(formula)).max() else 0
 
@@ -78,6 +81,7 @@ view Plan(climb: Climb, formula: Formula, charts: List<Chart>, on.rethink) {
       <WeekCard
         climb={climb}
         formula={formula}
+        odds={odds}
         week={at + 1}
         chart={chart}
         top_score={@top_score + 1}
@@ -124,8 +128,9 @@ view DroppedFormula(formula: Formula, on.rethink) {
 }
 
 // `are_kept` says of each week's promise whether it was kept, or else is forecast to be.
-view Briefing(climb: Climb, formula: Formula, are_kept: List<Bool>) {
+view Briefing(climb: Climb, formula: Formula, odds: Odds, are_kept: List<Bool>) {
   live kept = are_kept.count(is_kept => is_kept)
+  live keeping_all = odds.keeping(game.campaign, game.weeks_out + 1, autumn_weeks)
 
   <section class="panel briefing dark" aria-labelledby="stage-title">
     <header><h2 id="stage-title" tabindex="-1">"The climb"</h2></header>
@@ -147,6 +152,10 @@ view Briefing(climb: Climb, formula: Formula, are_kept: List<Bool>) {
     </div>
     <Budget climb={climb} has_switched={formula != climb.filed}/>
     <p class="forecast" role="status">"You expect to keep {@kept} of {autumn_weeks} promises."</p>
+    <p>
+      <b class="overall-odds">{odds_text(@keeping_all)}</b>
+      " formulas in the notebook would keep every coming promise."
+    </p>
     <ReleaseTheRest climb={climb} are_kept={are_kept[game.weeks_out..]}/>
   </section>
 }

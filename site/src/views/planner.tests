@@ -1,4 +1,4 @@
-import test_tabs { css, open_tab, role }
+import test_tabs { BrowserTab, css, open_tab, role }
 import ../playing {
   book, book_sales, crack, gamble, gamble_badly, gamble_on, last_six, open_notebook, open_plan,
   pencil_in, pencil_in_all, publish, shortlist, style_of,
@@ -184,6 +184,19 @@ test "a wrong formula's budget may be too small for the real chart" {
   expect tab.is_visible("The bargain bin") and tab.texts(css(".prize dd")).last() == "£380"
 }
 
+// The odds of each coming week, and then of them all.
+fn odds(tab: BrowserTab) -> List<Text> { tab.texts(css(".odds")) + tab.texts(css(".overall-odds")) }
+
+test "the odds count the notebook's formulas, and follow the charts that come out" {
+  tab = open_tab("/")
+  gamble(tab)
+  book_sales(tab, [3, 5, 5, 6, 7])
+  expect odds(tab) == [54, 54, 30, 84, 16, 4].map(count => "{count} of 1,368")
+  tab.click("Release week 1")
+  expect odds(tab) == [18, 18, 12, 4, 4].map(count => "{count} of 18")
+  expect style_of(tab, css(`[aria-label="Week 4"] .chance`)).contains("66%")
+}
+
 test "pencil marks change no forecast, but planning with them does, and the filed formula stands" {
   tab = open_tab("/")
   gamble(tab)
@@ -194,18 +207,19 @@ test "pencil marks change no forecast, but planning with them does, and the file
   expect shortlist(tab) == last_six and tab.is_visible("The forecasts are using this formula.")
   tab.click(last_six[3])
   open_plan(tab)
-  expect tab.texts(css(".expected")) == ["#1"]
+  expect tab.texts(css(".expected")) == ["#1"] and odds(tab) == ["4 of 6", "4 of 6"]
 
   open_notebook(tab)
   tab.click("Plan with this formula")
   expect tab.texts(css(".expected")) == ["#2"] and tab.texts(css(".margin")) == ["6 points short"]
   tab.reload()
   expect tab.texts(css(".filed .formula")) == [last_six[3]]
-  expect tab.texts(css(".spent")) == ["£260 of £350"]
+  expect tab.texts(css(".spent")) == ["£260 of £350"] and odds(tab) == ["4 of 6", "4 of 6"]
   expect tab.has_text(css(".terms"), "By the formula that you filed it can be done for £260.")
 
   tab.type("Radio plays in week 5", "3")
   tab.type("Shop sales in week 5", "6")
+  expect odds(tab) == ["6 of 6", "6 of 6"]
   tab.click("Release week 5")
   expect tab.texts(css(".reached")) == ["#5", "#4", "#3", "#1", "#1"]
   expect tab.is_visible("A gold disc") and tab.texts(css(".prize dd"))[2..] == ["£280", "£280"]
@@ -238,6 +252,7 @@ test "a formula that's dropped is owned up to, and forecasts until the player sw
   expect tab.texts(css(".named")) == ["Polite Thunder", "Told You So"]
     and tab.is_visible("Ruled out")
   expect tab.texts(css(".expected")) == ["#4", "#3", "#2", "#1"]
+  expect odds(tab) == [3, 0, 0, 0, 0].map(count => "{count} of 63")
   expect not tab.is_disabled("Release week 2")
 
   tab.click("choose another")

@@ -30,6 +30,22 @@ h2 small {
   font: 700 2rem/1 var(--font-heading);
 }
 
+/* This keeps its height whatever the numbers are, so that no fader moves while it's held. */
+.chance {
+  padding-bottom: 7px;
+  background: linear-gradient(to right, var(--success) var(--filled), var(--border) var(--filled))
+    bottom / 100% 4px no-repeat;
+  color: var(--muted-foreground);
+  font-size: 0.8rem;
+  line-height: 1.2;
+}
+
+.odds {
+  display: block;
+  color: var(--foreground);
+  font-size: 1rem;
+}
+
 svg {
   width: 100%;
   max-height: 13rem;

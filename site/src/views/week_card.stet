@@ -5,14 +5,23 @@ import ../rules/chart { Chart, Entry }
 import ../rules/climb { Climb }
 import ../rules/figures { Channel }
 import ../rules/formula { Formula }
+import ../rules/odds { Odds }
 import ./fader { Fader }
 import ./releasing { ReleaseWeek }
 import ./sleeve { Sleeve }
 
 // Every week is drawn to the same scale, on which `top_score` fills the height.
-pub view WeekCard(climb: Climb, formula: Formula, week: Int, chart: Chart, top_score: Int) {
+pub view WeekCard(
+  climb: Climb,
+  formula: Formula,
+  odds: Odds,
+  week: Int,
+  chart: Chart,
+  top_score: Int,
+) {
   live position = position_after(climb.season, game.campaign[..week], formula)
   live needed = score_needed(climb.season, week, formula)
+  live keeping = odds.keeping(game.campaign, week, week)
   live short = @needed - formula.score(game.campaign[..week])
 
   <section class="panel week" class.kept={@position <= promise_for(week)} aria-label="Week {week}">
@@ -30,6 +39,10 @@ pub view WeekCard(climb: Climb, formula: Formula, week: Int, chart: Chart, top_s
           "✓ {-@short} to spare"
         }
       </span>
+    </p>
+    <p class="chance" style.--filled="{@keeping * 100 / game.notebook.candidates.size}%">
+      <b class="odds">{odds_text(@keeping)}</b>
+      " formulas would keep the promise"
     </p>
     <div>
       for channel in Channel.all {
@@ -49,6 +62,10 @@ pub view WeekCard(climb: Climb, formula: Formula, week: Int, chart: Chart, top_s
 
 pub fn promise_text(week: Int) -> Text {
   if promise_for(week) == 1 { "Be No. 1" } else { "Be in the top {promise_for(week)}" }
+}
+
+pub fn odds_text(keeping: Int) -> Text {
+  "{keeping.with_commas()} of {game.notebook.candidates.size.with_commas()}"
 }
 
 const width = 176
