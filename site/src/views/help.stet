@@ -20,7 +20,7 @@ pub view Premise() {
         <b>"Deduce. "</b>
         "The notebook drops each formula that would misorder two songs. File the one you believe."
       </li>
-      <li><b>"Cash in. "</b>"Use it to plan a second single's climb to No. 1."</li>
+      <li><b>"Cash in. "</b>"Use it to take a second single to No. 1, a week at a time."</li>
     </ol>
   </div>
 }
@@ -36,11 +36,27 @@ pub view Help(on.close) {
       <li>"A song keeps ¼, ½ or ¾ of last week's score, rounded down to a whole number."</li>
       <li>"Every song is scored the same way, and ties go to the older release."</li>
     </ul>
+    <h3>"The climb"</h3>
+    <ul>
+      <li>
+        "Book five weeks from one pot, and release them one at a time or all at once. A week that's "
+        "out is final, but you can rebook the rest."
+      </li>
+      <li>
+        "Each real chart drops more formulas. The odds count how many of those left would keep a "
+        "promise."
+      </li>
+      <li>
+        "To change your mind, pencil in another formula that's still in the notebook, and plan with "
+        "it. The one that you filed still sets the budget, and platinum needs it to be the secret."
+      </li>
+    </ul>
     <h3>"Tips"</h3>
     <ul>
       <li>
         "A good week is one that you can't predict. Move the faders until the green bars spread."
       </li>
+      <li>"Once 12 formulas or fewer are left, the notebook lists them for you to pick from."</li>
       <li>"To find a cap, go past it. You can book up to {max_amount} of one thing."</li>
       <li>
         "You have {spring_weeks} weeks. Each one that you don't need adds {pounds(1)} to the second "

@@ -15,6 +15,7 @@ test "the rules can be read at any time" {
   expect tab.count(css(".premise")) == 0
   tab.click("How to play")
   expect tab.has_text(css("dialog"), "ties go to the older release")
+  expect tab.has_text(css("dialog"), "release them one at a time or all at once")
   tab.click("Got it")
   expect tab.count(css("dialog")) == 0
 }

@@ -49,9 +49,10 @@ action file() {
   seen = game.shown
   left = game.notebook.candidates.size
   if left > 1 {
-    detail = "It's one of {left.with_commas()} that still fit. Filing ends the first single's run, "
-      + "and you won't learn if you were right until the second is out. The budget will come from "
-      + "your formula, so a wrong one may leave you short."
+    detail = "It's one of {left.with_commas()} that still fit. Filing ends the first single's run. "
+      + "The second's charts will drop more, and you can plan with another, but you can't file again. "
+      + "The budget will come from your formula, so a wrong one may leave you short, and can't go "
+      + "platinum."
     if not await dialog.confirm("Take the gamble?", detail, accept: "File it") { return }
   }
 

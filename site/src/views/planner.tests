@@ -25,6 +25,7 @@ test "a gamble is asked about first, and can be called off" {
   pencil_in(tab)
   tab.click("File this formula")
   expect tab.has_text(css("dialog"), "It's one of 1,368 that still fit.")
+  expect tab.has_text(css("dialog"), "you can plan with another, but you can't file again")
   expect tab.has_text(css("dialog"), "The budget will come from your formula")
   tab.press("escape")
   expect tab.is_visible("Week 2 of 8")
