@@ -1,5 +1,5 @@
 import test_tabs { BrowserTab, css, open_tab, role, wait }
-import ./playing { book, gamble, publish, style_of }
+import ./playing { book, gamble, gamble_badly, open_notebook, publish, style_of }
 import ./rules/chart { rank }
 import ./rules/plan { even_plan }
 import ./rules/puzzle { deal }
@@ -221,6 +221,10 @@ test "every stage fits a phone, with no column of a chart cut off" {
   expect fits_the_width(tab)
   gamble(tab)
   expect fits_the_width(tab) and tab.texts(css(".running-total")) == ["£0 of £350"]
+  for label in ["Release week 1", "Release it", "Release week 2", "Release it"] { tab.click(label) }
+  expect fits_the_width(tab)
+  open_notebook(tab)
+  expect fits_the_width(tab)
   tab.click("Release the single")
   tab.click("Release it")
   wait(3s)
@@ -260,4 +264,13 @@ test "random clicks and reloads break neither the notebook nor the planner" {
   planner = open_tab("/", browser: "another")
   gamble(planner)
   planner.run_random_steps(60)
+}
+
+test "nor a climb that's under way, with a formula that has been dropped" {
+  set_time_limit(120s)
+  tab = open_tab("/")
+  gamble_badly(tab)
+  for label in ["Release week 1", "Release it"] { tab.click(label) }
+  if each(false, true) { open_notebook(tab) }
+  tab.run_random_steps(60)
 }

@@ -65,7 +65,8 @@
 }
 
 .filed,
-.budget {
+.budget,
+.prospects {
   display: grid;
   gap: 0.35rem;
 }

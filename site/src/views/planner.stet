@@ -151,11 +151,13 @@ view Briefing(climb: Climb, formula: Formula, odds: Odds, are_kept: List<Bool>) 
       if not game.notebook.candidates.has(formula) { <span class="badge danger">"Ruled out"</span> }
     </div>
     <Budget climb={climb} has_switched={formula != climb.filed}/>
-    <p class="forecast" role="status">"You expect to keep {@kept} of {autumn_weeks} promises."</p>
-    <p>
-      <b class="overall-odds">{odds_text(@keeping_all)}</b>
-      " formulas in the notebook would keep every coming promise."
-    </p>
+    <div class="prospects">
+      <p class="forecast" role="status">"You expect to keep {@kept} of {autumn_weeks} promises."</p>
+      <p>
+        <b class="overall-odds">{odds_text(@keeping_all)}</b>
+        " formulas in the notebook would keep every coming promise."
+      </p>
+    </div>
     <ReleaseTheRest climb={climb} are_kept={are_kept[game.weeks_out..]}/>
   </section>
 }
