@@ -1,7 +1,7 @@
 // The second single's campaign: five weeks of bookings, with a position promised for each.
 import ./chart { Chart, Song, counting_gives_the_position, is_in_order, rank }
 import ./figures { Figures, bookings, silence }
-import ./formula { Formula }
+import ./formula { Formula, score_by_the_rules }
 import ./puzzle { autumn_weeks }
 import ./season { Season }
 
@@ -30,8 +30,22 @@ pub fn chart_after(season: Season, weeks: [Figures], formula: Formula) -> Chart 
   chart
 }
 
+// The single comes below each rival that's out and has a higher score, or the same and is older.
+pub spec fn position_by_the_rules(season: Season, weeks: [Figures], formula: Formula) -> Int {
+  ours = score_by_the_rules(formula, weeks)
+  1 + season.rivals.filter(rival => rival.debut <= weeks.size).count(rival => {
+    theirs = score_by_the_rules(
+      formula,
+      rival.figures[..(weeks.size - rival.debut + 1).clamp(0, rival.figures.size)],
+    )
+    theirs > ours or (theirs == ours and rival.song.released < season.single.released)
+  })
+}
+
 // The single's position in the last of the given weeks.
 pub fn position_after(season: Season, weeks: [Figures], formula: Formula) -> Int {
+  claim result == position_by_the_rules(season, weeks, formula)
+
   season.single_after(weeks).position_among(season.rivals_in(weeks.size), formula)
 }
 
@@ -103,4 +117,31 @@ pub fn keeps_promise(chart: Chart, single: Song, week: Int) -> Bool {
 pub fn score_needed(season: Season, week: Int, formula: Formula) -> Int {
   rival = rank(season.rivals_in(week), formula).entries[promise_for(week) - 1]
   rival.score(formula) + if rival.song.released < season.single.released { 1 } else { 0 }
+}
+
+// A promise is kept if, and only if, the single reaches that score.
+pub proof fn the_score_needed_is_exact(season: Season, weeks: [Figures], formula: Formula) {
+  require 1 <= weeks.size <= autumn_weeks
+  claim if score_needed(season, weeks.size, formula) returns needed {
+    (formula.score(weeks) >= needed)
+      == (position_by_the_rules(season, weeks, formula) <= 6 - weeks.size)
+  }
+
+  // The rivals that outrank the single come first on their own chart.
+  if score_needed(season, weeks.size, formula) returns needed {
+    (single, rivals) = (season.single_after(weeks), season.rivals_in(weeks.size))
+    (ranked, places) = (rank(rivals, formula).entries, 6 - weeks.size)
+    prove position_after(season, weeks, formula) == position_by_the_rules(season, weeks, formula)
+    prove single.score(formula) == formula.score(weeks)
+    prove ranked[places - 1].outranks(single, formula) == (formula.score(weeks) < needed)
+    if ranked[places - 1].outranks(single, formula) {
+      prove every rival in ranked[..places] { rival.outranks(single, formula) }
+      prove ranked[..places].count(rival => rival.outranks(single, formula)) == places
+      prove ranked.count(rival => rival.outranks(single, formula)) >= places
+    } else {
+      prove every rival in ranked[places - 1..] { not rival.outranks(single, formula) }
+      prove ranked[places - 1..].count(rival => rival.outranks(single, formula)) == 0
+      prove ranked.count(rival => rival.outranks(single, formula)) < places
+    }
+  }
 }

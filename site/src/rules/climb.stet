@@ -1,5 +1,5 @@
 // The second single's climb, which is planned with the player's formula and judged by the secret.
-import ./campaign { Campaign, charts_for, cost, promises_kept, promises_shown }
+import ./campaign { Campaign, chart_after, charts_for, cost, promises_kept, promises_shown }
 import ./chart { Chart, is_in_order }
 import ./cheapest { cheapest_campaign }
 import ./formula { Formula }
@@ -56,6 +56,7 @@ pub fn Outcome.is_cracked(self) -> Bool { @filed == @secret }
 // The real charts, on which the filed formula has no say.
 pub fn Outcome.charts(self) -> List<Chart> {
   claim result.size == 5
+  claim every at, chart in result { chart == chart_after(@season, @campaign[..at + 1], @secret) }
   claim every at, chart in result {
     is_in_order(chart, @secret)
       and is_permutation(chart.entries, @season.entries_after(@campaign[..at + 1]))

@@ -40,7 +40,7 @@ spec fn takes_nothing_back(was: Progress, now: Progress) -> Bool {
     and was.published.is_prefix_of(now.published)
     and (if was.has_filed() { now.published == was.published and now.filed == was.filed })
     and was.weeks_out.is_prefix_of(now.weeks_out)
-    and now.campaign[..was.weeks_out.size] == was.bookings_out()
+    and now.campaign[..was.weeks_out.size] == was.campaign[..was.weeks_out.size]
     and (if not was.has_released() and now.has_released() { now.released == now.campaign })
     and (if was.has_released() {
       now.released == was.released
@@ -59,11 +59,7 @@ fn Progress.has_filed(self) -> Bool { climb_after(@puzzle, @published, @filed) i
 fn Progress.has_released(self) -> Bool { @outcome() is not none }
 
 // What was booked in the second single's weeks that are out, while it's still climbing.
-pub fn Progress.bookings_out(self) -> List<Figures> {
-  claim result == @campaign[..@weeks_out.size]
-
-  @campaign[..@weeks_out.size]
-}
+pub fn Progress.bookings_out(self) -> List<Figures> { @campaign[..@weeks_out.size] }
 
 pub fn Progress.formula_in_use(self) -> Formula? {
   claim result == if @switched_to is none { @filed } else { @switched_to }
@@ -220,6 +216,22 @@ pub fn play(edit saved: Progress, shown: Progress, move: Move) -> Bool {
   }
 
   true
+}
+
+// Once a week is out, no move changes its chart, and the results show that same chart.
+pub proof fn a_week_out_stays_out(was: Progress, now: Progress) {
+  require takes_nothing_back(was, now) and not was.has_released()
+  claim if notebook_after(was.puzzle, was.published, was.bookings_out()) returns earlier
+      and notebook_after(now.puzzle, now.published, now.bookings_out()) returns later {
+    earlier.second_charts.is_prefix_of(later.second_charts)
+  }
+
+  claim if notebook_after(was.puzzle, was.published, was.bookings_out()) returns earlier
+      and now.outcome() returns ending
+      and ending is some(outcome)
+      and outcome.charts() returns charts {
+    earlier.second_charts.is_prefix_of(charts)
+  }
 }
 
 fn Progress.publish(edit self) {

@@ -73,7 +73,10 @@ pub fn climb_after(number: PuzzleNumber, plans: [Plan], filed: Formula?) -> Clim
 pub fn notebook_after(number: PuzzleNumber, plans: [Plan], weeks_out: [Figures]) -> Notebook {
   spec dealt = deal(number)
   claim result == public_notebook(dealt.secret, dealt.spring, plans, dealt.autumn, weeks_out)
-  claim result.first_charts == trial_after(number, plans).notebook.first_charts
+  claim if trial_after(number, plans) returns trial {
+    result.first_charts == trial.notebook.first_charts
+  }
+
   claim result.second_charts.size == weeks_out.size
   claim every at, chart in result.second_charts {
     chart == chart_after(dealt.autumn, weeks_out[..at + 1], dealt.secret)
@@ -122,7 +125,11 @@ fn public_notebook(
   claim result.second_charts.size == weeks_out.size
   claim every at, chart in result.second_charts {
     chart == chart_after(autumn, weeks_out[..at + 1], secret)
+      and is_in_order(chart, secret)
+      and is_permutation(chart.entries, autumn.entries_after(weeks_out[..at + 1]))
   }
+
+  claim result.candidates.has(secret)
 
   var notebook = replay(secret, spring, plans).notebook
   for week in 1..=weeks_out.size {
@@ -185,18 +192,29 @@ pub proof fn releasing_tells_only_positions(
   autumn: Season,
   weeks_out: [Figures],
 ) {
-  claim if public_notebook(secret, spring, plans, autumn, weeks_out) returns shown
-      and public_notebook(other, spring, plans, autumn, weeks_out) returns otherwise {
-    if shown.candidates.has(other) {
-      shown == otherwise
-        and public_trial(secret, spring, plans) == public_trial(other, spring, plans)
-        and public_climb(secret, spring, plans, filed, autumn)
-          == public_climb(other, spring, plans, filed, autumn)
+  claim if public_notebook(secret, spring, plans, autumn, weeks_out) returns notebook
+      and public_notebook(other, spring, plans, autumn, weeks_out) returns other_notebook
+      and public_trial(secret, spring, plans) returns trial
+      and public_trial(other, spring, plans) returns other_trial
+      and public_climb(secret, spring, plans, filed, autumn) returns climb
+      and public_climb(other, spring, plans, filed, autumn) returns other_climb {
+    if notebook.candidates.has(other) {
+      notebook == other_notebook and trial == other_trial and climb == other_climb
     }
   }
 
   only_positions_tell(secret, other, spring, plans)
   filing_tells_nothing(secret, other, spring, plans, filed, autumn)
+
+  // Each week, both charts have the same songs, and both are in the other formula's order.
+  if public_notebook(secret, spring, plans, autumn, weeks_out) returns real
+      and public_notebook(other, spring, plans, autumn, weeks_out) returns imagined
+      and real.candidates.has(other) {
+    prove every at, chart in real.second_charts { chart == imagined.second_charts[at] } by {
+      prove is_permutation(chart.entries, autumn.entries_after(weeks_out[..at + 1]))
+      one_order_fits(chart, imagined.second_charts[at], other)
+    }
+  }
 }
 
 // Another week never brings back a formula that was dropped.
