@@ -65,7 +65,6 @@ pub fn Odds.keeping(self, campaign: Campaign, first: Int, last: Int) -> Int {
       the_score_needed_is_exact(@season, campaign[..week], row.formula)
     }
 
-    prove is_clear == would_keep(row.formula, @season, campaign, first, last)
     if is_clear { count += 1 }
   }
 

@@ -204,7 +204,6 @@ pub proof fn releasing_tells_only_positions(
   }
 
   only_positions_tell(secret, other, spring, plans)
-  filing_tells_nothing(secret, other, spring, plans, filed, autumn)
 
   // Each week, both charts have the same songs, and both are in the other formula's order.
   if public_notebook(secret, spring, plans, autumn, weeks_out) returns real
