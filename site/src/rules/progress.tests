@@ -1,3 +1,5 @@
+import ./chart { rank }
+import ./formula { all_formulas }
 import ./helpers { did, guess_of, sample_formula }
 import ./puzzle { deal }
 
@@ -92,4 +94,71 @@ test "a save whose formula has been dropped can file another" {
   expect progress.filed == sample_formula and not progress.has_filed()
   pencil_and_file(edit progress, deal(1).secret)
   expect progress.filed == deal(1).secret and progress.has_filed()
+}
+
+type Week = Int where 1 <= it <= 5
+type Step = rebook(Week, Channel, Amount) | next_week | plan_with(u16)
+type Steps = List<Step> where it.size <= 10
+
+// The formulas that rank every week that's out just as the secret does.
+fn fitting(number: PuzzleNumber, out: [Figures]) -> List<Formula> {
+  puzzle = deal(number)
+  var left = all_formulas()
+  for week in 1..=out.size {
+    entries = puzzle.autumn.entries_after(out[..week])
+    real = rank(entries, puzzle.secret)
+    left.retain(formula => rank(entries, formula) == real)
+  }
+
+  left
+}
+
+test "a climb follows a plain model, and ends the same in turn as all at once" (
+  number: PuzzleNumber,
+  filed: Formula,
+  steps: Steps,
+) {
+  set_time_limit(120s)
+  var progress = Progress(number)
+  pencil_and_file(edit progress, filed)
+  budget = climb_after(number, [], filed)?.budget else panic("nothing has been dropped")
+
+  var booked = no_campaign, in_use = copy filed, forecasts = List<Formula>()
+  var left = all_formulas()
+  for step in steps {
+    if forecasts.size == 5 { break }
+    match step {
+      :rebook(week, channel, amount) => {
+        make(edit progress, :book_campaign(week, channel, amount))
+        if week > forecasts.size { booked[week - 1].set(channel, amount) }
+      }
+      :next_week => {
+        make(edit progress, :release_week)
+        if cost(booked) <= budget { forecasts.push(in_use) }
+        left = fitting(number, booked[..forecasts.size])
+      }
+      :plan_with(choice) => {
+        formula = if choice % 3 == 0 { filed } else { left[Int(choice) % left.size] }
+        for move in [Move.pick(formula), :switch_formula] { make(edit progress, move) }
+        if left.has(formula) { in_use = formula }
+      }
+    }
+
+    expect progress.campaign == booked and progress.formula_in_use() == in_use
+    expect (progress.outcome() is not none) == (forecasts.size == 5)
+  }
+
+  if forecasts.size < 5 {
+    expect notebook_after(number, [], progress.bookings_out()).candidates == left
+  }
+
+  var in_turn = copy progress
+  for _ in forecasts.size..5 { make(edit in_turn, :release_week) }
+  make(edit progress, :release)
+  expect progress.outcome() == in_turn.outcome()
+  expect (progress.outcome() is not none) == (cost(booked) <= budget)
+  for week in 1..=5 {
+    forecast = forecasts.get(week - 1) else in_use
+    expect progress.formula_for(week) == forecast and in_turn.formula_for(week) == forecast
+  }
 }
