@@ -175,7 +175,10 @@ pub fn play(edit saved: Progress, shown: Progress, move: Move) -> Bool {
         and shown.guess.formula() is some(formula)
         and notebook_after(shown.puzzle, shown.published, shown.bookings_out()).candidates
           .has(formula) {
-      saved == Progress { ..shown, switched_to: formula }
+      saved == Progress { ..shown, switched_to: formula } and every week in 1..=5 {
+        saved.formula_for(week)
+          == if week > shown.weeks_out.size { formula } else { shown.formula_for(week) }
+      }
     } else {
       identical(saved, old saved)
     }
