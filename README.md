@@ -64,23 +64,27 @@ These hold for every input, in calls that don't panic. They're about the code in
 - A week's chart has each song that's out, once, with its own figures since its debut. It never puts one above a higher score, or above an older release with the same score.
 - The real charts of both singles are in the order of the puzzle's one secret, whatever formula was filed.
 - The position that's found by counting rivals, as forecasts and promises are, is the one on the ranked chart. A week's forecast counts, for each position, the formulas that would put the single there.
+- The planner's five charts are the real ones for the weeks that are out, and the given formula's for the rest.
+- A promise is kept if, and only if, the single reaches the score that the dashed line is drawn from. The odds count just the formulas that would keep the promises in question.
 
 **The notebook and the secret**
 
-- The notebook holds a formula if, and only if, that formula misorders no two songs on a published chart. So it never drops the secret, a dropped formula never comes back, and if one formula is left, that's the secret.
-- For every formula that's dropped, the notebook names two songs, with the week and the positions that they really had, which that formula would put the other way round.
+- The notebook holds a formula if, and only if, that formula misorders no two songs on a published chart of either single. So it never drops the secret, a dropped formula never comes back, and if one formula is left, that's the secret.
+- For every formula that's dropped, the notebook names two songs, with the single, the week and the positions that they really had, which that formula would put the other way round.
 - A guess, even with blanks, is ruled out if, and only if, every way to finish it has been dropped.
-- If any other formula in the notebook had been the secret, with the same rivals, the page would have been given exactly the same record of the first single's run. Whatever you then file, the planner would have been given exactly the same too, price and budget included. There's no climb without a filed formula, and no results without a release.
+- The notebook's list has all its formulas if there are 12 or fewer, and otherwise none.
+- If any other formula in the notebook had been the secret, with the same rivals, the page would have been given exactly the same record of the first single's run. Whatever you then file, the planner would have been given exactly the same too, price and budget included. That still holds, for the notebook and both singles' charts, after any weeks of the climb. There's no climb without a filed formula, and no results until the last week is released.
 
 **Moves and awards**
 
 - No move, not even starting a puzzle, changes a saved game that differs from the one that the player was shown.
-- Only publishing adds a week, only filing records a formula, and only releasing ends the game, even in an old save.
-- Apart from starting a puzzle, no move changes a published week. Once a formula is filed, none replaces it or adds a week, and once the second single is out, none changes its campaign or its results. This is about the saved game, so it holds whichever tab makes the move.
-- Otherwise, the formula that's penciled in can be filed if, and only if, it's still in the notebook. The campaign that's booked can then be released if, and only if, it's within the budget.
+- Only publishing adds a week to the first single, only filing records a filed formula, and only releasing the second single's last week ends the game, even in an old save. Releasing an earlier week puts out just that one.
+- Apart from starting a puzzle, no move changes a published week. Once a formula is filed, none replaces it or adds a week to the first single. Once a week of the second is out, none changes its bookings or its chart, and the results have that same chart. Once week 5 is out, none changes the results. This is about the saved game, so it holds whichever tab makes the move.
+- Otherwise, the formula that's penciled in can be filed if, and only if, it's still in the notebook. The next week, or all that are left, can then be released if, and only if, the five weeks' total is within the budget. A week that isn't out can be rebooked.
+- During the climb, the player can switch to the penciled formula if, and only if, it's still in the notebook. That changes the formula for the coming weeks, and nothing else. No pencil mark, booking or release changes which formula forecasts a week.
 - Moving a fader on the desk never takes the week over its budget. The climb's budget is the sum given above, starting from the cheapest climb that was found for the filed formula.
 - A release that an earlier version saved gives results if, and only if, it was within that version's budget.
-- The award follows from the positions on the five real charts. Silver takes three promises and gold all five. Platinum also takes the secret, at no more than the price that was found for it.
+- The award follows from the positions on the five real charts. Silver takes three promises and gold all five. Platinum also takes filing the secret, at no more than the price that was found for it.
 
 ## What's checked in other ways
 
@@ -96,19 +100,23 @@ Tests run those last two on all 999 puzzles, and the search on a sample of wrong
 - The tables' numbers, such as the caps of 4, 6 and 8 and the weekly £120, and the adding up of a campaign's price, which the claims share with the code.
 - That no formula is listed twice, which the notebook's counts depend on.
 - That no climb is cheaper than the one that's found. It's compared with a brute-force search for all 999 secrets, and for a sample of other formulas.
-- That the dashed line is just the score that's needed, and the desk's advice and suggestions. The 87% comes from a test that plays every puzzle by the desk's own functions, without the page.
-- That game.stet hands the rules the real number and moves, and makes each move on the newest save. The proofs about the secret and about final moves rely on that. Tests cover a second tab that plays on while a question is open, and every control in a tab that has missed a save.
+- That releasing the rest at once ends just as releasing them in turn does. Generated climbs are played both ways, and compared with a plain model.
+- The desk's advice and suggestions. The 87% comes from a test that plays every puzzle by the desk's own functions, without the page.
+- That game.stet hands the rules the real number and moves, asks only for the charts of weeks that are out, and makes each move on the newest save. The proofs about the secret and about final moves rely on that. Tests cover a second tab that plays on while a question is open, and every control in a tab that has missed a save.
 - The messages about an unreadable save and a dropped move: when they come and go, and that they're in view on a phone and above the chooser. They're marked as alerts, but no real screen reader has been tried.
-- The page: its tables, counts, sums and drawings are read back and compared with worked answers. Other tests cover reloads, double clicks, Enter pressed twice or held, old saves, a damaged one, full storage, a phone's width, the tooltips by keyboard and random clicking.
+- That the planner hands the rules the formula in use and the notebook's formulas, when a release asks first, and that a double press releases only one week.
+- The page: its tables, counts, sums and drawings are read back and compared with worked answers. Other tests cover reloads, double clicks, Enter pressed twice or held, old saves, a damaged one, full storage, a phone's width, the size of the drawing's labels, the tooltips by keyboard and random clicking.
 
-The secret isn't hidden from someone who reads the code, since it's dealt in the browser. And a browser has no lock on its storage, so if two tabs save within a few milliseconds, one move can be lost.
+The faders' speed was measured by hand, and has no test. With all 6,912 formulas left, a step on the climb takes about 10 ms in Chromium on a desktop.
+
+The secret isn't hidden from someone who reads the code, since it's dealt in the browser. And a browser has no lock on its storage, so if two tabs save within a few milliseconds, one move can be lost. A version from before weekly releases doesn't know which weeks are out, so if one saves a climb that's under way, it goes back to having none out.
 
 ## The code
 
 | Where | What |
 |-|-|
-| site/src/rules | Plain types and functions, with their claims. Start at formula, chart, notebook and trial. The moves are in progress, and replay keeps the secret from the page. |
+| site/src/rules | Plain types and functions, with their claims. Start at formula, chart, notebook and trial. The moves are in progress, replay keeps the secret from the page, and odds counts the climb's chances. |
 | site/src/game.stet | Keeps the game in the browser, and passes the player's moves to it |
 | site/src/views | One file for each part of the page, with its styles and tests beside it |
 
-The page uses Stet's look, data table, tabs, dialogs, toasts, tooltips and icons. Its toasts don't fade and have no buttons, since it's the next move that ends one. The faders are the browser's own sliders, since they have one thumb.
+The page uses Stet's look, data table, tabs, dialogs, toasts, tooltips and icons. Its toasts don't fade and have no buttons, since it's the next move that ends one. The faders are the browser's own sliders, since they have one thumb. The card of a week that's out and the notebook's last formulas are plain lists, since they have no columns to sort.
