@@ -6,6 +6,8 @@ A deduction game. You run a tiny record label, and an invented music chart ranks
 2. **Deduce.** The notebook starts with 6,912 formulas, and each chart drops some. Pencil in the weights, the caps and the lingering. If your guess is out, the notebook names two songs that it would swap, and shows the sums. File a formula when you're sure, or gamble early for a larger budget.
 3. **Cash in.** Plan five weeks for a second single: top 5, 4, 3, 2 and then No. 1. Release it a week at a time, or all at once. Each real chart drops more formulas, so you can watch the odds, rebook the weeks to come, and plan with another formula. Platinum takes filing the exact formula, and the lowest price.
 
+Undo takes back your changes to the bookings and the pencil marks, one at a time.
+
 There are 999 numbered puzzles, and a number gives everyone the same one. The game is saved in the browser.
 
     stet run --watch    # serves it at http://127.0.0.1:8080
@@ -34,8 +36,8 @@ The brief left the rest open, and these are the choices made here.
 - You see every song's figures and position, including what the rivals have booked for next week.
 - When 12 formulas or fewer are left, the notebook lists them. Picking one only pencils it in.
 - Publishing a week, filing and releasing are final, in every tab, until you start a puzzle afresh.
-- A move counts only in the game that you were looking at. If another tab has changed anything that this one hasn't shown, or while you were being asked about filing or releasing, your move isn't made, and you see the game as it now is. Releasing a week and switching formula are moves too. The page says why, until your next move that counts or a reload. A tab that only follows another says nothing.
-- One game is saved at a time. Starting a puzzle replaces it, with a warning if you've made any move and the second single's week 5 isn't out. There's no undo, so the warning takes the focus, and Enter does nothing there. Tab goes on to the number.
+- A move counts only in the game that you were looking at. If another tab has changed anything that this one hasn't shown, or while you were being asked about filing or releasing, your move isn't made, and you see the game as it now is. Releasing a week, switching formula and Undo are moves too. The page says why, until your next move that counts or a reload. A tab that only follows another says nothing.
+- One game is saved at a time. Starting a puzzle replaces it, with a warning if you've made any move and the second single's week 5 isn't out. Undo can't bring that game back, so the warning takes the focus, and Enter does nothing there. Tab goes on to the number.
 - A save that can't be read opens as a fresh puzzle 1, and the page says so until your first move. Its text is then kept under `weekly-chart.unread`.
 - No two songs share a release day, so every tie has a winner.
 - What a number deals must never change, since a save holds only the number and the moves.
@@ -53,6 +55,17 @@ During the climb:
 - Forecasts start from the filed formula. You can switch to any other that's penciled in and still in the notebook, and back again on the same terms. If a chart drops the one in use, the planner says so, and goes on using it until you switch.
 - The filed formula alone sets the price and the budget, and is the one that platinum judges.
 - The results compare each week with the forecast that you had when you released it.
+
+Undo:
+
+- It takes back the latest change, and each further press the one before. There's no limit, and no redo.
+- A change is a fader's move, taking the desk's better test, a pencil mark, a pick from the list, or Erase. One that leaves everything as it was doesn't count.
+- Moves of one fader are one change, until you make any other move. Looking at a chart, the notebook or the help isn't a move.
+- Undoing a change puts back exactly what it altered, including the faders that it pulled down, and touches nothing else. It never takes the desk's week over £120. It can take the climb over its budget, as a fader can.
+- Publishing, filing, switching formula and releasing aren't changes. Undo leaves them as they are, and reaches the changes from before them. So after publishing it moves the desk's faders for the coming week, and after filing it rubs out marks but leaves the filed formula.
+- A week that's out is final, so Undo passes over the changes to its bookings. It also passes over the desk's once that has closed, by filing or after week 8. The results have no Undo.
+- The page names what went back, until your next move or another tab's.
+- Each tab has its own changes, and forgets them at a reload, when you start a puzzle, and when another tab changes the game.
 
 ## What's proved
 
