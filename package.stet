@@ -12,7 +12,7 @@ limits site
   // A view could learn the secret by trying out moves that the player hasn't made.
   only site/src/game, site/src/rules/progress may use site/src/rules/replay.trial_after, site/src/rules/replay.climb_after, site/src/rules/replay.notebook_after
   only site/src/rules/progress may use site/src/rules/replay.outcome_after
-  only site/src/game may use site/src/rules/progress.stet
+  only site/src/game may use site/src/rules/progress.stet, site/src/rules/history.stet
 
   // A climb only comes from filing a formula that's still in the notebook.
   only site/src/rules/replay may use site/src/rules/trial.stet

@@ -105,6 +105,7 @@ pub type Move =
   | pencil_in(Mark)
   | pick(Formula)
   | erase
+  | use_guess(Guess)
   | file
   | switch_formula
   | book_campaign(week: Int, channel: Channel, amount: Amount)
@@ -211,6 +212,7 @@ pub fn play(edit saved: Progress, shown: Progress, move: Move) -> Bool {
     :pencil_in(mark) => saved.guess.pencil_in(mark)
     :pick(formula) => saved.guess = Guess.of(formula)
     :erase => saved.guess = Guess {}
+    :use_guess(guess) => saved.guess = guess
     :file => saved.file()
     :switch_formula => saved.switch_formula()
     :book_campaign(week, channel, amount) => saved.book_campaign(week, channel, amount)
