@@ -9,10 +9,16 @@
   --vinyl: #1d1a20;
   --paper: light-dark(#fffdf7, #221e26);
   --page-margin: max(clamp(0.6rem, 2vw, 1.25rem), 50vw - 46rem);
+  --undo-room: 0px;
   --message-room: 0px;
   --gold: #ffd45e;
   --ours: light-dark(#d93a25, #ff7a63);
   --ours-soft: light-dark(#fdeae2, #3a2320);
+  scroll-padding-bottom: calc(var(--undo-room) + var(--message-room));
+}
+
+:root:has(.undo) {
+  --undo-room: 3.5rem;
 }
 
 .channel-plays { --channel: light-dark(#0b7a86, #4fd0d8) }
@@ -22,7 +28,7 @@
 
 .page {
   min-height: 100dvh;
-  padding-bottom: var(--message-room);
+  padding-bottom: calc(var(--undo-room) + var(--message-room));
   background: light-dark(#efe5d0, #100e12);
 }
 
@@ -118,7 +124,7 @@ button.big {
 }
 
 .toasts {
-  --toasts-inset: auto 0 0.5rem 0;
+  --toasts-inset: auto 0 calc(var(--undo-room) + 0.5rem) 0;
   margin-inline: auto;
 }
 
@@ -135,7 +141,6 @@ button.big {
 
 :root:has(.toast) {
   --message-room: 4.5rem;
-  scroll-padding-bottom: var(--message-room);
 }
 
 /* Here it keeps clear of the dialog's buttons, and of a phone's keyboard. */

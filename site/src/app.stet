@@ -9,10 +9,12 @@ import ./views/messages { Messages }
 import ./views/notebook { Notebook }
 import ./views/planner { Planner }
 import ./views/results { Results }
+import ./views/undo { Undo }
 
 view Page() {
   <div class="page">
     <Masthead/>
+    if game.outcome is none { <Undo/> }
     if game.outcome is some(outcome) {
       <Results outcome={outcome}/>
     } else if game.climb is some(climb) {

@@ -3,13 +3,19 @@ import storage
 import ./rules/figures { Amount, Channel }
 import ./rules/formula { Formula }
 import ./rules/guess { Mark }
+import ./rules/history { History }
 import ./rules/notebook { WhichSingle }
 import ./rules/plan { Plan }
 import ./rules/progress { Move, Progress }
 import ./rules/puzzle { PuzzleNumber }
 import ./rules/replay { climb_after, notebook_after, trial_after }
 
-live saved = storage.slot("weekly-chart", Progress(1), on.outside_change: @picked_week = none)
+live saved = storage.slot("weekly-chart", Progress(1), on.outside_change: follow_other_tab())
+
+fn follow_other_tab() {
+  @picked_week = none
+  @history = History()
+}
 
 // The game as this tab shows it. A view that asks a question before a move keeps this from before
 // it asks, since another tab may play on meanwhile.
@@ -24,6 +30,12 @@ pub var dropped_moves = 0
 // Returns false if another tab has changed the game. The move is then dropped, and this tab catches
 // up.
 fn play(seen: Progress, move: Move) -> ignorable Bool {
+  is_made = save_move(seen, move)
+  if is_made { @history.record(move, seen, @shown) }
+  is_made
+}
+
+fn save_move(seen: Progress, move: Move) -> ignorable Bool {
   is_made = @saved.change(it => progress.play(edit it, seen, move))
   @dropped_moves = if is_made { 0 } else { @dropped_moves + 1 }
 
@@ -35,6 +47,17 @@ fn play(seen: Progress, move: Move) -> ignorable Bool {
   }
 
   is_made
+}
+
+// Undo
+
+// This tab's own changes. They aren't saved.
+var history = History()
+pub live can_undo = not @history.changes.is_empty()
+
+pub fn undo() {
+  change = @history.take_latest() else return
+  save_move(@shown, change.way_back)
 }
 
 // The puzzle

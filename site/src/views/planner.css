@@ -130,12 +130,14 @@
     grid-template-columns: repeat(auto-fit, minmax(9.5rem, 1fr));
   }
 
+  /* It comes to rest in Undo's bar. */
   .running-total {
     position: sticky;
-    bottom: calc(0.5rem + var(--message-room));
+    bottom: 0.75rem;
+    z-index: 3;
     display: block;
     grid-column: 1 / -1;
-    justify-self: center;
+    justify-self: start;
     padding: 0.3rem 1rem;
     border-radius: 1rem;
     background: var(--meter);

@@ -1,0 +1,150 @@
+import test_tabs { BrowserTab, css, open_tab, role }
+import ../playing { book_sales, gamble, last_six, open_notebook, open_plan, publish }
+
+with test_tabs
+
+const sales = "Shop sales this week"
+
+fn desk(tab: BrowserTab) -> Text {
+  ["Radio plays this week", sales, "Concerts this week"].map(label => tab.value(label)).join(", ")
+}
+
+// Moves a fader through each amount on the way, as a drag does.
+fn slide(tab: BrowserTab, fader: Str, to: Int) {
+  var amount = tab.value(fader).to_int() else panic("a fader holds a number")
+  while amount != to {
+    amount += if amount < to { 1 } else { -1 }
+    tab.type(fader, "{amount}")
+  }
+}
+
+fn marks(tab: BrowserTab) -> Int { tab.count(css(":is(.triangle, .blanks) input:checked")) }
+
+fn last_text(tab: BrowserTab, selector: Str) -> Text? { tab.texts(css(selector)).last() }
+
+test "each press takes back one drag, with the faders that it pulled down" {
+  tab = open_tab("/")
+  expect tab.is_disabled("Undo")
+  slide(tab, sales, 10)
+  expect desk(tab) == "1, 10, 1"
+  slide(tab, "Concerts this week", 3)
+  expect desk(tab) == "1, 8, 3"
+  tab.click("Undo")
+  expect desk(tab) == "1, 10, 1"
+  tab.click("Undo")
+  expect desk(tab) == "4, 4, 4" and tab.is_disabled("Undo")
+}
+
+test "a drag that comes back counts only if it pulled another fader down" {
+  tab = open_tab("/")
+  for amount in [2, 4] { slide(tab, sales, amount) }
+  expect tab.is_disabled("Undo")
+  for amount in [10, 4] { slide(tab, sales, amount) }
+  expect desk(tab) == "1, 4, 1"
+  tab.click("Undo")
+  expect desk(tab) == "4, 4, 4" and tab.is_disabled("Undo")
+}
+
+test "Erase, a pick and the better test are each one change" {
+  tab = open_tab("/")
+  for week in 1..=4 { publish(tab, week) }
+  tab.click("Find a better test")
+  expect desk(tab) == "0, 8, 0"
+  for label in [last_six[3], "Erase", "Undo"] { tab.click(label) }
+  expect marks(tab) == 5 and tab.is_checked(last_six[3]) and tab.is_enabled("File this formula")
+  tab.click("Undo")
+  expect marks(tab) == 0 and not tab.is_checked(last_six[3]) and desk(tab) == "0, 8, 0"
+  tab.click("Undo")
+  expect desk(tab) == "4, 4, 4" and tab.is_visible("Week 5 of 8")
+  expect tab.attribute(css(".outlook svg"), "aria-label")?.contains(" 6 say number 2") == true
+}
+
+test "the climb's total, odds and forecast follow each press" {
+  tab = open_tab("/")
+  gamble(tab)
+  book_sales(tab, [3, 5, 5, 6, 7])
+  slide(tab, "Radio plays in week 5", 3)
+  slide(tab, "Shop sales in week 5", 6)
+  for at, (spent, odds) in [(280, 24), (290, 56), (260, 16), (190, 0)] {
+    if at > 0 { tab.click("Undo") }
+    expect tab.texts(css(".spent")) == ["£{spent} of £350"]
+    expect last_text(tab, ".odds") == "{odds} of 1,368"
+  }
+
+  expect tab.value("Shop sales in week 5") == "0" and last_text(tab, ".expected") == "#8"
+}
+
+test "a switch of formula outlasts the mark that it was made with, and Undo is saved" {
+  tab = open_tab("/")
+  gamble(tab)
+  book_sales(tab, [3, 5, 5, 6, 7])
+  open_notebook(tab)
+  for label in ["Cap sales at 6", "Plan with this formula", "Undo"] { tab.click(label) }
+  expect tab.texts(css(".filed .formula")) == [last_six[3]] and last_text(tab, ".expected") == "#2"
+  open_notebook(tab)
+  expect tab.is_checked("Count all sales") and not tab.is_checked("Cap sales at 6")
+
+  open_plan(tab)
+  slide(tab, "Radio plays in week 5", 12)
+  expect tab.texts(css(".spent")) == ["£380 of £350"]
+  tab.click("Undo")
+  expect tab.texts(css(".spent")) == ["£260 of £350"] and tab.is_enabled("Undo")
+  tab.reload()
+  expect tab.texts(css(".spent")) == ["£260 of £350"] and tab.is_disabled("Undo")
+}
+
+test "a tab undoes only its own changes, and forgets them when another changes the game" {
+  (tab, other) = (open_tab("/"), open_tab("/"))
+  slide(tab, sales, 10)
+  expect desk(other) == "1, 10, 1" and other.is_disabled("Undo")
+  tab.click("Undo")
+  expect desk(tab) == "4, 4, 4" and desk(other) == "4, 4, 4"
+
+  slide(tab, sales, 10)
+  other.click("Keep ¼ of last week")
+  expect tab.is_disabled("Undo") and marks(tab) == 1
+  other.click("Undo")
+  for either in [tab, other] {
+    expect marks(either) == 0 and desk(either) == "1, 10, 1" and either.is_disabled("Undo")
+  }
+}
+
+test "fifty changes can be undone, and starting a puzzle forgets them" {
+  set_time_limit(120s)
+  tab = open_tab("/")
+  for _ in 0..25 {
+    for linger in ["¼", "½"] { tab.click("Keep {linger} of last week") }
+  }
+
+  for _ in 0..49 { tab.click("Undo") }
+  expect tab.is_checked("Keep ¼ of last week")
+  tab.click("Undo")
+  expect marks(tab) == 0 and tab.is_disabled("Undo")
+
+  for label in ["Keep ¾ of last week", "Puzzle 1", "Start"] { tab.click(label) }
+  expect tab.is_visible("Puzzle 2") and tab.is_disabled("Undo")
+}
+
+test "Undo leaves a published week, the filed formula and a week that's out as they are" {
+  tab = open_tab("/")
+  slide(tab, sales, 10)
+  publish(tab, 1)
+  tab.click("Undo")
+  expect desk(tab) == "4, 4, 4" and tab.is_visible("Week 2 of 8")
+  tab.click(role(:tab, "Wk 1"))
+  expect tab.texts(css("tr:has(.ours) .figure")) == ["1", "10", "1"]
+
+  climbing = open_tab("/", browser: "another")
+  gamble(climbing)
+  book_sales(climbing, [3, 5])
+  climbing.click("Release week 1")
+
+  // That's week 2's sales, and the five marks.
+  for _ in 0..6 { climbing.click("Undo") }
+  expect climbing.is_disabled("Undo") and climbing.texts(css(".spent")) == ["£30 of £350"]
+  expect climbing.texts(css(".booked")) == ["Booked: 3 sales"]
+  expect climbing.texts(css(".filed .formula")) == [last_six[5]]
+
+  for label in ["Release the single", "Release it"] { climbing.click(label) }
+  expect climbing.is_visible("The bargain bin") and not climbing.is_visible("Undo")
+}
