@@ -148,6 +148,11 @@ dialog .toasts {
   --toasts-inset: 0.5rem 0 auto 0;
 }
 
+/* What was undone isn't worth covering a dialog for. */
+dialog .toast[data-kind="info"] {
+  display: none;
+}
+
 @keyframes stamp {
   from {
     scale: 1.4;

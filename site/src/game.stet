@@ -3,7 +3,7 @@ import storage
 import ./rules/figures { Amount, Channel }
 import ./rules/formula { Formula }
 import ./rules/guess { Mark }
-import ./rules/history { History }
+import ./rules/history { Change, History }
 import ./rules/notebook { WhichSingle }
 import ./rules/plan { Plan }
 import ./rules/progress { Move, Progress }
@@ -15,6 +15,7 @@ live saved = storage.slot("weekly-chart", Progress(1), on.outside_change: follow
 fn follow_other_tab() {
   @picked_week = none
   @history = History()
+  @undone = none
 }
 
 // The game as this tab shows it. A view that asks a question before a move keeps this from before
@@ -35,9 +36,10 @@ fn play(seen: Progress, move: Move) -> ignorable Bool {
   is_made
 }
 
-fn save_move(seen: Progress, move: Move) -> ignorable Bool {
+fn save_move(seen: Progress, move: Move) -> Bool {
   is_made = @saved.change(it => progress.play(edit it, seen, move))
   @dropped_moves = if is_made { 0 } else { @dropped_moves + 1 }
+  @undone = none
 
   // The slot doesn't save a move that changes nothing, such as starting puzzle 1 afresh. Going by
   // way of another puzzle makes it set the unreadable text aside.
@@ -55,9 +57,12 @@ fn save_move(seen: Progress, move: Move) -> ignorable Bool {
 var history = History()
 pub live can_undo = not @history.changes.is_empty()
 
+// What was taken back, if the last move was an Undo.
+pub var undone: Change? = none
+
 pub fn undo() {
   change = @history.take_latest() else return
-  save_move(@shown, change.way_back)
+  if save_move(@shown, change.way_back) { @undone = change }
 }
 
 // The puzzle

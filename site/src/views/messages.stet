@@ -1,6 +1,7 @@
-// Says when something of the player's has been lost, which would otherwise pass unnoticed.
+// Says when something of the player's has been lost or undone, which would otherwise pass unnoticed.
 import widgets/toasts
 import ../game
+import ./undo { name_of }
 
 pub view Messages() {
   task tell_of_lost_save {
@@ -17,12 +18,19 @@ pub view Messages() {
     await keep_showing("Another tab changed the game, so your move wasn't made.")
   }
 
+  task tell_of_undo {
+    restart on game.undone
+
+    change = game.undone else return
+    await keep_showing("Undid {name_of(change)}", kind: :info)
+  }
+
   // An alert is announced even if it's there as the page opens.
   <toasts.ToastList role="alert"/>
 }
 
 // Only a toast with a button goes when its task stops. style.css hides the button, since it's the
 // next move that ends a message.
-fn keep_showing(text: Str) {
-  _ = await toasts.show_with_button(text, "OK", kind: :warning, duration: 0s)
+fn keep_showing(text: Str, kind: toasts.Kind = :warning) {
+  _ = await toasts.show_with_button(text, "OK", kind: kind, duration: 0s)
 }

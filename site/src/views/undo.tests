@@ -1,5 +1,5 @@
-import test_tabs { BrowserTab, css, open_tab, role }
-import ../playing { book_sales, gamble, last_six, open_notebook, open_plan, publish }
+import test_tabs { BrowserTab, css, open_tab, role, wait }
+import ../playing { book_sales, gamble, last_six, messages, open_notebook, open_plan, publish }
 
 with test_tabs
 
@@ -30,9 +30,10 @@ test "each press takes back one drag, with the faders that it pulled down" {
   slide(tab, "Concerts this week", 3)
   expect desk(tab) == "1, 8, 3"
   tab.click("Undo")
-  expect desk(tab) == "1, 10, 1"
+  expect desk(tab) == "1, 10, 1" and messages(tab) == ["Undid concerts at the desk"]
   tab.click("Undo")
   expect desk(tab) == "4, 4, 4" and tab.is_disabled("Undo")
+  expect messages(tab) == ["Undid shop sales at the desk"]
 }
 
 test "a drag that comes back counts only if it pulled another fader down" {
@@ -52,10 +53,13 @@ test "Erase, a pick and the better test are each one change" {
   expect desk(tab) == "0, 8, 0"
   for label in [last_six[3], "Erase", "Undo"] { tab.click(label) }
   expect marks(tab) == 5 and tab.is_checked(last_six[3]) and tab.is_enabled("File this formula")
+  expect messages(tab) == ["Undid erasing the pencil marks"]
   tab.click("Undo")
   expect marks(tab) == 0 and not tab.is_checked(last_six[3]) and desk(tab) == "0, 8, 0"
+  expect messages(tab) == ["Undid a pick from the list"]
   tab.click("Undo")
   expect desk(tab) == "4, 4, 4" and tab.is_visible("Week 5 of 8")
+  expect messages(tab) == ["Undid the desk's better test"]
   expect tab.attribute(css(".outlook svg"), "aria-label")?.contains(" 6 say number 2") == true
 }
 
@@ -65,8 +69,11 @@ test "the climb's total, odds and forecast follow each press" {
   book_sales(tab, [3, 5, 5, 6, 7])
   slide(tab, "Radio plays in week 5", 3)
   slide(tab, "Shop sales in week 5", 6)
-  for at, (spent, odds) in [(280, 24), (290, 56), (260, 16), (190, 0)] {
-    if at > 0 { tab.click("Undo") }
+  expect tab.texts(css(".spent")) == ["£280 of £350"] and last_text(tab, ".odds") == "24 of 1,368"
+  presses = [("shop sales", 290, 56), ("radio plays", 260, 16), ("shop sales", 190, 0)]
+  for (name, spent, odds) in presses {
+    tab.click("Undo")
+    expect messages(tab) == ["Undid {name} in week 5"]
     expect tab.texts(css(".spent")) == ["£{spent} of £350"]
     expect last_text(tab, ".odds") == "{odds} of 1,368"
   }
@@ -81,6 +88,7 @@ test "a switch of formula outlasts the mark that it was made with, and Undo is s
   open_notebook(tab)
   for label in ["Cap sales at 6", "Plan with this formula", "Undo"] { tab.click(label) }
   expect tab.texts(css(".filed .formula")) == [last_six[3]] and last_text(tab, ".expected") == "#2"
+  expect messages(tab) == ["Undid a pencil mark for the cap on sales"]
   open_notebook(tab)
   expect tab.is_checked("Count all sales") and not tab.is_checked("Cap sales at 6")
 
@@ -147,4 +155,18 @@ test "Undo leaves a published week, the filed formula and a week that's out as t
 
   for label in ["Release the single", "Release it"] { climbing.click(label) }
   expect climbing.is_visible("The bargain bin") and not climbing.is_visible("Undo")
+}
+
+test "what went back stays named until the next move, in this tab or another" {
+  (tab, other) = (open_tab("/"), open_tab("/"))
+  for label in ["Plays 2, sales 6, concerts 2", "Keep ½ of last week", "Undo"] { tab.click(label) }
+  tab.click("How to play")
+  expect messages(tab).is_empty()
+  tab.click("Got it")
+  wait(1m)
+  expect messages(tab) == ["Undid a pencil mark for last week's score"]
+  tab.click("Undo")
+  expect messages(tab) == ["Undid a pencil mark for the weights"] and messages(other).is_empty()
+  slide(if each(false, true) { tab } else { other }, sales, 3)
+  expect messages(tab).is_empty()
 }
