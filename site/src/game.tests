@@ -212,6 +212,24 @@ test "a frozen tab doesn't erase or change the marks in another puzzle" {
   expect tab.is_checked("Cap sales at 6") and not tab.is_checked("Cap sales at 4")
 }
 
+test "a frozen tab's Undo changes nothing, and any move that's dropped makes it forget" {
+  tab = open_tab("/")
+  playing.book(tab, 1, 10, 1)
+  newest = behind_the_back_of(tab, other => playing.book(other, 2, 3, 5))
+  tab.click(each("Undo", "Cap sales at 4"))
+  expect save_of(tab) == newest and messages(tab) == [dropped_move] and tab.is_disabled("Undo")
+}
+
+test "Undo works in a tab whose saves fail, and after a save that couldn't be read" {
+  tab = open_on(each(`{"puzzle":1}`, "damaged"))
+  tab.set_storage_full(each(false, true))
+  for label in ["Cap sales at 4", "Cap sales at 6", "Undo"] { tab.click(label) }
+  expect tab.is_checked("Cap sales at 4")
+  tab.click("Undo")
+  expect not tab.is_checked("Cap sales at 4") and tab.is_disabled("Undo")
+  expect messages(tab) == ["Undid a pencil mark for the cap on sales"]
+}
+
 test "a tab whose saves fail isn't mistaken for one that has fallen behind" {
   tab = open_tab("/")
   playing.publish(tab, 1)
@@ -238,7 +256,7 @@ test "the message about a dropped move stays until this tab makes one that count
   expect messages(tab).is_empty() and messages(other).is_empty()
 }
 
-// Every control that saves something.
+// Every control that saves something, but for Undo, which a reload disables.
 type Press =
   | desk_fader
   | suggestion

@@ -170,3 +170,51 @@ test "what went back stays named until the next move, in this tab or another" {
   slide(if each(false, true) { tab } else { other }, sales, 3)
   expect messages(tab).is_empty()
 }
+
+test "a real drag is one change, and quick presses each count" {
+  tab = open_tab("/")
+  for label in ["Keep ¼ of last week", "Keep ½ of last week"] { tab.click(label) }
+  length = tab.bounding_box(sales).width
+  tab.point_at(sales, length / 3.0, 15.0)
+  tab.pointer_down()
+  for twelfths in [6.0, 8.0, 12.0] { tab.point_at(sales, length * twelfths / 12.0 - 1.0, 15.0) }
+  tab.pointer_up()
+  expect desk(tab) == "0, 12, 0"
+  tab.double_click("Undo")
+  expect desk(tab) == "4, 4, 4" and tab.is_checked("Keep ¼ of last week")
+}
+
+// Undo is in the window, big enough for a finger and clear of the control. Pressing it moves
+// neither of them, and its message doesn't cover it.
+fn is_in_reach(tab: BrowserTab, width: Int, height: Int, control: Str) -> Bool {
+  tab.focus(control)
+  (button, beside) = (tab.bounding_box("Undo"), tab.bounding_box(control))
+  tab.click("Undo")
+  wait(1s)
+  0.0 <= button.x <= F64(width) - button.width
+    and 0.0 <= button.y <= F64(height) - button.height
+    and button.height >= 44.0
+    and not button.overlaps(beside)
+    and (tab.bounding_box("Undo"), tab.bounding_box(control)) == (button, beside)
+    and not button.overlaps(tab.bounding_box(css(".toast")))
+}
+
+test "Undo is within reach of the desk, the notebook and the plan, on any screen" {
+  set_time_limit(120s)
+  (width, height) = each((320, 568), (640, 360), (1366, 768))
+  tab = open_tab("/")
+  tab.resize(width, height)
+  slide(tab, sales, 5)
+  expect is_in_reach(tab, width, height, sales)
+  for label in ["Keep ½ of last week", "Keep ¼ of last week"] { tab.click(label) }
+  expect is_in_reach(tab, width, height, "Erase")
+
+  gamble(tab)
+  book_sales(tab, [3, 5, 5, 6, 7])
+  for week in [1, 5] {
+    expect is_in_reach(tab, width, height, "Concerts in week {week}")
+  }
+
+  expect width == 1366
+    or not tab.bounding_box("Undo").overlaps(tab.bounding_box(css(".running-total")))
+}
