@@ -51,6 +51,15 @@ pub view Help(on.close) {
         "it. The one that you filed still sets the budget, and platinum needs it to be the secret."
       </li>
     </ul>
+    <h3>"Undo"</h3>
+    <ul>
+      <li>
+        "Undo, at the foot of the window, takes back your latest change to the bookings or the pencil "
+        "marks. Press it again for the one before. There's no redo."
+      </li>
+      <li>"It doesn't take back publishing, filing, switching formula or a week that's out."</li>
+      <li>"It forgets your changes if you reload, start a puzzle or play on in another tab."</li>
+    </ul>
     <h3>"Tips"</h3>
     <ul>
       <li>

@@ -16,6 +16,7 @@ test "the rules can be read at any time" {
   tab.click("How to play")
   expect tab.has_text(css("dialog"), "ties go to the older release")
   expect tab.has_text(css("dialog"), "release them one at a time or all at once")
+  expect tab.has_text(css("dialog"), "takes back your latest change to the bookings or the pencil")
   tab.click("Got it")
   expect tab.count(css("dialog")) == 0
 }
