@@ -45,7 +45,7 @@
 }
 
 /* It follows the weeks that are out, unless that would break their row. */
-@media (width >= 52rem) {
+@media (width >= 60rem) {
   .dropped-formula {
     grid-row: 2;
   }
@@ -125,9 +125,10 @@
   }
 }
 
-@media (width < 52rem) {
+@media (width < 60rem) {
+  /* A narrower card would shrink its drawing, and the scores with it. */
   .weeks {
-    grid-template-columns: repeat(auto-fit, minmax(9.5rem, 1fr));
+    grid-template-columns: repeat(auto-fit, minmax(min(13rem, 100%), 1fr));
   }
 
   /* It comes to rest in Undo's bar. */

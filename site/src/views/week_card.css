@@ -49,6 +49,7 @@ h2 small {
 svg {
   width: 100%;
   max-height: 13rem;
+  overflow: visible;
 }
 
 .tower {
@@ -70,15 +71,12 @@ svg {
 
 .points {
   fill: var(--muted-foreground);
-  stroke: var(--paper);
-  stroke-width: 3;
-  paint-order: stroke;
-  font-size: 10px;
+  font-size: 12px;
   text-anchor: middle;
 }
 
 .ours {
   fill: var(--foreground);
-  font-size: 12px;
+  font-size: 13px;
   font-weight: 700;
 }

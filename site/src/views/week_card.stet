@@ -85,13 +85,22 @@ view Skyline(chart: Chart, formula: Formula, needed: Int, top_score: Int) {
     for entry in chart.entries.sorted_by(entry => entry.song.released) key entry.song.title {
       position = chart.position_of(entry.song) else continue
       <g class="tower" style.translate="{width - position * @step + (@step - 20) / 2}px">
-        <Tower entry={entry} formula={formula} top_score={top_score}/>
+        <Tower entry={entry} formula={formula} top_score={top_score} line_y={@line_y}/>
       </g>
     }
   </svg>
 }
 
-view Tower(entry: Entry, formula: Formula, top_score: Int) {
+// A score stands this far above its tower, and needs this much room there in all.
+const score_gap = 4.5
+const score_room = 18.0
+
+// If the dashed line would cut through the score, that stands on the line instead.
+fn score_y(tower_y: F64, line_y: F64) -> F64 {
+  (if tower_y - score_room < line_y < tower_y { line_y } else { tower_y }) - score_gap
+}
+
+view Tower(entry: Entry, formula: Formula, top_score: Int, line_y: F64) {
   score = entry.score(formula)
   height = height_of(score, top_score)
 
@@ -105,7 +114,16 @@ view Tower(entry: Entry, formula: Formula, top_score: Int) {
   } else {
     <rect class="rival" width="20" y={floor - height} height={height}/>
   }
-  <text class="points" class.ours={entry.song.is_ours} x="10" y={floor - height - 3.0}>
+
+  // Three digits are squeezed to fit over their own tower.
+  <text
+    class="points"
+    class.ours={entry.song.is_ours}
+    x="10"
+    y={score_y(floor - height, line_y)}
+    textLength={if score >= 100 { some(18) } else { none }}
+    lengthAdjust="spacingAndGlyphs"
+  >
     "{score}"
   </text>
   <Sleeve song={entry.song} size={20} y={147}/>

@@ -61,7 +61,7 @@ li {
 }
 
 /* On a small screen, a week that's out takes a whole row, above the forecasts. */
-@media (width < 52rem) {
+@media (width < 60rem) {
   .week-out {
     grid-column: 1 / -1;
     grid-template-columns: repeat(2, minmax(0, 1fr));
