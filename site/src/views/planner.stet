@@ -72,7 +72,8 @@ view Plan(climb: Climb, formula: Formula, odds: Odds, charts: List<Chart>, on.re
   live top_score =
     charts[game.weeks_out..].map(chart => chart.entries[0].score(formula)).max() else 0
 
-  <div class="weeks">
+  // The second half of a double click on a release would select whatever took the button's place.
+  <div class="weeks" on.mousedown={if event.click_count > 1 { event.prevent_default() }}>
     for at, chart in charts[..game.weeks_out] key at {
       <WeekOut single={climb.season.single} week={at + 1} chart={chart}/>
     }

@@ -44,7 +44,8 @@ pub view WeekCard(
       <b class="odds">{odds_text(@keeping)}</b>
       " formulas would keep the promise"
     </p>
-    <div>
+    // The planner ignores a double click, but a fader can be grabbed again at once.
+    <div on.mousedown={event.stop_propagation()}>
       for channel in Channel.all {
         <Fader
           channel={channel}
