@@ -223,6 +223,13 @@ pub fn play(edit saved: Progress, shown: Progress, move: Move) -> Bool {
   true
 }
 
+// The game once a move has been made in it, for claims to speak of.
+pub fn after(game: Progress, move: Move) -> Progress {
+  var next = game
+  _ = play(edit next, game, move)
+  next
+}
+
 // Once a week is out, no move changes its chart, and the results show that same chart.
 pub proof fn a_week_out_stays_out(was: Progress, now: Progress) {
   require takes_nothing_back(was, now) and not was.has_released()

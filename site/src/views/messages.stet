@@ -1,4 +1,4 @@
-// Says when something of the player's has been lost or undone, which would otherwise pass unnoticed.
+// Says when something of the player's has been lost or undone, which might pass unnoticed.
 import widgets/toasts
 import ../game
 import ./undo { name_of }
