@@ -54,11 +54,12 @@ During the climb:
 - The odds count the notebook's formulas that would keep a coming week's promise with the bookings as they stand, and those that would keep every coming promise.
 - Forecasts start from the filed formula. You can switch to any other that's penciled in and still in the notebook, and back again on the same terms. If a chart drops the one in use, the planner says so, and goes on using it until you switch.
 - The filed formula alone sets the price and the budget, and is the one that platinum judges.
+- A double click on the plan's cards selects no text, though a drag does.
 - The results compare each week with the forecast that you had when you released it.
 
 Undo:
 
-- It takes back the latest change, and each further press the one before. There's no limit, and no redo.
+- The one button stays at the foot of the window. It takes back the latest change, and each further press the one before. There's no limit, and no redo.
 - A change is a fader's move, taking the desk's better test, a pencil mark, a pick from the list, or Erase. One that leaves everything as it was doesn't count.
 - Moves of one fader are one change, until you make any other move. Looking at a chart, the notebook or the help isn't a move.
 - Undoing a change puts back exactly what it altered, including the faders that it pulled down, and touches nothing else. It never takes the desk's week over £120. It can take the climb over its budget, as a fader can.
@@ -99,6 +100,12 @@ These hold for every input, in calls that don't panic. They're about the code in
 - A release that an earlier version saved gives results if, and only if, it was within that version's budget.
 - The award follows from the positions on the five real charts. Silver takes three promises and gold all five. Platinum also takes filing the secret, at no more than the price that was found for it.
 
+**Undo**
+
+- A change is kept if, and only if, it altered the game. Undoing it then gives the very game that it began from, and leaves the changes before it. If the same fader moves again, Undo still leads to where the first move began, and the change is dropped if the game is back there.
+- Whatever has been done since, undoing a change touches only the desk, or only the marks, or only that one fader of a week that isn't out. It leaves the desk's week within £120. Undo is a move, so all that's said above of moves holds of it too.
+- Publishing, filing, switching and releasing alter neither the desk, the marks nor the climb's bookings. They drop just the changes to a week that's out or a desk that has closed, and starting a puzzle drops them all.
+
 ## What's checked in other ways
 
 - **By the compiler.** package.stet lets only rules/replay deal a puzzle, lets only rules/progress ask for the results, and stops a view from trying out moves on a copy of the game. game.stet itself could still try them out.
@@ -114,13 +121,15 @@ Tests run those last two on all 999 puzzles, and the search on a sample of wrong
 - That no formula is listed twice, which the notebook's counts depend on.
 - That no climb is cheaper than the one that's found. It's compared with a brute-force search for all 999 secrets, and for a sample of other formulas.
 - That releasing the rest at once ends just as releasing them in turn does. Generated climbs are played both ways, and compared with a plain model.
+- Which moves count as one fader's, and whole runs of changes, final moves and Undo. Generated ones are compared with a plain model.
+- That game.stet tells the history of each move, and forgets it at a reload or another tab's change. Also the words for what went back, and that Undo is in reach on a phone.
 - The desk's advice and suggestions. The 87% comes from a test that plays every puzzle by the desk's own functions, without the page.
 - That game.stet hands the rules the real number and moves, asks only for the charts of weeks that are out, and makes each move on the newest save. The proofs about the secret and about final moves rely on that. Tests cover a second tab that plays on while a question is open, and every control in a tab that has missed a save.
 - The messages about an unreadable save and a dropped move: when they come and go, and that they're in view on a phone and above the chooser. They're marked as alerts, but no real screen reader has been tried.
 - That the planner hands the rules the formula in use and the notebook's formulas, when a release asks first, and that a double press releases only one week.
-- The page: its tables, counts, sums and drawings are read back and compared with worked answers. Other tests cover reloads, double clicks, Enter pressed twice or held, old saves, a damaged one, full storage, a phone's width, the size of the drawing's labels, the tooltips by keyboard and random clicking.
+- The page: its tables, counts, sums and drawings are read back and compared with worked answers. Other tests cover reloads, double clicks, Enter pressed twice or held, old saves, a damaged one, full storage, a phone's width, the size of the drawings' labels, the dashed line keeping off the towers' scores, a double click selecting no text, the tooltips by keyboard and random clicking.
 
-The faders' speed was measured by hand, and has no test. With all 6,912 formulas left, a step on the climb takes about 10 ms in Chromium on a desktop.
+The faders' speed was measured by hand, and has no test. With all 6,912 formulas left, a step on the climb takes about 10 ms in Chromium on a desktop, even with 3,000 changes to undo.
 
 The secret isn't hidden from someone who reads the code, since it's dealt in the browser. And a browser has no lock on its storage, so if two tabs save within a few milliseconds, one move can be lost. A version from before weekly releases doesn't know which weeks are out, so if one saves a climb that's under way, it goes back to having none out.
 
@@ -128,8 +137,8 @@ The secret isn't hidden from someone who reads the code, since it's dealt in the
 
 | Where | What |
 |-|-|
-| site/src/rules | Plain types and functions, with their claims. Start at formula, chart, notebook and trial. The moves are in progress, replay keeps the secret from the page, and odds counts the climb's chances. |
+| site/src/rules | Plain types and functions, with their claims. Start at formula, chart, notebook and trial. The moves are in progress, history has the way back from each change, replay keeps the secret from the page, and odds counts the climb's chances. |
 | site/src/game.stet | Keeps the game in the browser, and passes the player's moves to it |
 | site/src/views | One file for each part of the page, with its styles and tests beside it |
 
-The page uses Stet's look, data table, tabs, dialogs, toasts, tooltips and icons. Its toasts don't fade and have no buttons, since it's the next move that ends one. The faders are the browser's own sliders, since they have one thumb. The card of a week that's out and the notebook's last formulas are plain lists, since they have no columns to sort.
+The page uses Stet's look, data table, tabs, dialogs, toasts, tooltips and icons. Its toasts don't fade and have no buttons, since it's the next move that ends one. The faders are the browser's own sliders, since they have one thumb. The card of a week that's out and the notebook's last formulas are plain lists, since they have no columns to sort. Undo doesn't use extra/undo, whose steps are whole copies that can't be looked at or passed over, as the changes to a week that's out have to be.
