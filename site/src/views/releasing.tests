@@ -22,7 +22,7 @@ test "a week that's out shows its real chart with no scores, and can't be rebook
 
   before = tab.screen()
   tab.reload()
-  expect tab.screen() == before
+  expect tab.screen() == before.replace("[Undo]", "[Undo, disabled]")
 
   tab.type("Shop sales in week 2", "6")
   tab.click(role(:tab, "Wk 2"))
