@@ -131,14 +131,13 @@
     grid-template-columns: repeat(auto-fit, minmax(min(13rem, 100%), 1fr));
   }
 
-  /* It comes to rest in Undo's bar. */
+  /* It sits in Undo's bar, where no message covers it. */
   .running-total {
-    position: sticky;
+    position: fixed;
     bottom: 0.75rem;
+    left: var(--page-margin);
     z-index: 3;
     display: block;
-    grid-column: 1 / -1;
-    justify-self: start;
     padding: 0.3rem 1rem;
     border-radius: 1rem;
     background: var(--meter);

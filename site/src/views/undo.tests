@@ -215,6 +215,8 @@ test "Undo is within reach of the desk, the notebook and the plan, on any screen
     expect is_in_reach(tab, width, height, "Concerts in week {week}")
   }
 
-  expect width == 1366
-    or not tab.bounding_box("Undo").overlaps(tab.bounding_box(css(".running-total")))
+  if width < 1366 {
+    (total, button) = (tab.bounding_box(css(".running-total")), tab.bounding_box("Undo"))
+    expect total.x + total.width < button.x and button.y < total.y < button.y + total.height
+  }
 }
