@@ -70,14 +70,14 @@ Undo:
 
 ## What's proved
 
-These hold for every input, in calls that don't panic. They're about the code in site/src/rules, and not about what's drawn.
+These hold for every input, in calls that don't panic. They're about the code in site/src/rules. The page's part is only tested: turning a press into the move that you meant, handing the rules the right charts and formula, saving the game, and drawing the answers.
 
 **Scores and charts**
 
 - A song's score is the sum above, taken week by week from nothing, whoever's song it is. It's a whole number from 0 to 480. Doing more, or having scored more last week, never lowers a week's score.
 - A week's chart has each song that's out, once, with its own figures since its debut. It never puts one above a higher score, or above an older release with the same score.
 - The real charts of both singles are in the order of the puzzle's one secret, whatever formula was filed.
-- The position that's found by counting rivals, as forecasts and promises are, is the one on the ranked chart. A week's forecast counts, for each position, the formulas that would put the single there.
+- Forecasts and promises use the same position that the week's chart would show by that formula. The desk's forecast counts, for each position, the formulas that would put the single there.
 - The planner's five charts are the real ones for the weeks that are out, and the given formula's for the rest.
 - A promise is kept if, and only if, the single reaches the score that the dashed line is drawn from. The odds count just the formulas that would keep the promises in question.
 
@@ -87,24 +87,28 @@ These hold for every input, in calls that don't panic. They're about the code in
 - For every formula that's dropped, the notebook names two songs, with the single, the week and the positions that they really had, which that formula would put the other way round.
 - A guess, even with blanks, is ruled out if, and only if, every way to finish it has been dropped.
 - The notebook's list has all its formulas if there are 12 or fewer, and otherwise none.
-- If any other formula in the notebook had been the secret, with the same rivals, the page would have been given exactly the same record of the first single's run. Whatever you then file, the planner would have been given exactly the same too, price and budget included. That still holds, for the notebook and both singles' charts, after any weeks of the climb. There's no climb without a filed formula, and no results until the last week is released.
+- Until the results, only positions tell you about the secret. If any other formula that's still in the notebook had been the secret, with the same rivals and moves, you'd have the same charts, notebook, price and budget.
+- There's no climb without a filed formula, and no results until the last week is released.
 
 **Moves and awards**
 
 - No move, not even starting a puzzle, changes a saved game that differs from the one that the player was shown.
-- Only publishing adds a week to the first single, only filing records a filed formula, and only releasing the second single's last week ends the game, even in an old save. Releasing an earlier week puts out just that one.
+- Only publishing adds a week to the first single, only filing records a filed formula, and only releasing the second single's last week ends the game, even in an old save. Releasing one of weeks 1 to 4 puts out just that week.
 - Apart from starting a puzzle, no move changes a published week. Once a formula is filed, none replaces it or adds a week to the first single. Once a week of the second is out, none changes its bookings or its chart, and the results have that same chart. Once week 5 is out, none changes the results. This is about the saved game, so it holds whichever tab makes the move.
-- Otherwise, the formula that's penciled in can be filed if, and only if, it's still in the notebook. The next week, or all that are left, can then be released if, and only if, the five weeks' total is within the budget. A week that isn't out can be rebooked.
+- Until you've filed, the formula that's penciled in can be filed if, and only if, it's still in the notebook. During the climb, the next week, or all that are left, can be released if, and only if, the five weeks' total is within the budget. A week that isn't out can be rebooked.
 - During the climb, the player can switch to the penciled formula if, and only if, it's still in the notebook. That changes the formula for the coming weeks, and nothing else. No pencil mark, booking or release changes which formula forecasts a week.
-- Moving a fader on the desk never takes the week over its budget. The climb's budget is the sum given above, starting from the cheapest climb that was found for the filed formula.
+- Moving a fader on the desk never takes the week over its budget. The climb's budget is the lowest price that was found for the filed formula, plus £20, plus £10 for each week of testing that you didn't use.
 - A release that an earlier version saved gives results if, and only if, it was within that version's budget.
-- The award follows from the positions on the five real charts. Silver takes three promises and gold all five. Platinum also takes filing the secret, at no more than the price that was found for it.
+- The award follows from the positions on the five real charts. Silver takes three promises and gold all five. Platinum also takes filing the secret, at no more than the lowest price that was found for it.
 
 **Undo**
 
-- A change is kept if, and only if, it altered the game. Undoing it then gives the very game that it began from, and leaves the changes before it. If the same fader moves again, Undo still leads to where the first move began, and the change is dropped if the game is back there.
-- Whatever has been done since, undoing a change touches only the desk, or only the marks, or only that one fader of a week that isn't out. It leaves the desk's week within £120. Undo is a move, so all that's said above of moves holds of it too.
-- Publishing, filing, switching and releasing alter neither the desk, the marks nor the climb's bookings. They drop just the changes to a week that's out or a desk that has closed, and starting a puzzle drops them all.
+These are proved one step at a time. That Undo puts back the right amounts and marks after several presses, or after other moves, is only tested.
+
+- Undo remembers a change if, and only if, it altered the game. Undoing it straight away gives exactly the game from before it, and the earlier changes are still remembered.
+- When a fader's moves are joined into one change, Undo goes back to before the first of them. If they leave the game as it began, the change is forgotten. Deciding which moves to join is only tested.
+- Whatever has been done since, undoing a change touches only the desk, or only the marks, or only that one fader of a week that isn't out. It leaves the desk's week within £120. Undo is a move, so it can't take back anything that's final.
+- Publishing, filing, switching and releasing leave the desk, the marks and the climb's bookings as they are. They make Undo forget only the changes to a week that's out, or to a desk that has closed. Starting a puzzle makes it forget them all.
 
 ## What's checked in other ways
 
