@@ -1,6 +1,23 @@
 // Steps that the page tests share. They play the first puzzle, whose secret weights plays by 2,
 // sales by 6 and concerts by 2, caps sales at 6 and concerts at 4, and keeps a quarter of a score.
-import test_tabs { BrowserTab, css, wait }
+import test_tabs { BrowserTab, css, open_blank_tab, wait }
+
+pub fn open_touch_tab(width: Int, height: Int, browser: Str = "tab") -> BrowserTab {
+  tab = open_blank_tab(browser: browser)
+  tab.add_touch_screen()
+  tab.resize(width, height)
+  tab.visit("/")
+  tab
+}
+
+// What the faders show, as in "4, 4, 4".
+pub fn desk(tab: BrowserTab) -> Text { faders(tab, "this week") }
+
+pub fn climb_week(tab: BrowserTab, week: Int) -> Text { faders(tab, "in week {week}") }
+
+fn faders(tab: BrowserTab, when: Str) -> Text {
+  ["Radio plays", "Shop sales", "Concerts"].map(name => tab.value("{name} {when}")).join(", ")
+}
 
 // The plan has to fit the budget. Clearing the faders first stops one from pulling another down.
 pub fn book(tab: BrowserTab, plays: Int, sales: Int, concerts: Int) {

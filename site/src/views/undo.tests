@@ -1,13 +1,9 @@
 import test_tabs { BrowserTab, css, open_tab, role, wait }
-import ../playing { book_sales, gamble, last_six, messages, open_notebook, open_plan, publish }
+import ../playing { book_sales, desk, gamble, last_six, messages, open_notebook, open_plan, publish }
 
 with test_tabs
 
 const sales = "Shop sales this week"
-
-fn desk(tab: BrowserTab) -> Text {
-  ["Radio plays this week", sales, "Concerts this week"].map(label => tab.value(label)).join(", ")
-}
 
 // Moves a fader through each amount on the way, as a drag does.
 fn slide(tab: BrowserTab, fader: Str, to: Int) {
