@@ -56,3 +56,58 @@ test "so does one at the desk, where a sideways drag and a tap each make one cha
   tab.click("Undo")
   expect desk(tab) == "4, 4, 4" and tab.is_disabled("Undo")
 }
+
+// Each is a way to scroll: straight, slanted, barely, after a wobble, and ending sideways.
+const swipes: List<List<(F64, F64)>> = [
+  [(0.0, -200.0)],
+  [(0.0, 200.0)],
+  [(-70.0, -80.0)],
+  [(80.0, 80.0)],
+  [(0.0, -24.0)],
+  [(12.0, 0.0), (0.0, -150.0)],
+  [(0.0, -60.0), (-80.0, 0.0)],
+  [(0.0, -100.0), (0.0, 100.0)],
+]
+
+test "no swipe that the browser takes for scrolling changes the game, the faders or Undo" {
+  set_time_limit(120s)
+  tab = open_touch_tab(390, 844)
+  is_climbing = each(false, true)
+  if is_climbing { gamble(tab) }
+  fader = if is_climbing { "Shop sales in week 3" } else { sales }
+  tab.type(fader, "6")
+  (save, screen) = (tab.stored(:local, "weekly-chart"), tab.screen())
+
+  // The thumb is halfway.
+  for along in [0.25, 0.5, 0.7] {
+    for swipe in swipes {
+      _ = touch(tab, fader, along, swipe)
+      expect (tab.stored(:local, "weekly-chart"), tab.screen()) == (save, screen)
+    }
+  }
+
+  // The keys still work, and their move joins the one from before the swipes.
+  tab.press_in(fader, "right")
+  expect tab.value(fader) == "7"
+  tab.click("Undo")
+  expect tab.value(fader) == if is_climbing { "0" } else { "4" }
+}
+
+test "a finger books nothing until it lifts or goes sideways, and then the fader follows it" {
+  tab = open_touch_tab(390, 844)
+  length = tab.bounding_box(sales).width
+  tab.finger_down(sales, length - 2.0, middle)
+  wait(2s)
+  expect desk(tab) == "4, 4, 4"
+  tab.cancel_touch()
+  expect desk(tab) == "4, 4, 4" and tab.is_disabled("Undo")
+
+  // Once a drag has begun, it can stray from the track.
+  tab.finger_down(sales, length / 3.0, middle)
+  tab.finger_move(sales, 2.0, middle + 20.0)
+  expect desk(tab) == "4, 0, 4"
+  tab.finger_move(sales, length / 2.0, middle - 150.0)
+  expect desk(tab) == "3, 6, 3"
+  tab.finger_up()
+  expect desk(tab) == "3, 6, 3"
+}

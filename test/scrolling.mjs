@@ -1,0 +1,33 @@
+#!/usr/bin/env node
+// A page test's finger can't fling the page, so that it goes on scrolling.
+import assert from "node:assert/strict"
+import test from "node:test"
+import { setTimeout as sleep } from "node:timers/promises"
+import { gamble, openTab } from "./chromium.mjs"
+
+test("a finger that stops the page from gliding books nothing, and the next tap does", async t => {
+  const tab = await openTab(t, { width: 390, height: 844, isTouch: true })
+  await tab.play(...gamble, "File it")
+
+  // There's no telling where the page will have got to, so one fader is spread over the window.
+  await tab.run(() => {
+    control("Shop sales in week 3").style = "position: fixed; inset: 0; height: 300px; z-index: 9"
+  })
+
+  const began = Date.now()
+  const touch = (type, after, ...touchPoints) =>
+    tab.send("Input.dispatchTouchEvent", { type, touchPoints, timestamp: (began + after) / 1000 })
+  await touch("touchStart", 0, { x: 100, y: 700 })
+  for (const step of [1, 2, 3, 4, 5]) {
+    await touch("touchMove", step * 16, { x: 100, y: 700 - step * 50 })
+  }
+  await touch("touchEnd", 85)
+  await sleep(50)
+  await tab.press({ x: 385, y: 150 })
+  await tab.settle()
+  assert.deepEqual(await tab.texts(".spent"), ["£0 of £350"])
+
+  await tab.press({ x: 385, y: 150 })
+  await tab.settle()
+  assert.deepEqual(await tab.texts(".spent"), ["£120 of £350"])
+})
