@@ -46,6 +46,10 @@ The brief left the rest open, and these are the choices made here.
 - A puzzle isn't sure to come down to one formula in eight weeks, and then you file your best guess.
 - The desk offers to find a better plan only when several formulas are left and all agree about yours. If you never move a fader, and take that offer whenever it's made, 868 of the 999 puzzles (87%) come down to one formula.
 
+Presses:
+
+- Scrolling never changes a booking, or what Undo would take back. A finger on a fader books once it has gone 16 pixels, more sideways than up or down, or else when it lifts where it landed. One that lands on a gliding page only stops it, unless it then drags sideways.
+
 During the climb:
 
 - The weeks come out in order, and none can while the five weeks' total is over the budget. "Release the single" releases all that are left, as if in turn.

@@ -1,5 +1,7 @@
 import test_tabs { BrowserTab, css, open_tab, role, wait }
-import ../playing { book_sales, desk, gamble, last_six, messages, open_notebook, open_plan, publish }
+import ../playing {
+  book_sales, desk, gamble, last_six, messages, open_notebook, open_plan, publish,
+}
 
 with test_tabs
 
