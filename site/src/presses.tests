@@ -1,0 +1,73 @@
+// A double press does just what a single press does.
+import test_tabs { BrowserTab, css, open_tab, wait }
+import ./playing { book, book_sales, climb_week, gamble, open_touch_tab, pencil_in, publish }
+
+with test_tabs
+
+fn spent(tab: BrowserTab) -> Text { tab.texts(css(".spent")).join(", ") }
+
+fn ask_to_gamble(tab: BrowserTab) {
+  publish(tab, 1)
+  pencil_in(tab, sales_cap: "Count all sales")
+  tab.click("File this formula")
+}
+
+// The second tap is where the first was, whatever is there by then.
+fn double_tap(tab: BrowserTab, button: Str) {
+  box = tab.bounding_box(button)
+  tab.tap(button)
+  wait(200ms)
+  page = tab.bounding_box(css("html"))
+  tab.finger_down(css("html"), box.x + box.width / 2.0, box.y + box.height / 2.0 - page.y)
+  tab.finger_up()
+}
+
+test "a double click on File it books nothing, and a click a second later does" {
+  set_time_limit(120s)
+  (width, height) = each((1366, 768), (1440, 900), (1920, 1080))
+  tab = open_tab("/")
+  tab.resize(width, height)
+  ask_to_gamble(tab)
+  tab.double_click("File it")
+  expect spent(tab) == "£0 of £350" and every week in 1..=5 { climb_week(tab, week) == "0, 0, 0" }
+
+  wait(1s)
+  fader = "Shop sales in week 3"
+  tab.point_at(fader, tab.bounding_box(fader).width - 2.0, 15.0)
+  tab.pointer_down()
+  tab.pointer_up()
+  expect climb_week(tab, 3) == "0, 12, 0" and spent(tab) == "£120 of £350"
+}
+
+test "a double click on either answer to a release leaves the bookings as they were" {
+  tab = open_tab("/")
+  tab.resize(1920, 1000)
+  gamble(tab)
+  book_sales(tab, [0, 5, 5, 6, 7])
+  for (answer, weeks_out) in [("Cancel", 0), ("Release it", 1)] {
+    tab.click("Release week 1")
+    wait(1s)
+
+    // Week 3's sales are under the lower half of both buttons.
+    tab.point_at(answer, 34.0, 26.0)
+    tab.double_click(answer)
+    wait(1s)
+    expect tab.count(css(".week-out")) == weeks_out and spent(tab) == "£230 of £350"
+    expect List.filled_by(4, at => climb_week(tab, at + 2))
+      == ["0, 5, 0", "0, 5, 0", "0, 6, 0", "0, 7, 0"]
+  }
+}
+
+test "a double tap that files the last formula books nothing" {
+  tab = open_touch_tab(820, 1180)
+  for week in 1..=4 { publish(tab, week) }
+  book(tab, 0, 8, 0)
+  publish(tab, 5)
+  book(tab, 0, 6, 4)
+  publish(tab, 6)
+  pencil_in(tab)
+  tab.scroll_by("File this formula", 0.0, 2000.0)
+  wait(1s)
+  double_tap(tab, "File this formula")
+  expect spent(tab) == "£0 of £320"
+}
