@@ -48,8 +48,8 @@ after(async () => {
   await rm(profile, { recursive: true, maxRetries: 10 })
 })
 
-// Opens puzzle 1 in a fresh browser, which lasts as long as the test `t`.
-export async function openTab(t, { width, height, isTouch = false, media = {} }) {
+// Opens the game in a fresh browser, which lasts as long as the test `t`.
+export async function openTab(t, { width, height, isTouch = false, media = {}, save }) {
   const { browserContextId } = await send("Target.createBrowserContext")
   t.after(() => send("Target.disposeBrowserContext", { browserContextId }))
   const { targetId } = await send("Target.createTarget", { url: "about:blank", browserContextId })
@@ -61,8 +61,14 @@ export async function openTab(t, { width, height, isTouch = false, media = {} })
   await tab.send("Emulation.setDeviceMetricsOverride", metrics)
   await tab.send("Emulation.setTouchEmulationEnabled", { enabled: isTouch })
   await tab.send("Emulation.setEmulatedMedia", { features })
+  await tab.send("Emulation.setFocusEmulationEnabled", { enabled: true })
+  if (save) {
+    const source = `localStorage["weekly-chart"] = ${JSON.stringify(JSON.stringify(save))}`
+    await tab.send("Page.enable")
+    await tab.send("Page.addScriptToEvaluateOnNewDocument", { source })
+  }
   await tab.send("Page.navigate", { url: `http://127.0.0.1:${server.address().port}/` })
-  while ((await tab.texts(".fader")).length == 0) await sleep(50)
+  while ((await tab.texts("main")).length == 0) await sleep(50)
   return tab
 }
 
@@ -102,19 +108,10 @@ class Tab {
     await this.run(() => new Promise(resolve => setTimeout(resolve, 900)))
   }
 
-  // Sets the scene, with no pointer. A step is a control's name, or a fader's name and an amount.
-  async play(...steps) {
-    for (const [name, amount] of steps.map(step => [step].flat())) {
-      if (amount === undefined) {
-        await this.run(name => control(name).click(), name)
-      } else {
-        await this.run((name, amount) => {
-          control(name).value = amount
-          control(name).dispatchEvent(new Event("input", { bubbles: true }))
-        }, name, amount)
-      }
-      if (/^(Publish|Release|File)/.test(name)) await this.settle()
-    }
+  // Presses a control with no pointer, to set the scene.
+  async use(name) {
+    await this.run(name => control(name).click(), name)
+    await this.settle()
   }
 
   // Scrolls a control into view, and gives its place in the window.
@@ -152,19 +149,27 @@ class Tab {
     await this.press(point, madeAt)
     await sleep(madeAt + delay - Date.now())
     await this.press(point, madeAt + 200, 2)
-    await this.settle()
   }
 }
 
-// The steps of a gamble, up to the question.
-export const gamble = [
-  "Publish week 1",
-  "Plays 2, sales 6, concerts 2",
-  "Count all plays",
-  "Count all sales",
-  "Cap concerts at 4",
-  "Keep ¼ of last week",
-  "File this formula",
-]
+// Saved games of puzzle 1. The gamble is its secret, but for the cap on sales.
+const evenWeeks = count => Array(count).fill({ plays: 4, sales: 4, concerts: 4 })
+const sales = amounts => amounts.map(sales => ({ plays: 0, sales, concerts: 0 }))
+const weights = { plays: 2, sales: 6, concerts: 2 }
+const caps = { plays: "uncapped", sales: "uncapped", concerts: "four" }
+const gamble = { weights, caps, linger: "quarter" }
+const secret = { ...gamble, caps: { ...caps, sales: "six" } }
 
-export const sales = amounts => amounts.map((amount, at) => [`Shop sales in week ${at + 1}`, amount])
+export const saves = {
+  afterWeeks: count => ({ published: evenWeeks(count), guess: gamble }),
+  cracked: {
+    published: [...evenWeeks(4), ...sales([8]), { plays: 0, sales: 6, concerts: 4 }],
+    guess: secret,
+  },
+  climbing: amounts => ({
+    published: evenWeeks(1),
+    filed: gamble,
+    guess: secret,
+    campaign: sales(amounts),
+  }),
+}

@@ -3,11 +3,11 @@
 import assert from "node:assert/strict"
 import test from "node:test"
 import { setTimeout as sleep } from "node:timers/promises"
-import { gamble, openTab } from "./chromium.mjs"
+import { openTab, saves } from "./chromium.mjs"
 
 test("a finger that stops the page from gliding books nothing, and the next tap does", async t => {
-  const tab = await openTab(t, { width: 390, height: 844, isTouch: true })
-  await tab.play(...gamble, "File it")
+  const save = saves.climbing([0, 0, 0, 0, 0])
+  const tab = await openTab(t, { width: 390, height: 844, isTouch: true, save })
 
   // There's no telling where the page will have got to, so one fader is spread over the window.
   await tab.run(() => {

@@ -71,3 +71,25 @@ test "a double tap that files the last formula books nothing" {
   double_tap(tab, "File this formula")
   expect spent(tab) == "£0 of £320"
 }
+
+test "a fader can be grabbed twice at once, or straight after a button that's elsewhere" {
+  tab = open_touch_tab(1366, 900)
+  gamble(tab)
+  wait(1s)
+  fader = "Shop sales in week 3"
+  step = tab.bounding_box(fader).width / 12.0
+  is_by_finger = each(false, true)
+  tab.click("Undo")
+  for amount in [6, 7, 6] {
+    if is_by_finger {
+      tab.finger_down(fader, step * F64(amount), 15.0)
+      tab.finger_up()
+    } else {
+      tab.point_at(fader, step * F64(amount), 15.0)
+      tab.pointer_down()
+      tab.pointer_up()
+    }
+
+    expect tab.value(fader) == "{amount}"
+  }
+}
