@@ -49,6 +49,7 @@ The brief left the rest open, and these are the choices made here.
 Presses:
 
 - Scrolling never changes a booking, or what Undo would take back. A finger on a fader books once it has gone 16 pixels, more sideways than up or down, or else when it lifts where it landed. One that lands on a gliding page only stops it, unless it then drags sideways.
+- The second half of a double press does nothing to what the first uncovered. For half a second after a press on a button, or outside a dialog, one within 48 pixels of it moves no fader, takes no focus and selects nothing. A fader can be grabbed again at once.
 
 During the climb:
 

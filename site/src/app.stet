@@ -1,6 +1,7 @@
 import widgets/dialog
 import widgets/tooltips
 import ./game
+import ./presses
 import ./views/charts { Charts }
 import ./views/desk { Desk }
 import ./views/help { Premise }
@@ -12,7 +13,12 @@ import ./views/results { Results }
 import ./views/undo { Undo }
 
 view Page() {
-  <div class="page">
+  // A double press's second half mustn't take the focus, or select what the first has uncovered.
+  <div
+    class="page"
+    on.pointerup={presses.note_lift(event)}
+    on.mousedown={if presses.is_second_half(event) { event.prevent_default() }}
+  >
     <Masthead/>
     if game.outcome is none { <Undo/> }
     if game.outcome is some(outcome) {

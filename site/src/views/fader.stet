@@ -17,7 +17,9 @@ pub view Fader(channel: Channel, label: Str, amount: Amount, on.slide: Amount) {
   var grip = Grip.free
 
   fn land(event: PointerEvent) {
-    @grip = if event.touch or event.pen {
+    @grip = if presses.is_second_half(event) {
+      :ignored
+    } else if event.touch or event.pen {
       :undecided(Landing {
         x: event.client_x,
         y: event.client_y,

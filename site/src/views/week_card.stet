@@ -1,5 +1,6 @@
 // A coming week of the second single's campaign, as the formula in use expects it to go.
 import ../game
+import ../presses
 import ../rules/campaign { position_after, promise_for, score_needed }
 import ../rules/chart { Chart, Entry }
 import ../rules/climb { Climb }
@@ -45,7 +46,7 @@ pub view WeekCard(
       " formulas would keep the promise"
     </p>
     // The planner ignores a double click, but a fader can be grabbed again at once.
-    <div on.mousedown={event.stop_propagation()}>
+    <div on.mousedown={if not presses.is_second_half(event) { event.stop_propagation() }}>
       for channel in Channel.all {
         <Fader
           channel={channel}
