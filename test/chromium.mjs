@@ -103,6 +103,24 @@ class Tab {
     return this.run(all => [...document.querySelectorAll(all)].map(it => it.textContent), selector)
   }
 
+  // Gives a function for how light each point of the window is, as WCAG measures it for contrast.
+  async picture() {
+    const { data } = await this.send("Page.captureScreenshot")
+    const { width, bytes } = await this.run(async png => {
+      const bitmap = await createImageBitmap(new Blob([Uint8Array.fromBase64(png)]))
+      const pen = new OffscreenCanvas(bitmap.width, bitmap.height).getContext("2d")
+      pen.drawImage(bitmap, 0, 0)
+      const { width, data } = pen.getImageData(0, 0, bitmap.width, bitmap.height)
+      return { width, bytes: new Uint8Array(data.buffer).toBase64() }
+    }, data)
+    const pixels = Buffer.from(bytes, "base64")
+    return (x, y) => {
+      const at = 4 * (Math.floor(y) * width + Math.floor(x))
+      const [red, green, blue] = [0, 1, 2].map(part => (pixels[at + part] / 255) ** 2.2)
+      return 0.2126 * red + 0.7152 * green + 0.0722 * blue + 0.05
+    }
+  }
+
   // Lets the page's own pauses and transitions end.
   async settle() {
     await this.run(() => new Promise(resolve => setTimeout(resolve, 900)))

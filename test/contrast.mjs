@@ -1,0 +1,71 @@
+#!/usr/bin/env node
+// A contrast theme takes away the page's own colors, gradients and shadows. These tests look at the
+// pixels that are left.
+import assert from "node:assert/strict"
+import test from "node:test"
+import { openTab, saves } from "./chromium.mjs"
+
+// The window is tall enough to show the whole page.
+function openInTheme(t, theme, save) {
+  const media = {
+    "forced-colors": "active",
+    "prefers-color-scheme": theme,
+    "prefers-reduced-motion": "reduce",
+  }
+  return openTab(t, { width: 1366, height: 1300, media, save })
+}
+
+const standsOut = (one, other) => Math.max(one / other, other / one) >= 3
+const upTo = length => Array.from({ length }, (_, at) => at)
+
+function boxesOf(tab, selector) {
+  return tab.run(
+    all => [...document.querySelectorAll(all)].map(it => it.getBoundingClientRect().toJSON()),
+    selector,
+  )
+}
+
+// How many of a box's pixels are plainly different from those of another box of its size.
+function difference(picture, box, otherPicture, other) {
+  const points = upTo(box.width).flatMap(x => upTo(box.height).map(y => [x, y]))
+  return points.filter(([x, y]) =>
+    standsOut(picture(box.x + x, box.y + y), otherPicture(other.x + x, other.y + y)),
+  ).length
+}
+
+// How many twelfths of the way along each fader's thumb is seen to be. Its track has to show too.
+async function thumbs(tab) {
+  const picture = await tab.picture()
+  return (await boxesOf(tab, ".fader input")).map(box => {
+    const inked = y =>
+      upTo(box.width).filter(x => standsOut(picture(box.x + x, y), picture(box.x - 4, y)))
+    const [track, thumb] = [0, 8].map(above => inked(box.y + box.height / 2 - above))
+    assert.ok(track.length > box.width - 16, "the track shows")
+    assert.ok(thumb.length >= 4, "the thumb shows")
+    return Math.abs(Math.round((((thumb[0] + thumb.at(-1)) / 2 - 8) / (box.width - 16)) * 12))
+  })
+}
+
+for (const theme of ["light", "dark"]) {
+  test(`the desk's faders and the pencil marks show in a ${theme} theme`, async t => {
+    const tab = await openInTheme(t, theme, { published: saves.afterWeeks(3).published })
+    for (const mark of ["Keep ¼ of last week", "Cap sales at 6"]) await tab.use(mark)
+    assert.deepEqual(await thumbs(tab), [4, 4, 4])
+
+    // With the words hidden, only the boxes can tell the choices apart.
+    await tab.run(() => {
+      for (const words of document.querySelectorAll(".choice > :not(input)")) words.style.opacity = 0
+    })
+    const picture = await tab.picture()
+    const [four, six, eight, all] = await boxesOf(tab, ".term.channel-sales .choice")
+    const [quarter] = await boxesOf(tab, `[aria-label="Lingering"] .choice`)
+    const pairs = [[six, eight], [six, all], [quarter, all], [four, six], [four, eight], [four, all]]
+    for (const [one, other] of pairs) assert.ok(difference(picture, one, picture, other) >= 100)
+  })
+
+  test(`so do the climb's faders in a ${theme} theme`, async t => {
+    const amounts = [0, 3, 5, 7, 12]
+    const tab = await openInTheme(t, theme, saves.climbing(amounts))
+    assert.deepEqual(await thumbs(tab), amounts.flatMap(sales => [0, sales, 0]))
+  })
+}
