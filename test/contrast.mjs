@@ -69,3 +69,49 @@ for (const theme of ["light", "dark"]) {
     assert.deepEqual(await thumbs(tab), amounts.flatMap(sales => [0, sales, 0]))
   })
 }
+
+// Each has the things that can be in a state, and code that puts one in it or out of it.
+const states = {
+  // The page would put its own radio button back as it was, so a copy takes its place.
+  "being chosen": [
+    "label:has([type=radio])",
+    ({ control }, checked) =>
+      control.replaceWith(Object.assign(control.cloneNode(), { name: "", checked })),
+  ],
+  "being ruled out": [".choice, .record", (it, isOn) => it.classList.toggle("dropped", isOn)],
+  "being full": [
+    `[style*="--filled"]`,
+    (it, isOn) => it.style.setProperty("--filled", isOn ? "100%" : "0%"),
+  ],
+}
+
+// The state is set by hand, so that nothing else changes with it.
+async function assertShows(tab, [selector, set]) {
+  const pictures = []
+  for (const isOn of [false, true]) {
+    await tab.run(`(all, isOn) => {
+      for (const it of document.querySelectorAll(all)) (${set})(it, isOn)
+    }`, selector, isOn)
+    pictures.push(await tab.picture())
+  }
+
+  const boxes = await boxesOf(tab, selector)
+  const unchanged = boxes.filter(box => difference(pictures[0], box, pictures[1], box) < 50)
+  assert.ok(boxes.length > 0)
+  assert.equal(unchanged.length, 0, `${unchanged.length} of ${boxes.length} look the same`)
+}
+
+const screens = [
+  ["the desk", { published: saves.afterWeeks(4).published }, Object.keys(states)],
+  ["the climb", saves.climbing([3, 5, 5, 6, 7]), ["being full"]],
+]
+
+for (const theme of ["light", "dark"]) {
+  for (const [screen, save, names] of screens) {
+    for (const name of names) {
+      test(`${name} shows on everything at ${screen}, in a ${theme} theme`, async t => {
+        await assertShows(await openInTheme(t, theme, save), states[name])
+      })
+    }
+  }
+}
