@@ -39,6 +39,7 @@ The brief left the rest open, and these are the choices made here.
 - A move counts only in the game that you were looking at. If another tab has changed anything that this one hasn't shown, or while you were being asked about filing or releasing, your move isn't made, and you see the game as it now is. Releasing a week, switching formula and Undo are moves too. The page says why, until your next move that counts or a reload. A tab that only follows another says nothing.
 - One game is saved at a time. Starting a puzzle replaces it, with a warning if you've made any move and the second single's week 5 isn't out. Undo can't bring that game back, so the warning takes the focus, and Enter does nothing there. Tab goes on to the number.
 - A save that can't be read opens as a fresh puzzle 1, and the page says so until your first move. Its text is then kept under `weekly-chart.unread`.
+- In a contrast theme (forced colors), the faders, the bars and the chosen caps and lingering take the theme's colors. A choice that's ruled out is struck through, and has no box unless it's chosen.
 - No two songs share a release day, so every tie has a winner.
 - What a number deals must never change, since a save holds only the number and the moves.
 - The second single's budget is the price of the cheapest climb by the formula that you filed, plus £20, plus £10 for each week of testing that you didn't use. If that formula is wrong, the budget may be too small for the real chart.

@@ -98,3 +98,33 @@ input {
     width: 2.25rem;
   }
 }
+
+@media (forced-colors: active) {
+  .choice {
+    border-width: 2px;
+  }
+
+  .dropped {
+    border-color: Canvas;
+    color: GrayText;
+  }
+
+  .dropped b {
+    text-decoration-thickness: 2px;
+  }
+
+  .left {
+    color: inherit;
+  }
+
+  /* The theme would put a plate of its own color behind the words. */
+  .choice:has(:checked) {
+    forced-color-adjust: none;
+    --ours: HighlightText;
+    border-color: Highlight;
+    outline-color: CanvasText;
+    background: Highlight;
+    box-shadow: none;
+    color: HighlightText;
+  }
+}

@@ -156,3 +156,11 @@ mark {
     width: 1.7rem;
   }
 }
+
+@media (forced-colors: active) {
+  .figure {
+    forced-color-adjust: none;
+    --channel: Highlight;
+    color: CanvasText;
+  }
+}

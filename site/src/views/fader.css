@@ -64,3 +64,24 @@ input::-moz-range-thumb {
   background: linear-gradient(to right, #f3ede0 7px, #1d1a20 7px 9px, #f3ede0 9px);
   box-shadow: 0 1px 4px #0009;
 }
+
+/* A contrast theme would take away the gradients and the shadow, which are all that's drawn. */
+@media (forced-colors: active) {
+  input {
+    forced-color-adjust: none;
+    outline-color: CanvasText;
+    background:
+      linear-gradient(to right, Highlight var(--filled), transparent 0) center / 100% 6px no-repeat,
+      linear-gradient(CanvasText 0 0) center / 100% 2px no-repeat;
+  }
+
+  input::-webkit-slider-thumb {
+    background: linear-gradient(to right, CanvasText 7px, Canvas 7px 9px, CanvasText 9px);
+    box-shadow: 0 0 0 2px Canvas;
+  }
+
+  input::-moz-range-thumb {
+    background: linear-gradient(to right, CanvasText 7px, Canvas 7px 9px, CanvasText 9px);
+    box-shadow: 0 0 0 2px Canvas;
+  }
+}

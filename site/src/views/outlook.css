@@ -40,3 +40,15 @@ text {
   min-height: 3lh;
   font-size: 0.85rem;
 }
+
+/* A contrast theme takes away the dark ground that these colors were chosen for. */
+@media (forced-colors: active) {
+  .bar {
+    stroke: CanvasText;
+  }
+
+  text,
+  .votes {
+    fill: CanvasText;
+  }
+}

@@ -145,3 +145,10 @@
     font-weight: 700;
   }
 }
+
+@media (forced-colors: active) {
+  .meter {
+    forced-color-adjust: none;
+    --meter: Highlight;
+  }
+}

@@ -80,3 +80,12 @@ svg {
   font-size: 13px;
   font-weight: 700;
 }
+
+@media (forced-colors: active) {
+  .chance {
+    forced-color-adjust: none;
+    --success: Highlight;
+    --foreground: CanvasText;
+    color: CanvasText;
+  }
+}

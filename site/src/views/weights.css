@@ -120,3 +120,18 @@ input:checked + svg .pencil {
 .dropped .strike {
   opacity: 0.45;
 }
+
+/* A contrast theme leaves a drawing's colors alone, and its page may be as black as the vinyl. */
+@media (forced-colors: active) {
+  .vinyl {
+    stroke: CanvasText;
+  }
+
+  .dropped tspan {
+    fill: GrayText;
+  }
+
+  .strike {
+    stroke: GrayText;
+  }
+}
