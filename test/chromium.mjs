@@ -128,8 +128,11 @@ class Tab {
 
   // Presses a control with no pointer, to set the scene.
   async use(name) {
-    await this.run(name => control(name).click(), name)
-    await this.settle()
+    await this.run(async name => {
+      control(name).click()
+      await new Promise(requestAnimationFrame)
+      await Promise.allSettled(document.getAnimations().map(animation => animation.finished))
+    }, name)
   }
 
   // Scrolls a control into view, and gives its place in the window.

@@ -25,11 +25,10 @@ const scenes = [
   [keeping, "How to play", "Got it"],
 ]
 
-const devices = [
-  { width: 390, height: 844, isTouch: true },
-  { width: 820, height: 1180, isTouch: true },
-  { width: 1366, height: 768 },
-]
+const phone = { name: "a phone", width: 390, height: 844, isTouch: true }
+const slowPhone = { ...phone, name: "a slow phone", delay: 1700 }
+const tablet = { name: "a tablet", width: 820, height: 1180, isTouch: true }
+const desktop = { name: "a desktop", width: 1366, height: 768 }
 
 async function outcome(t, device, [save, ...buttons], press) {
   const tab = await openTab(t, { ...device, save })
@@ -44,13 +43,13 @@ async function outcome(t, device, [save, ...buttons], press) {
   }))
 }
 
-describe("a double press does what a single press does", { concurrency: 4 }, () => {
-  for (const device of devices) {
+describe("a double press does what a single press does", { concurrency: 6 }, () => {
+  for (const device of [phone, slowPhone, tablet, desktop]) {
     for (const scene of scenes) {
-      test(`${scene.slice(1).join(", ")}, ${device.width} wide`, async t => {
+      test(`${scene.slice(1).join(", ")}, on ${device.name}`, async t => {
         const [once, twice] = await Promise.all([
           outcome(t, device, scene, (tab, point) => tab.press(point)),
-          outcome(t, device, scene, (tab, point) => tab.doublePress(point)),
+          outcome(t, device, scene, (tab, point) => tab.doublePress(point, device.delay)),
         ])
         assert.deepEqual(twice, once)
       })
@@ -76,16 +75,16 @@ async function pressOntoFader(tab, point) {
 }
 
 describe("its second half never moves a fader", { concurrency: 8 }, () => {
-  for (const device of [devices[0], devices[2]]) {
+  for (const device of [phone, desktop]) {
     for (const [save, ...buttons] of scenes) {
-      test(`${buttons.join(", ")}, ${device.width} wide`, async t => {
+      test(`${buttons.join(", ")}, on ${device.name}`, async t => {
         const tab = await openTab(t, { ...device, save })
         for (const button of buttons.slice(0, -1)) await tab.use(button)
         await pressOntoFader(tab, await tab.middleOf(buttons.at(-1)))
       })
     }
 
-    test(`outside a dialog, ${device.width} wide`, async t => {
+    test(`outside a dialog, on ${device.name}`, async t => {
       const tab = await openTab(t, { ...device, save: keeping })
       await tab.use("Puzzle 1")
       await pressOntoFader(tab, { x: 200, y: 100 })

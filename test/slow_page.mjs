@@ -1,7 +1,7 @@
 #!/usr/bin/env node
 // A busy page gets to a press long after it's made, and a week that goes out can't be taken back.
 import assert from "node:assert/strict"
-import { test } from "node:test"
+import { describe, test } from "node:test"
 import { openTab, saves } from "./chromium.mjs"
 
 const phone = { width: 390, height: 844, isTouch: true }
@@ -20,4 +20,53 @@ test("a double tap on Publish spends one week, though its second half is 1.5 s l
   await tab.press(point)
   await tab.settle()
   assert.deepEqual(await weekAndCount(), ["Week 3 of 8", "60"])
+})
+
+const keeping = saves.climbing([3, 5, 5, 6, 7])
+
+// Each has a saved game, any button that sets the scene, and two that each put out a week or more.
+const pairs = [
+  [saves.afterWeeks(0), "Publish week 1", "Publish week 2"],
+  [saves.afterWeeks(6), "Publish week 7", "Publish week 8"],
+  [keeping, "Release week 1", "Release week 2"],
+  [keeping, "Release week 1", "Release the single"],
+  [saves.climbing([0, 8, 6, 6, 7]), "Release week 1", "Release it", "Release week 2"],
+]
+
+const pressAnywhere = async (tab, name, madeAt) => tab.press(await tab.middleOf(name), madeAt)
+
+async function pressEnter(tab, name, madeAt) {
+  await tab.run(name => control(name).focus(), name)
+  for (const type of ["keyDown", "keyUp"]) {
+    const key = { type, key: "Enter", text: "\r", timestamp: madeAt / 1000 }
+    await tab.send("Input.dispatchKeyEvent", key)
+  }
+}
+
+const ways = [
+  ["a finger", phone, pressAnywhere],
+  ["a mouse", { width: 1366, height: 768 }, pressAnywhere],
+  ["Enter", { width: 1366, height: 768 }, pressEnter],
+]
+
+describe("two presses within half a second put out one week", { concurrency: 4 }, () => {
+  for (const [way, device, press] of ways) {
+    for (const [save, ...buttons] of pairs) {
+      test(`${buttons.join(", ")}, by ${way}`, async t => {
+        const tab = await openTab(t, { ...device, save })
+        const [first, second] = buttons.slice(-2)
+        for (const button of buttons.slice(0, -2)) await tab.use(button)
+        const saveAfter = async (name, madeAt) => {
+          await press(tab, name, madeAt)
+          await tab.settle()
+          return tab.run(() => localStorage["weekly-chart"])
+        }
+
+        const madeAt = Date.now()
+        const oneWeek = await saveAfter(first, madeAt)
+        assert.equal(await saveAfter(second, madeAt + 480), oneWeek)
+        assert.notEqual(await saveAfter(second, Date.now()), oneWeek)
+      })
+    }
+  }
 })

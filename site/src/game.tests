@@ -441,3 +441,24 @@ test "only a move ends that message, even one that changes nothing or can't be s
   expect tab.stored(:local, if is_full { "weekly-chart" } else { "weekly-chart.unread" })
     == "damaged"
 }
+
+test "a double press that finds the game changed is dropped whole, as a single one is" {
+  set_time_limit(120s)
+  tab = open_tab("/")
+  button = each("Publish week 7", "File this formula", "Release week 1", "Release the single")
+  playing.crack(tab)
+  book_sales(tab, [3, 5, 6, 6, 6])
+  tab.type("Radio plays in week 5", "3")
+  climbing = save_of(tab) else panic("moves have been made")
+  (at_the_desk, _) = climbing.cut_text(`,"filed"`)
+  on_screen = if button.starts_with("Release") { climbing } else { "{at_the_desk}\}" }
+  tab.store(:local, "weekly-chart", on_screen)
+
+  newest = on_screen.replace(`"plan":{"plays":0`, `"plan":{"plays":1`)
+  tab.store(:local, "weekly-chart", newest, is_heard: false)
+  tab.double_click(button)
+  expect save_of(tab) == newest and messages(tab) == [dropped_move]
+  wait(1s)
+  tab.click(button)
+  expect save_of(tab) != newest and messages(tab).is_empty()
+}
