@@ -51,6 +51,8 @@ Presses:
 
 - Scrolling never changes a booking, or what Undo would take back. A finger on a fader books once it has gone 16 pixels, more sideways than up or down, or else when it lifts where it landed. One that lands on a gliding page only stops it, unless it then drags sideways.
 - The second half of a double press does nothing to what the first uncovered. For half a second after a press on a button, or outside a dialog, one within 48 pixels of it moves no fader, takes no focus and selects nothing. A fader can be grabbed again at once.
+- Two presses within half a second publish or release one week, wherever they land and by whatever means. Any press that was made before the page had put a week out, or up to half a second after, puts out no other. Publish also rests for 0.8 seconds, while the chart counts down. The same half second follows a filing or a release that was dropped because of another tab.
+- Presses are timed by when the device says that they were made, so there's no limit to how late the page can be. The limits are these: a device that's too busy to time a touch correctly can still spend two weeks, each tab times only its own presses, and the answer to a question always counts.
 
 During the climb:
 

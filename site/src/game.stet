@@ -1,5 +1,6 @@
 // The game that's being played. It's saved after every change, and is the same in every tab.
 import storage
+import ./presses
 import ./rules/figures { Amount, Channel }
 import ./rules/formula { Formula }
 import ./rules/guess { Mark }
@@ -33,6 +34,12 @@ pub var dropped_moves = 0
 fn play(seen: Progress, move: Move) -> ignorable Bool {
   is_made = save_move(seen, move)
   if is_made { @history.record(move, seen, @shown) }
+
+  // A double press mustn't put out a second week, or make the move that its first half couldn't.
+  if move is :publish | :release_week or (move is :file | :release and not is_made) {
+    presses.pause_final_steps()
+  }
+
   is_made
 }
 
@@ -92,11 +99,11 @@ pub fn book(channel: Channel, amount: Amount) { play(@shown, :book(channel, amou
 
 pub fn use_plan(chosen: Plan) { play(@shown, :use_plan(chosen)) }
 
-// A week can't be taken back, so a double click mustn't spend two. The pause also lets the chart
-// finish its countdown.
-pub action publish() {
+// The sleep lets the chart finish its countdown.
+pub action publish(pressed_at: F64) {
   skip if running
 
+  if presses.is_too_soon(pressed_at) { return }
   play(@shown, :publish)
   @picked_week = none
   await sleep(800ms)

@@ -44,6 +44,12 @@ pub fn publish(tab: BrowserTab, week: Int) {
   wait(1s)
 }
 
+// This is for a week that isn't asked about.
+pub fn release_week(tab: BrowserTab, week: Int) {
+  tab.click("Release week {week}")
+  wait(1s)
+}
+
 // Narrows the notebook to one formula in six weeks, and files it.
 pub fn crack(tab: BrowserTab) {
   for week in 1..=4 { publish(tab, week) }

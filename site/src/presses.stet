@@ -25,6 +25,14 @@ pub fn is_second_half(event: PointerEvent) -> Bool {
       <= double_press_reach
 }
 
+// A press that was made before this time takes no step that's final.
+var paused_until = 0.0
+
+// The press that's being handled was made by now, so this covers half a second from that too.
+pub fn pause_final_steps() { @paused_until = window.performance.now() + double_press_time }
+
+pub fn is_too_soon(pressed_at: F64) -> Bool { pressed_at < @paused_until }
+
 // Whether the page is still moving, as it is after a flick.
 pub var is_scrolling = false
 

@@ -1,7 +1,8 @@
 // The notebook and the published charts, during the climb.
 import test_tabs { css, open_tab, role }
 import ../playing {
-  book_sales, gamble, last_six, open_notebook, open_plan, pencil_in, publish, shortlist,
+  book_sales, gamble, last_six, open_notebook, open_plan, pencil_in, publish, release_week,
+  shortlist,
 }
 
 with test_tabs
@@ -10,7 +11,7 @@ test "the notebook goes on, and each week that's out drops formulas" {
   tab = open_tab("/")
   gamble(tab)
   book_sales(tab, [3, 5, 5, 6, 7])
-  tab.click("Release week 1")
+  release_week(tab, 1)
   open_notebook(tab)
   expect tab.texts(css(".remaining b")) == ["18"] and tab.count(css(".shortlist")) == 0
   expect tab.is_checked("Count all sales") and not tab.is_visible("File this formula")

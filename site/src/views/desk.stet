@@ -46,5 +46,7 @@ view Bookings() {
     </p>
   </div>
   <Outlook key="{game.number} {game.week}"/>
-  <button class="primary big" on.click={game.publish()}>"Publish week {game.week}"</button>
+  <button class="primary big" on.click={game.publish(event.time_stamp)}>
+    "Publish week {game.week}"
+  </button>
 }

@@ -1,6 +1,7 @@
 // The notebook shows what's still possible, and is also the form that the formula is filled in on.
 import widgets/dialog
 import ../game
+import ../presses
 import ./blanks { Blanks }
 import ./shortlist { Shortlist }
 import ./verdict { VerdictNote }
@@ -24,7 +25,11 @@ pub view Notebook(on.switch) {
     <footer>
       <button disabled={game.guess.marks().is_empty()} on.click={game.erase()}>"Erase"</button>
       if game.climb is none {
-        <button class="primary big" disabled={not game.is_guess_usable} on.click={file()}>
+        <button
+          class="primary big"
+          disabled={not game.is_guess_usable}
+          on.click={file(event.time_stamp)}
+        >
           "File this formula"
         </button>
       } else if game.guess.formula() == game.formula_in_use {
@@ -42,7 +47,7 @@ pub view Notebook(on.switch) {
   </section>
 }
 
-action file() {
+action file(pressed_at: F64) {
   skip if running
 
   // Another tab may play on while the player is being asked.
@@ -54,6 +59,8 @@ action file() {
       + "The budget will come from your formula, so a wrong one may leave you short, and can't go "
       + "platinum."
     if not await dialog.confirm("Take the gamble?", detail, accept: "File it") { return }
+  } else if presses.is_too_soon(pressed_at) {
+    return
   }
 
   game.file(seen)

@@ -1,7 +1,7 @@
 import test_tabs { BrowserTab, css, open_tab, role }
 import ../playing {
   book, book_sales, crack, gamble, gamble_badly, gamble_on, last_six, open_notebook, open_plan,
-  pencil_in, pencil_in_all, publish, shortlist, style_of,
+  pencil_in, pencil_in_all, publish, release_week, shortlist, style_of,
 }
 
 with test_tabs
@@ -202,7 +202,7 @@ test "pencil marks change no forecast, but planning with them does, and the file
   tab = open_tab("/")
   gamble(tab)
   book_sales(tab, [3, 5, 5, 6, 7])
-  for week in 1..=4 { tab.click("Release week {week}") }
+  for week in 1..=4 { release_week(tab, week) }
   expect tab.texts(css(".charted")) == ["#5", "#4", "#3", "#1"]
   open_notebook(tab)
   expect shortlist(tab) == last_six and tab.is_visible("The forecasts are using this formula.")

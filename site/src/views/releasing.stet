@@ -1,21 +1,26 @@
 // The two ways to release the second single, and the questions that they ask first.
 import widgets/dialog
 import ../game
+import ../presses
 import ../rules/campaign { cost, promise_for }
 import ../rules/climb { Climb }
 import ../rules/puzzle { autumn_weeks }
 
 fn is_over_budget(climb: Climb) -> Bool { cost(game.campaign) > climb.budget }
 
-// Each week has a button of its own, which goes once it's pressed. So the second half of a double
-// click is dropped, and a second Enter finds the focus on the news.
+// Each week has a button of its own, which goes once it's pressed. So a second Enter finds the
+// focus on the news.
 pub view ReleaseWeek(climb: Climb, week: Int, forecast: Int) {
-  <button class="primary" disabled={is_over_budget(climb)} on.click={release_week(week, forecast)}>
+  <button
+    class="primary"
+    disabled={is_over_budget(climb)}
+    on.click={release_week(week, forecast, event.time_stamp)}
+  >
     "Release week {week}"
   </button>
 }
 
-action release_week(week: Int, forecast: Int) {
+action release_week(week: Int, forecast: Int, pressed_at: F64) {
   skip if running
 
   // Another tab may play on while the player is being asked.
@@ -27,6 +32,8 @@ action release_week(week: Int, forecast: Int) {
     if not await dialog.confirm("Release week {week} anyway?", detail, accept: "Release it") {
       return
     }
+  } else if presses.is_too_soon(pressed_at) {
+    return
   }
 
   is_still_climbing = game.release_week(seen) and week < autumn_weeks
@@ -39,7 +46,7 @@ pub view ReleaseTheRest(climb: Climb, are_kept: [Bool]) {
     <button
       class="big"
       disabled={is_over_budget(climb)}
-      on.click={release_the_rest(are_kept.has(false))}
+      on.click={release_the_rest(are_kept.has(false), event.time_stamp)}
     >
       "Release the single"
     </button>
@@ -47,7 +54,7 @@ pub view ReleaseTheRest(climb: Climb, are_kept: [Bool]) {
   </div>
 }
 
-action release_the_rest(is_breaking_a_promise: Bool) {
+action release_the_rest(is_breaking_a_promise: Bool, pressed_at: F64) {
   skip if running
 
   seen = game.shown
@@ -55,6 +62,8 @@ action release_the_rest(is_breaking_a_promise: Bool) {
     detail = "By your forecast, this plan breaks a promise that's still to come. This releases "
       + "{weeks_left()}, with no chance to rebook."
     if not await dialog.confirm("Release it anyway?", detail, accept: "Release it") { return }
+  } else if presses.is_too_soon(pressed_at) {
+    return
   }
 
   game.release(seen)

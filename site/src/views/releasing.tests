@@ -1,5 +1,5 @@
 import test_tabs { BrowserTab, css, open_tab, role, wait }
-import ../playing { book_sales, gamble, gamble_badly, gamble_on }
+import ../playing { book_sales, gamble, gamble_badly, gamble_on, release_week }
 
 with test_tabs
 
@@ -34,7 +34,7 @@ test "a week that's out stays in its real order, whatever the formula says" {
   gamble_badly(tab)
   book_sales(tab, [2, 6, 6, 6, 6])
   expect tab.texts(css(".expected")) == ["#5", "#4", "#3", "#2", "#1"]
-  tab.click("Release week 1")
+  release_week(tab, 1)
   expect positions_out(tab) == ["#6"] and tab.texts(css(".promise")) == ["✗ Promise broken"]
   expect tab.texts(css(".listed"))[4..] == ["Polite Thunder", "Told You So"]
   expect tab.texts(css(".title")) == tab.texts(css(".listed"))
@@ -55,7 +55,7 @@ test "the results are the same, however the weeks are released" {
   tab.type("Radio plays in week 5", "3")
 
   one_by_one = each(0, 2, 4, 5)
-  for week in 1..=one_by_one { tab.click("Release week {week}") }
+  for week in 1..=one_by_one { release_week(tab, week) }
   if one_by_one < 5 { tab.click("Release the single") }
   expect tab.is_focused(css("h2", text: "Platinum!"))
   expect tab.texts(css(".reached")) == ["#5", "#4", "#3", "#1", "#1"]
@@ -129,6 +129,19 @@ test "so does answering the question twice" {
   }
 
   expect positions_out(tab) == ["#6"]
+}
+
+test "a release is ignored for half a second after another, and no longer" {
+  tab = open_tab("/")
+  gamble(tab)
+  book_sales(tab, [3, 5, 5, 6, 7])
+  tab.click("Release week 1")
+  wait(490ms)
+  tab.click("Release week 2")
+  expect positions_out(tab) == ["#5"]
+  wait(20ms)
+  tab.click("Release week 2")
+  expect positions_out(tab) == ["#5", "#4"]
 }
 
 // A test can only see what's selected by copying it into a field. With nothing selected, the
