@@ -35,3 +35,28 @@ test "the towers' scores can be read on a phone, and neither the dashed line nor
     expect screen == 1366 or tab.bounding_boxes(css(".points")).all(score => score.height >= 13.0)
   }
 }
+
+test "the plan leaves the browser's tab its name, and each tower names its own song" {
+  name = "Cracking the Weekly Chart"
+  tab = open_tab("/")
+  gamble(tab)
+  expect tab.title() == name
+  tab.reload()
+  expect tab.title() == name
+  for sheet in ["Notebook and charts", "The plan"] {
+    tab.click(sheet)
+    expect tab.title() == name
+  }
+
+  // A browser's tooltip is the title that's directly inside a group.
+  expect tab.count(css(".tower")) == 37 and tab.count(css(".tower > title")) == 37
+  expect tab.name_of(css(`[aria-label="Week 1"] .tower`, showing: "48")) == "Ring Road Romeo"
+  expect tab.name_of(css(`[aria-label="Week 1"] .tower:has(.ours)`)) == "Told You So"
+
+  for release in ["Release week 1", "Release the single"] {
+    for label in [release, "Release it"] { tab.click(label) }
+    expect tab.title() == name
+  }
+
+  expect tab.is_visible("The bargain bin")
+}
