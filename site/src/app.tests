@@ -256,14 +256,19 @@ test "a chart can be sorted by a figure, and keeps its positions" {
   expect tab.texts(css(".position")) == ["2", "1", "4", "3"]
 }
 
+// Whichever screen the steps lead to, the browser's tab keeps the game's name.
+fn wander(tab: BrowserTab) {
+  always(() => tab.title() == "Cracking the Weekly Chart", () => tab.run_random_steps(60))
+}
+
 test "random clicks and reloads break neither the notebook nor the planner" {
   set_time_limit(120s)
   tab = open_tab("/")
-  tab.run_random_steps(60)
+  wander(tab)
 
   planner = open_tab("/", browser: "another")
   gamble(planner)
-  planner.run_random_steps(60)
+  wander(planner)
 }
 
 test "nor a climb that's under way, with a formula that has been dropped" {
@@ -272,5 +277,5 @@ test "nor a climb that's under way, with a formula that has been dropped" {
   gamble_badly(tab)
   for label in ["Release week 1", "Release it"] { tab.click(label) }
   if each(false, true) { open_notebook(tab) }
-  tab.run_random_steps(60)
+  wander(tab)
 }
