@@ -62,6 +62,7 @@ During the climb:
 - The odds count the notebook's formulas that would keep a coming week's promise with the bookings as they stand, and those that would keep every coming promise.
 - Forecasts start from the filed formula. You can switch to any other that's penciled in and still in the notebook, and back again on the same terms. If a chart drops the one in use, the planner says so, and goes on using it until you switch.
 - The filed formula alone sets the price and the budget, and is the one that platinum judges.
+- Pointing at a tower names its song. The browser's tab has the game's name, here and on every other screen.
 - A double click on the plan's cards selects no text, though a drag does.
 - The results compare each week with the forecast that you had when you released it.
 

@@ -87,6 +87,8 @@ view Skyline(chart: Chart, formula: Formula, needed: Int, top_score: Int) {
     for entry in chart.entries.sorted_by(entry => entry.song.released) key entry.song.title {
       position = chart.position_of(entry.song) else continue
       <g class="tower" style.translate="{width - position * @step + (@step - 20) / 2}px">
+        // At the top of a view, this would be the title of the browser's tab.
+        <title>{entry.song.title}</title>
         <Tower entry={entry} formula={formula} top_score={top_score} line_y={@line_y}/>
       </g>
     }
@@ -106,7 +108,6 @@ view Tower(entry: Entry, formula: Formula, top_score: Int, line_y: F64) {
   score = entry.score(formula)
   height = height_of(score, top_score)
 
-  <title>{entry.song.title}</title>
   if entry.song.is_ours {
     // Each layer is drawn from the floor, in front of the taller ones.
     for layer in layers(entry, formula).reversed() key layer.name {
