@@ -1,5 +1,5 @@
 #!/usr/bin/env node
-// A page test's finger can't fling the page, so that it goes on scrolling.
+// Telling a scroll from a booking, where a page test can't: it has no pen, and can't fling the page.
 import assert from "node:assert/strict"
 import test from "node:test"
 import { setTimeout as sleep } from "node:timers/promises"
@@ -30,4 +30,13 @@ test("a finger that stops the page from gliding books nothing, and the next tap 
   await tab.press({ x: 385, y: 150 })
   await tab.settle()
   assert.deepEqual(await tab.texts(".spent"), ["£120 of £350"])
+})
+
+test("a pen that can't scroll books as it lands, like a mouse", async t => {
+  const tab = await openTab(t, { width: 1366, height: 768, save: saves.climbing([0, 0, 0, 0, 0]) })
+  const point = await tab.middleOf("Shop sales in week 3")
+  const pen = { ...point, pointerType: "pen", button: "left", clickCount: 1 }
+  await tab.send("Input.dispatchMouseEvent", { type: "mousePressed", ...pen })
+  await tab.settle()
+  assert.deepEqual(await tab.texts(".spent"), ["£60 of £350"])
 })

@@ -16,17 +16,18 @@ const tap_radius = 16.0
 pub view Fader(channel: Channel, label: Str, amount: Amount, on.slide: Amount) {
   var grip = Grip.free
 
+  // A mouse needs no care here, since the page stops the mousedown of a double click's second half.
   fn land(event: PointerEvent) {
-    @grip = if presses.is_second_half(event) {
+    @grip = if not event.touch and not event.pen {
+      :free
+    } else if presses.is_second_half(event) {
       :ignored
-    } else if event.touch or event.pen {
+    } else {
       :undecided(Landing {
         x: event.client_x,
         y: event.client_y,
         stops_a_scroll: presses.is_scrolling,
       })
-    } else {
-      :free
     }
   }
 
@@ -54,7 +55,14 @@ pub view Fader(channel: Channel, label: Str, amount: Amount, on.slide: Amount) {
     @grip = :free
   }
 
-  <label class="fader channel-{channel.name}" style.--filled="{amount * 100 / max_amount}%">
+  // The label hears the moves, since an input that did would capture the pointer from its thumb. A
+  // pen that sends a mousedown is acting as a mouse, and can't scroll. A scrolling finger is
+  // ignored until its touch ends, since the slider may go on following it after the pointercancel.
+  <label
+    class="fader channel-{channel.name}"
+    style.--filled="{amount * 100 / max_amount}%"
+    on.pointermove={follow(event)}
+  >
     <span><ChannelIcon channel={channel}/>{channel.label}</span>
     <b aria-hidden="true">"{amount}"</b>
     <input
@@ -65,7 +73,7 @@ pub view Fader(channel: Channel, label: Str, amount: Amount, on.slide: Amount) {
       value={amount}
       on.input={slide(value)}
       on.pointerdown={land(event)}
-      on.pointermove={follow(event)}
+      on.mousedown={@grip = :free}
       on.pointerup={lift()}
       on.pointercancel={@grip = :ignored}
       on.touchend={@grip = :free}
