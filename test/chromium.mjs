@@ -172,25 +172,3 @@ class Tab {
     await this.press(point, madeAt + 200, 2)
   }
 }
-
-// Saved games of puzzle 1. The gamble is its secret, but for the cap on sales.
-const evenWeeks = count => Array(count).fill({ plays: 4, sales: 4, concerts: 4 })
-const sales = amounts => amounts.map(sales => ({ plays: 0, sales, concerts: 0 }))
-const weights = { plays: 2, sales: 6, concerts: 2 }
-const caps = { plays: "uncapped", sales: "uncapped", concerts: "four" }
-const gamble = { weights, caps, linger: "quarter" }
-const secret = { ...gamble, caps: { ...caps, sales: "six" } }
-
-export const saves = {
-  afterWeeks: count => ({ published: evenWeeks(count), guess: gamble }),
-  cracked: {
-    published: [...evenWeeks(4), ...sales([8]), { plays: 0, sales: 6, concerts: 4 }],
-    guess: secret,
-  },
-  climbing: amounts => ({
-    published: evenWeeks(1),
-    filed: gamble,
-    guess: secret,
-    campaign: sales(amounts),
-  }),
-}

@@ -3,7 +3,8 @@
 // pixels that are left.
 import assert from "node:assert/strict"
 import test from "node:test"
-import { openTab, saves } from "./chromium.mjs"
+import { openTab } from "./chromium.mjs"
+import { saves } from "./scenes.mjs"
 
 // The window is tall enough to show the whole page.
 function openInTheme(t, theme, save) {
@@ -54,12 +55,13 @@ for (const theme of ["light", "dark"]) {
 
     // With the words hidden, only the boxes can tell the choices apart.
     await tab.run(() => {
-      for (const words of document.querySelectorAll(".choice > :not(input)")) words.style.opacity = 0
+      for (const it of document.querySelectorAll(".choice > :not(input)")) it.style.opacity = 0
     })
     const picture = await tab.picture()
     const [four, six, eight, all] = await boxesOf(tab, ".term.channel-sales .choice")
     const [quarter] = await boxesOf(tab, `[aria-label="Lingering"] .choice`)
-    const pairs = [[six, eight], [six, all], [quarter, all], [four, six], [four, eight], [four, all]]
+    const pairs = [[six, eight], [six, all], [quarter, all]]
+    pairs.push([four, six], [four, eight], [four, all])
     for (const [one, other] of pairs) assert.ok(difference(picture, one, picture, other) >= 100)
   })
 

@@ -1,13 +1,14 @@
 #!/usr/bin/env node
-// Telling a scroll from a booking, where a page test can't: it has no pen, and can't fling the page.
+// Telling a scroll from a booking, where a page test would need a pen or a flick.
 import assert from "node:assert/strict"
 import test from "node:test"
 import { setTimeout as sleep } from "node:timers/promises"
-import { openTab, saves } from "./chromium.mjs"
+import { openTab } from "./chromium.mjs"
+import { desktop, phone, saves } from "./scenes.mjs"
 
 test("a finger that stops the page from gliding books nothing, and the next tap does", async t => {
   const save = saves.climbing([0, 0, 0, 0, 0])
-  const tab = await openTab(t, { width: 390, height: 844, isTouch: true, save })
+  const tab = await openTab(t, { ...phone, save })
 
   // There's no telling where the page will have got to, so one fader is spread over the window.
   await tab.run(() => {
@@ -33,7 +34,7 @@ test("a finger that stops the page from gliding books nothing, and the next tap 
 })
 
 test("a pen that can't scroll books as it lands, like a mouse", async t => {
-  const tab = await openTab(t, { width: 1366, height: 768, save: saves.climbing([0, 0, 0, 0, 0]) })
+  const tab = await openTab(t, { ...desktop, save: saves.climbing([0, 0, 0, 0, 0]) })
   const point = await tab.middleOf("Shop sales in week 3")
   const pen = { ...point, pointerType: "pen", button: "left", clickCount: 1 }
   await tab.send("Input.dispatchMouseEvent", { type: "mousePressed", ...pen })

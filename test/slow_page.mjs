@@ -2,9 +2,8 @@
 // A busy page gets to a press long after it's made, and a week that goes out can't be taken back.
 import assert from "node:assert/strict"
 import { describe, test } from "node:test"
-import { openTab, saves } from "./chromium.mjs"
-
-const phone = { width: 390, height: 844, isTouch: true }
+import { openTab } from "./chromium.mjs"
+import { desktop, keeping, phone, saves } from "./scenes.mjs"
 
 test("a double tap on Publish spends one week, though its second half is 1.5 s late", async t => {
   const tab = await openTab(t, phone)
@@ -21,8 +20,6 @@ test("a double tap on Publish spends one week, though its second half is 1.5 s l
   await tab.settle()
   assert.deepEqual(await weekAndCount(), ["Week 3 of 8", "60"])
 })
-
-const keeping = saves.climbing([3, 5, 5, 6, 7])
 
 // Each has a saved game, any button that sets the scene, and two that each put out a week or more.
 const pairs = [
@@ -45,8 +42,8 @@ async function pressEnter(tab, name, madeAt) {
 
 const ways = [
   ["a finger", phone, pressAnywhere],
-  ["a mouse", { width: 1366, height: 768 }, pressAnywhere],
-  ["Enter", { width: 1366, height: 768 }, pressEnter],
+  ["a mouse", desktop, pressAnywhere],
+  ["Enter", desktop, pressEnter],
 ]
 
 describe("two presses within half a second put out one week", { concurrency: 4 }, () => {
