@@ -12,6 +12,7 @@ There are 999 numbered puzzles, and a number gives everyone the same one. The ga
 
     stet run --watch    # serves it at http://127.0.0.1:8080
     stet test           # needs Node 22.15 or later, and Chromium
+    stet test --scripts # also runs test/, which drives the built site in Chromium
     stet prove
     stet release        # writes the site to site/dist
 
@@ -139,10 +140,25 @@ Tests run those last two on all 999 puzzles, and the search on a sample of wrong
 - The desk's advice and suggestions. The 87% comes from a test that plays every puzzle by the desk's own functions, without the page.
 - That game.stet hands the rules the real number and moves, asks only for the charts of weeks that are out, and makes each move on the newest save. The proofs about the secret and about final moves rely on that. Tests cover a second tab that plays on while a question is open, and every control in a tab that has missed a save.
 - The messages about an unreadable save and a dropped move: when they come and go, and that they're in view on a phone and above the chooser. They're marked as alerts, but no real screen reader has been tried.
-- That the planner hands the rules the formula in use and the notebook's formulas, when a release asks first, and that a double press releases only one week.
+- That the planner hands the rules the formula in use and the notebook's formulas, and when a release asks first.
+- That scrolling changes no booking, while a tap and a sideways drag do. Tests swipe in eight ways, and stop a gliding page.
+- That a double press does just what a single one does. Fourteen presses that publish, file, release or close a dialog are made both ways, on a phone, a tablet and a desktop, and again with a fader put under the pointer.
+- That two presses within half a second put out one week, by finger, mouse or Enter. The tests stand in for a busy page by sending the second press late, marked with the time when it was made.
+- That the faders, marks and bars show in a light and a dark contrast theme, going by the pixels.
+- The name of the browser's tab on every screen, and that each tower has a title.
 - The page: its tables, counts, sums and drawings are read back and compared with worked answers. Other tests cover reloads, double clicks, Enter pressed twice or held, old saves, a damaged one, full storage, a phone's width, the size of the drawings' labels, the dashed line keeping off the towers' scores, a double click selecting no text, the tooltips by keyboard and random clicking.
 
+## What's checked only by hand
+
+All of it was in Chromium, with touch, slow processors and contrast themes emulated. No real phone, pen or Windows theme has been tried.
+
+- A double tap on Publish with the page really busy: eight tries with the processor slowed by 20 times, and eight with the page blocked for 1.7 seconds. Each published one week. Swipes were tried at that speed too.
+- That the contrast themes are easy to read, and the desk's forecast in them.
+- That pointing at any part of each tower reaches its title. The browser draws the tooltip itself, and that hasn't been seen.
+
 The faders' speed was measured by hand, and has no test. With all 6,912 formulas left, a step on the climb takes about 10 ms in Chromium on a desktop, even with 3,000 changes to undo.
+
+## Limits
 
 The secret isn't hidden from someone who reads the code, since it's dealt in the browser. And a browser has no lock on its storage, so if two tabs save within a few milliseconds, one move can be lost. A version from before weekly releases doesn't know which weeks are out, so if one saves a climb that's under way, it goes back to having none out.
 
@@ -152,6 +168,8 @@ The secret isn't hidden from someone who reads the code, since it's dealt in the
 |-|-|
 | site/src/rules | Plain types and functions, with their claims. Start at formula, chart, notebook and trial. The moves are in progress, history has the way back from each change, replay keeps the secret from the page, and odds counts the climb's chances. |
 | site/src/game.stet | Keeps the game in the browser, and passes the player's moves to it |
+| site/src/presses.stet | Knows when a press is a double press's second half, or lands on a scrolling page |
 | site/src/views | One file for each part of the page, with its styles and tests beside it |
+| test | Scripts for what a page test can't set up: contrast themes, late presses, a flick and a pen |
 
 The page uses Stet's look, data table, tabs, dialogs, toasts, tooltips and icons. Its toasts don't fade and have no buttons, since it's the next move that ends one. The faders are the browser's own sliders, since they have one thumb. The card of a week that's out and the notebook's last formulas are plain lists, since they have no columns to sort. Undo doesn't use extra/undo, whose steps are whole copies that can't be looked at or passed over, as the changes to a week that's out have to be.
