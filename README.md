@@ -160,7 +160,13 @@ The faders' speed was measured by hand, and has no test. With all 6,912 formulas
 
 ## Limits
 
-The secret isn't hidden from someone who reads the code, since it's dealt in the browser. And a browser has no lock on its storage, so if two tabs save within a few milliseconds, one move can be lost. A version from before weekly releases doesn't know which weeks are out, so if one saves a climb that's under way, it goes back to having none out.
+- The secret isn't hidden from someone who reads the code, since it's dealt in the browser.
+- A browser that's killed can lose about the last minute's moves, even published weeks, with no message.
+- A browser has no lock on its storage, so if two tabs save within a few milliseconds, one move can be lost.
+- When storage is full, the notice covers Undo until it's dismissed, and then doesn't come back.
+- A version from before weekly releases doesn't know which weeks are out, so if one saves a climb that's under way, it goes back to having none out.
+- A formula that caps nothing can be listed and filed with no warning, though it can't be the secret.
+- In a tab that has missed a save, a double press's second half can open a question, but can't answer it.
 
 ## The code
 
