@@ -279,3 +279,32 @@ test "nor a climb that's under way, with a formula that has been dropped" {
   if each(false, true) { open_notebook(tab) }
   wander(tab)
 }
+
+test "Publish rests while the chart counts down, and then takes a press again" {
+  tab = open_tab("/")
+  tab.resize(1366, 900)
+  for (week, left) in [(2, "1,368"), (2, "1,368"), (3, "60")] {
+    tab.click(css(".desk .primary"))
+    expect tab.is_visible("Week {week} of 8") and tab.texts(css(".remaining b")) == [left]
+    wait(650ms)
+  }
+}
+
+test "a run of all eight weeks saves nothing for the climb, and its last formula is no gamble" {
+  tab = open_tab("/")
+  tab.resize(1366, 900)
+  for week in 1..=4 { publish(tab, week) }
+  book(tab, 0, 8, 0)
+  publish(tab, 5)
+  book(tab, 0, 6, 4)
+  publish(tab, 6)
+  expect tab.texts(css(".news"))
+    == ["Test Pressing climbs to No. 2. This chart rules out 1 formula."]
+
+  for week in 7..=8 { publish(tab, week) }
+  expect tab.has_text(css(".desk"), "The single has run its course.")
+  playing.pencil_in(tab)
+  tab.click("File this formula")
+  expect tab.count(css("dialog")) == 0 and tab.texts(css(".spent")) == ["£0 of £300"]
+  expect tab.has_text(css(".terms"), " £0 for the weeks that you saved")
+}

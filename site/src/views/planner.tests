@@ -281,3 +281,21 @@ test "a formula that's dropped is owned up to, and forecasts until the player sw
   expect tab.texts(css(".yours"))
     == ["1 × plays up to 4 + 8 × sales up to 6 + 1 × concerts + ½ of last week"]
 }
+
+test "the briefing says whether the forecasts use the filed formula" {
+  tab = open_tab("/")
+  tab.resize(1366, 900)
+  gamble(tab)
+  switches = [
+    ("Cap sales at 6", "Every forecast now uses", "By the formula that you filed"),
+    ("Count all sales", "Every forecast uses your formula", "By your formula"),
+  ]
+
+  for (cap, heading, terms) in switches {
+    open_notebook(tab)
+    expect tab.texts(css(".spent")) == ["£0 of £350"]
+    for label in [cap, "Plan with this formula"] { tab.click(label) }
+    expect tab.texts(css(".filed h3")) == [heading] and tab.texts(css(".spent")) == ["£0 of £350"]
+    expect tab.texts(css(".terms"))[0].starts_with("{terms} it can be done for £260.")
+  }
+}

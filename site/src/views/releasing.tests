@@ -189,3 +189,26 @@ test "the second half of a double click selects no text, and moves no fader" {
     tab.close()
   }
 }
+
+test "weeks that fall short are asked about in turn, and the page says which are left" {
+  tab = open_tab("/")
+  tab.resize(1366, 900)
+  gamble(tab)
+  book_sales(tab, [2, 4])
+  tab.type("Radio plays in week 1", "1")
+  tab.type("Concerts in week 2", "2")
+  expect tab.texts(css(".spent")) == ["£90 of £350"]
+  expect tab.texts(css(".expected"))[..2] == ["#6", "#5"]
+  expect tab.texts(css(".margin"))[..2] == ["4 points short", "1 point short"]
+
+  for week in 1..=3 {
+    for label in ["Release week {week}", "Release it"] { tab.click(label) }
+  }
+
+  expect positions_out(tab) == ["#6", "#5", "#8"]
+  expect tab.texts(css(".booked"))
+    == ["Booked: 1 play, 2 sales", "Booked: 4 sales, 2 concerts", "Booked: nothing"]
+  expect tab.is_visible("This releases weeks 4 and 5 at once, and ends the game.")
+  for label in ["Release week 4", "Release it"] { tab.click(label) }
+  expect tab.is_visible("This releases week 5, and ends the game.")
+}

@@ -1,5 +1,5 @@
-import test_tabs { css, open_tab }
-import ../playing { book_sales, crack, gamble }
+import test_tabs { css, open_tab, wait }
+import ../playing { book_sales, crack, gamble, pencil_in_all, publish }
 
 with test_tabs
 
@@ -73,4 +73,44 @@ test "a double click on the release doesn't start the next puzzle" {
   tab.point_at("Release the single", 100.0, 40.0)
   tab.double_click("Release the single")
   expect tab.is_visible("A silver disc")
+}
+
+test "a wrong formula that no chart gave away gets gold, even at the lowest price" {
+  tab = open_tab("/")
+  tab.resize(1366, 900)
+  for week in 1..=4 { publish(tab, week) }
+  caps = ["Cap plays at 8", "Cap sales at 6", "Cap concerts at 4"]
+  pencil_in_all(tab, "Plays 2, sales 6, concerts 2", caps, "¼")
+  for label in ["File this formula", "File it"] { tab.click(label) }
+  expect tab.texts(css(".spent")) == ["£0 of £340"]
+
+  book_sales(tab, [3, 5, 5, 6, 6])
+  tab.type("Radio plays in week 5", "3")
+  tab.click("Release the single")
+  expect tab.texts(css(".reached")) == ["#5", "#4", "#3", "#1", "#1"]
+  expect tab.is_visible("A gold disc") and tab.texts(css(".prize dd"))[2..] == ["£280", "£280"]
+  expect tab.is_visible("Not quite the formula")
+  expect tab.is_visible("No chart ever showed the difference.")
+}
+
+test "the secret can be filed blind and still flop, and the last puzzle leads to the first" {
+  tab = open_tab("/")
+  tab.resize(1366, 900)
+  tab.click("Puzzle 1")
+  tab.type("Puzzle number", "999")
+  tab.click("Start")
+  caps = ["Cap plays at 6", "Cap sales at 6", "Cap concerts at 6"]
+  pencil_in_all(tab, "Plays 1, sales 8, concerts 1", caps, "¾")
+  for label in ["File this formula", "File it"] { tab.click(label) }
+  expect tab.texts(css(".spent")) == ["£0 of £480"]
+
+  for label in ["Release the single", "Release it"] { tab.click(label) }
+  expect tab.texts(css(".reached")) == ["#6", "#7", "#8", "#8", "#8"]
+  expect tab.is_visible("The bargain bin") and tab.is_visible("You cracked it")
+  expect tab.texts(css(".prize dd")) == ["0", "0 of 5", "£0", "£380"]
+
+  wait(2s)
+  tab.click("Play puzzle 1")
+  expect tab.is_visible("Puzzle 1") and tab.is_visible("Week 1 of 8")
+  expect tab.texts(css(".remaining b")) == ["6,912"]
 }
