@@ -1,5 +1,7 @@
 import test_tabs { BrowserTab, css, open_tab, role, wait }
-import ./playing { book, gamble, gamble_badly, open_notebook, publish, style_of }
+import ./playing {
+  book, find_the_secret, gamble, gamble_badly, open_notebook, publish, release_anyway, style_of,
+}
 import ./rules/chart { rank }
 import ./rules/plan { even_plan }
 import ./rules/puzzle { deal }
@@ -140,10 +142,9 @@ test "a climb that was being planned keeps its bookings, and gets its own formul
 test "a release that didn't count doesn't end the game, now that the budget is larger" {
   tab = open_old_save(dear_formula, [6, 6, 6, 8, 12], is_released: true)
   expect tab.is_visible("The climb") and tab.texts(css(".spent")) == ["£380 of £580"]
-  for label in ["Release week 1", "Release it"] { tab.click(label) }
+  release_anyway(tab, "Release week 1")
   expect tab.count(css(".week-out")) == 1
-  tab.click("Release the single")
-  tab.click("Release it")
+  release_anyway(tab, "Release the single")
   expect tab.texts(css(".prize dd")) == ["1", "4 of 5", "£380", "£280"]
 }
 
@@ -221,12 +222,11 @@ test "every stage fits a phone, with no column of a chart cut off" {
   expect fits_the_width(tab)
   gamble(tab)
   expect fits_the_width(tab) and tab.texts(css(".running-total")) == ["£0 of £350"]
-  for label in ["Release week 1", "Release it", "Release week 2", "Release it"] { tab.click(label) }
+  for week in 1..=2 { release_anyway(tab, "Release week {week}") }
   expect fits_the_width(tab)
   open_notebook(tab)
   expect fits_the_width(tab)
-  tab.click("Release the single")
-  tab.click("Release it")
+  release_anyway(tab, "Release the single")
   wait(3s)
   expect fits_the_width(tab)
 }
@@ -243,8 +243,7 @@ test "at every stage, each tooltip is on something that the keyboard can reach" 
   expect tab.count(css("[data-tip]")) > 0 and tab.count(out_of_reach) == 0
   gamble(tab)
   expect tab.count(out_of_reach) == 0
-  tab.click("Release the single")
-  tab.click("Release it")
+  release_anyway(tab, "Release the single")
   expect tab.is_visible("The bargain bin") and tab.count(out_of_reach) == 0
 }
 
@@ -275,7 +274,7 @@ test "nor a climb that's under way, with a formula that has been dropped" {
   set_time_limit(120s)
   tab = open_tab("/")
   gamble_badly(tab)
-  for label in ["Release week 1", "Release it"] { tab.click(label) }
+  release_anyway(tab, "Release week 1")
   if each(false, true) { open_notebook(tab) }
   wander(tab)
 }
@@ -293,17 +292,12 @@ test "Publish rests while the chart counts down, and then takes a press again" {
 test "a run of all eight weeks saves nothing for the climb, and its last formula is no gamble" {
   tab = open_tab("/")
   tab.resize(1366, 900)
-  for week in 1..=4 { publish(tab, week) }
-  book(tab, 0, 8, 0)
-  publish(tab, 5)
-  book(tab, 0, 6, 4)
-  publish(tab, 6)
+  find_the_secret(tab)
   expect tab.texts(css(".news"))
     == ["Test Pressing climbs to No. 2. This chart rules out 1 formula."]
 
   for week in 7..=8 { publish(tab, week) }
   expect tab.has_text(css(".desk"), "The single has run its course.")
-  playing.pencil_in(tab)
   tab.click("File this formula")
   expect tab.count(css("dialog")) == 0 and tab.texts(css(".spent")) == ["£0 of £300"]
   expect tab.has_text(css(".terms"), " £0 for the weeks that you saved")

@@ -1,6 +1,9 @@
 // The saved game. A move that can't be taken back has to stay made, whatever another tab does.
 import test_tabs { BrowserTab, css, open_blank_tab, open_tab, wait }
-import ./playing { book_sales, dropped_move, gamble, lost_save, messages }
+import ./playing {
+  book_sales, crack, dropped_move, file_anyway, gamble, last_six, lost_save, messages,
+  open_notebook, release_anyway, secret, start_puzzle,
+}
 
 with test_tabs
 
@@ -23,7 +26,7 @@ fn start_next_puzzle(tab: BrowserTab) {
 
 test "a late yes doesn't replace the formula that another tab has filed" {
   (tab, other) = (open_tab("/"), open_tab("/"))
-  playing.pencil_in(tab)
+  playing.pencil_in(tab, secret)
   tab.click("File this formula")
   gamble(other)
   newest = save_of(other)
@@ -70,7 +73,7 @@ test "a late yes doesn't release the week after the one that another tab has rel
 test "a late yes doesn't release a week whose forecast another tab has changed" {
   (tab, other) = (open_tab("/"), open_tab("/"))
   gamble(tab)
-  playing.open_notebook(other)
+  open_notebook(other)
   other.click("Cap sales at 6")
   tab.click("Release week 1")
   other.click("Plan with this formula")
@@ -91,19 +94,16 @@ test "a frozen tab can't rebook a week that's out, or release the next in its pl
 
 test "a late yes doesn't file or release in another puzzle" {
   (tab, other) = (open_tab("/"), open_tab("/"))
-  playing.pencil_in(tab)
+  playing.pencil_in(tab, secret)
   tab.click("File this formula")
   start_next_puzzle(other)
-  playing.pencil_in(other)
+  playing.pencil_in(other, secret)
   tab.click("File it")
   expect tab.is_visible("Puzzle 2") and tab.is_visible("Week 1 of 8")
 
-  tab.click("File this formula")
-  tab.click("File it")
+  file_anyway(tab)
   tab.click("Release the single")
-  other.click("Puzzle 2")
-  other.type("Puzzle number", "1")
-  other.click("Start")
+  start_puzzle(other, 1, from: 2)
   gamble(other)
   tab.click("Release it")
   expect tab.is_visible("Puzzle 1") and tab.is_visible("The climb")
@@ -114,30 +114,25 @@ test "a late yes doesn't release in a fresh game of the same puzzle" {
   (tab, other) = (open_tab("/"), open_tab("/"))
   gamble(tab)
   tab.click("Release the single")
-  other.click("Puzzle 1")
-  other.type("Puzzle number", "1")
-  other.click("Start")
-  playing.crack(other)
+  start_puzzle(other, 1)
+  crack(other)
   tab.click("Release it")
   expect tab.is_visible("The climb") and tab.texts(css(".spent")) == ["£0 of £320"]
 }
 
 test "a frozen tab can't file over a formula" {
   tab = open_tab("/")
-  playing.pencil_in(tab)
+  playing.pencil_in(tab, secret)
   tab.click("File this formula")
-  newest = behind_the_back_of(tab, gamble)
+  newest = behind_the_back_of(tab, other => gamble(other))
   tab.click("File it")
   expect save_of(tab) == newest and tab.texts(css(".filed b"))[1] == "6 × sales"
 }
 
 test "a frozen tab can't publish a week after a formula is filed" {
   tab = open_tab("/")
-  playing.pencil_in(tab)
-  newest = behind_the_back_of(tab, other => {
-    other.click("File this formula")
-    other.click("File it")
-  })
+  playing.pencil_in(tab, secret)
+  newest = behind_the_back_of(tab, file_anyway)
 
   playing.publish(tab, 1)
   expect save_of(tab) == newest and tab.texts(css(".spent")) == ["£0 of £380"]
@@ -192,7 +187,7 @@ test "a frozen tab's results don't restart the next puzzle, once it's under way"
 
 test "a frozen tab doesn't start a puzzle until it has warned about the game that would be lost" {
   tab = open_tab("/")
-  newest = behind_the_back_of(tab, gamble)
+  newest = behind_the_back_of(tab, other => gamble(other))
   start_next_puzzle(tab)
   expect save_of(tab) == newest and tab.is_visible("The game that you're playing will be lost.")
   tab.click("Start")
@@ -204,7 +199,7 @@ test "a frozen tab doesn't erase or change the marks in another puzzle" {
   tab.click("Cap sales at 8")
   newest = behind_the_back_of(tab, other => {
     start_next_puzzle(other)
-    playing.pencil_in(other)
+    playing.pencil_in(other, secret)
   })
 
   tab.click(each("Erase", "Cap sales at 4"))
@@ -275,10 +270,10 @@ type Press =
 // Plays until the control is on the screen.
 fn play_up_to(tab: BrowserTab, press: Press) {
   for next_week in 1..=4 { playing.publish(tab, next_week) }
-  playing.pencil_in(tab)
+  playing.pencil_in(tab, secret)
   if press is :climb_fader | :switch | :release_week | :release | :play_on { make(tab, :file) }
   if press is :switch {
-    playing.open_notebook(tab)
+    open_notebook(tab)
     make(tab, :pencil)
   }
 
@@ -292,16 +287,16 @@ fn make(tab: BrowserTab, press: Press) {
     :suggestion => tab.click("Find a better test")
     :publish => playing.publish(tab, 5)
     :pencil => tab.click("Cap sales at 8")
-    :pick => tab.click(playing.last_six[0])
+    :pick => tab.click(last_six[0])
     :erase => tab.click("Erase")
-    :file => for label in ["File this formula", "File it"] { tab.click(label) }
+    :file => file_anyway(tab)
     :climb_fader => tab.type("Concerts in week 2", "1")
     :switch => {
-      playing.open_notebook(tab)
+      open_notebook(tab)
       tab.click("Plan with this formula")
     }
-    :release_week => for label in ["Release week 1", "Release it"] { tab.click(label) }
-    :release => for label in ["Release the single", "Release it"] { tab.click(label) }
+    :release_week => release_anyway(tab, "Release week 1")
+    :release => release_anyway(tab, "Release the single")
     :play_on => tab.click("Play puzzle 2")
     :start => start_next_puzzle(tab)
   }
@@ -353,7 +348,7 @@ fn press_enter_twice(tab: BrowserTab, is_held: Bool) {
 test "Enter, pressed twice or held, doesn't get past any question or warning" {
   set_time_limit(120s)
   tab = open_tab("/")
-  playing.pencil_in(tab)
+  playing.pencil_in(tab, secret)
   for label in ["File this formula", "Release week 1", "Release the single"] {
     for control in [label, "Puzzle 1"] {
       for is_held in [false, true] {
@@ -427,13 +422,7 @@ test "only a move ends that message, even one that changes nothing or can't be s
 
   is_full = each(false, true)
   tab.set_storage_full(is_full)
-  if each(false, true) {
-    playing.publish(tab, 1)
-  } else {
-    tab.click("Puzzle 1")
-    tab.type("Puzzle number", "1")
-    tab.click("Start")
-  }
+  if each(false, true) { playing.publish(tab, 1) } else { start_puzzle(tab, 1) }
 
   expect messages(tab).is_empty() and tab.is_visible("Puzzle 1")
   tab.reload()
@@ -446,7 +435,7 @@ test "a double press that finds the game changed is dropped whole, as a single o
   set_time_limit(120s)
   tab = open_tab("/")
   button = each("Publish week 7", "File this formula", "Release week 1", "Release the single")
-  playing.crack(tab)
+  crack(tab)
   book_sales(tab, [3, 5, 6, 6, 6])
   tab.type("Radio plays in week 5", "3")
   climbing = save_of(tab) else panic("moves have been made")

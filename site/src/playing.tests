@@ -1,6 +1,26 @@
-// Steps that the page tests share. They play the first puzzle, whose secret weights plays by 2,
-// sales by 6 and concerts by 2, caps sales at 6 and concerts at 4, and keeps a quarter of a score.
+// Steps that the page tests share. Unless they say otherwise, they play the first puzzle.
 import test_tabs { BrowserTab, css, open_blank_tab, wait }
+import ./rules/figures { PerChannel }
+import ./rules/formula { Cap, Formula, Linger, Weight }
+
+// The weights and the caps are for plays, sales and concerts.
+pub fn formula_of(weights: [Weight], caps: [Cap], linger: Linger) -> Formula {
+  Formula {
+    weights: PerChannel { plays: weights[0], sales: weights[1], concerts: weights[2] },
+    caps: PerChannel { plays: caps[0], sales: caps[1], concerts: caps[2] },
+    linger,
+  }
+}
+
+pub const secret = formula_of([2, 6, 2], [:uncapped, :six, :four], :quarter)
+
+// These two fit one even week. The first is wrong only in having no cap on sales, and gets a budget
+// of £350. The second gets £580.
+pub const near_miss = formula_of([2, 6, 2], [:uncapped, :uncapped, :four], :quarter)
+pub const dear_formula = formula_of([4, 4, 2], [:eight, :six, :uncapped], :three_quarters)
+
+// This fits one even week of puzzle 2, and the second single's first chart drops it.
+pub const bad_formula = formula_of([1, 8, 1], [:four, :six, :uncapped], :half)
 
 pub fn open_touch_tab(width: Int, height: Int, browser: Str = "tab") -> BrowserTab {
   tab = open_blank_tab(browser: browser)
@@ -30,13 +50,29 @@ pub fn book(tab: BrowserTab, plays: Int, sales: Int, concerts: Int) {
   tab.type("Concerts this week", "{concerts}")
 }
 
-// Fills in the first puzzle's secret, apart from the cap on sales.
-pub fn pencil_in(tab: BrowserTab, sales_cap: Str = "Cap sales at 6") {
-  tab.click("Plays 2, sales 6, concerts 2")
-  tab.click("Count all plays")
-  tab.click(sales_cap)
-  tab.click("Cap concerts at 4")
-  tab.click("Keep ¼ of last week")
+pub fn pencil_in(tab: BrowserTab, formula: Formula) {
+  (weights, caps) = (formula.weights, formula.caps)
+  tab.click("Plays {weights.plays}, sales {weights.sales}, concerts {weights.concerts}")
+  tab.click(cap_label("plays", caps.plays))
+  tab.click(cap_label("sales", caps.sales))
+  tab.click(cap_label("concerts", caps.concerts))
+  tab.click(linger_label(formula.linger))
+}
+
+// The labels are spelled out here, so that a slip in the rules' tables can't change them too.
+fn cap_label(channel: Str, cap: Cap) -> Text {
+  match cap {
+    :four => "Cap {channel} at 4"
+    :six => "Cap {channel} at 6"
+    :eight => "Cap {channel} at 8"
+    :uncapped => "Count all {channel}"
+  }
+}
+
+table linger_label(linger: Linger) -> Str {
+  :quarter        => "Keep ¼ of last week"
+  :half           => "Keep ½ of last week"
+  :three_quarters => "Keep ¾ of last week"
 }
 
 pub fn publish(tab: BrowserTab, week: Int) {
@@ -50,44 +86,54 @@ pub fn release_week(tab: BrowserTab, week: Int) {
   wait(1s)
 }
 
-// Narrows the notebook to one formula in six weeks, and files it.
-pub fn crack(tab: BrowserTab) {
+// Presses a button that releases, and says yes to its question.
+pub fn release_anyway(tab: BrowserTab, button: Str) {
+  tab.click(button)
+  tab.click("Release it")
+}
+
+pub fn file_anyway(tab: BrowserTab) {
+  tab.click("File this formula")
+  tab.click("File it")
+}
+
+// Narrows the notebook to one formula in six weeks, and pencils it in.
+pub fn find_the_secret(tab: BrowserTab) {
   for week in 1..=4 { publish(tab, week) }
   book(tab, 0, 8, 0)
   publish(tab, 5)
   book(tab, 0, 6, 4)
   publish(tab, 6)
-  pencil_in(tab)
+  pencil_in(tab, secret)
+}
+
+pub fn crack(tab: BrowserTab) {
+  find_the_secret(tab)
   tab.click("File this formula")
 }
 
-// Files a formula that's wrong only in having no cap on sales, after one week.
-pub fn gamble(tab: BrowserTab) {
+// Publishes one even week, and leaves open the question about filing the formula.
+pub fn ask_to_gamble(tab: BrowserTab, formula: Formula = near_miss) {
   publish(tab, 1)
-  pencil_in(tab, sales_cap: "Count all sales")
+  pencil_in(tab, formula)
   tab.click("File this formula")
+}
+
+pub fn gamble(tab: BrowserTab, formula: Formula = near_miss) {
+  ask_to_gamble(tab, formula)
   tab.click("File it")
 }
 
-// Publishes one even week, and files this formula.
-pub fn gamble_on(tab: BrowserTab, weights: Str, caps: [Str], linger: Str) {
-  publish(tab, 1)
-  pencil_in_all(tab, weights, caps, linger)
-  tab.click("File this formula")
-  tab.click("File it")
-}
-
-pub fn pencil_in_all(tab: BrowserTab, weights: Str, caps: [Str], linger: Str) {
-  tab.click(weights)
-  for cap in caps { tab.click(cap) }
-  tab.click("Keep {linger} of last week")
-}
-
-// Files a formula in puzzle 2 that its second single's first chart will drop.
 pub fn gamble_badly(tab: BrowserTab) {
   tab.store(:local, "weekly-chart", `{"puzzle":2}`)
-  caps = ["Cap plays at 4", "Cap sales at 6", "Count all concerts"]
-  gamble_on(tab, "Plays 1, sales 8, concerts 1", caps, "½")
+  gamble(tab, bad_formula)
+}
+
+// The chooser's button is named for the puzzle that's being played.
+pub fn start_puzzle(tab: BrowserTab, number: Int, from: Int = 1) {
+  tab.click("Puzzle {from}")
+  tab.type("Puzzle number", "{number}")
+  tab.click("Start")
 }
 
 pub fn open_notebook(tab: BrowserTab) { tab.click("Notebook and charts") }

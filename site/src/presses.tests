@@ -1,16 +1,10 @@
 // A double press does just what a single press does.
 import test_tabs { BrowserTab, css, open_tab, wait }
-import ./playing { book, book_sales, climb_week, gamble, open_touch_tab, pencil_in, publish }
+import ./playing { ask_to_gamble, book_sales, climb_week, find_the_secret, gamble, open_touch_tab }
 
 with test_tabs
 
 fn spent(tab: BrowserTab) -> Text { tab.texts(css(".spent")).join(", ") }
-
-fn ask_to_gamble(tab: BrowserTab) {
-  publish(tab, 1)
-  pencil_in(tab, sales_cap: "Count all sales")
-  tab.click("File this formula")
-}
 
 // The second tap is where the first was, whatever is there by then.
 fn double_tap(tab: BrowserTab, button: Str) {
@@ -60,12 +54,7 @@ test "a double click on either answer to a release leaves the bookings as they w
 
 test "a double tap that files the last formula books nothing" {
   tab = open_touch_tab(820, 1180)
-  for week in 1..=4 { publish(tab, week) }
-  book(tab, 0, 8, 0)
-  publish(tab, 5)
-  book(tab, 0, 6, 4)
-  publish(tab, 6)
-  pencil_in(tab)
+  find_the_secret(tab)
   tab.scroll_by("File this formula", 0.0, 2000.0)
   wait(1s)
   double_tap(tab, "File this formula")

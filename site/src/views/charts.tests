@@ -1,8 +1,8 @@
 // The notebook and the published charts, during the climb.
 import test_tabs { css, open_tab, role }
 import ../playing {
-  book_sales, gamble, last_six, open_notebook, open_plan, pencil_in, publish, release_week,
-  shortlist,
+  book_sales, file_anyway, gamble, last_six, open_notebook, open_plan, pencil_in, publish,
+  release_anyway, release_week, secret, shortlist,
 }
 
 with test_tabs
@@ -54,13 +54,13 @@ test "an objection leads to the chart of the single that it means" {
 
 test "a climb that was filed blind has no chart until a week is out" {
   tab = open_tab("/")
-  pencil_in(tab)
+  pencil_in(tab, secret)
   for label in ["Coming up", "File this formula", "File it"] { tab.click(label) }
   open_notebook(tab)
   expect tab.has_text(css(".news"), "You filed before any chart was published.")
 
   open_plan(tab)
-  for label in ["Release week 1", "Release it"] { tab.click(label) }
+  release_anyway(tab, "Release week 1")
   open_notebook(tab)
   expect tab.texts(css(".segmented button")) == ["The second single"]
 }
@@ -68,14 +68,14 @@ test "a climb that was filed blind has no chart until a week is out" {
 test "a week that was never published isn't left on show, whichever tab files" {
   (tab, other) = (open_tab("/"), open_tab("/", browser: "elsewhere"))
   publish(tab, 1)
-  pencil_in(tab)
+  pencil_in(tab, secret)
   tab.click("Coming up")
   if each(false, true) {
     gamble(other)
     tab.store(:local, "weekly-chart", other.stored(:local, "weekly-chart"), is_heard: false)
     tab.click("Erase")
   } else {
-    for label in ["File this formula", "File it"] { tab.click(label) }
+    file_anyway(tab)
   }
 
   open_notebook(tab)

@@ -1,6 +1,6 @@
 import json
 import test_tabs { css, open_tab, role, wait }
-import ../playing { book_sales, gamble, pencil_in, publish }
+import ../playing { book_sales, file_anyway, gamble, pencil_in, publish, secret }
 import ../rules/figures { silence }
 import ../rules/progress { Move, Progress, play }
 
@@ -41,16 +41,15 @@ test "another puzzle starts afresh, after a warning" {
 
 test "a climb gets the warning even if no week was published" {
   tab = open_tab("/")
-  pencil_in(tab)
-  tab.click("File this formula")
-  tab.click("File it")
+  pencil_in(tab, secret)
+  file_anyway(tab)
   tab.click("Puzzle 1")
   expect tab.is_visible("The game that you're playing will be lost.")
 }
 
 test "pencil marks get the warning even if no week was published" {
   tab = open_tab("/")
-  pencil_in(tab)
+  pencil_in(tab, secret)
   tab.click("Puzzle 1")
   expect tab.is_visible("The game that you're playing will be lost.")
 }

@@ -1,7 +1,8 @@
 import test_tabs { BrowserTab, css, open_tab, role }
 import ../playing {
-  book, book_sales, crack, gamble, gamble_badly, gamble_on, last_six, open_notebook, open_plan,
-  pencil_in, pencil_in_all, publish, release_week, shortlist, style_of,
+  ask_to_gamble, bad_formula, book, book_sales, crack, dear_formula, file_anyway, formula_of,
+  gamble, gamble_badly, last_six, open_notebook, open_plan, pencil_in, publish, release_anyway,
+  release_week, secret, shortlist, style_of,
 }
 
 with test_tabs
@@ -11,7 +12,7 @@ test "only a whole formula that's still in the notebook can be filed" {
   publish(tab, 1)
   tab.click("Plays 2, sales 6, concerts 2")
   expect tab.is_disabled("File this formula")
-  pencil_in(tab)
+  pencil_in(tab, secret)
   expect not tab.is_disabled("File this formula")
 
   tab.click("Keep ½ of last week")
@@ -21,17 +22,14 @@ test "only a whole formula that's still in the notebook can be filed" {
 
 test "a gamble is asked about first, and can be called off" {
   tab = open_tab("/")
-  publish(tab, 1)
-  pencil_in(tab)
-  tab.click("File this formula")
+  ask_to_gamble(tab, secret)
   expect tab.has_text(css("dialog"), "It's one of 1,368 that still fit.")
   expect tab.has_text(css("dialog"), "you can plan with another, but you can't file again")
   expect tab.has_text(css("dialog"), "The budget will come from your formula")
   tab.press("escape")
   expect tab.is_visible("Week 2 of 8")
 
-  tab.click("File this formula")
-  tab.click("File it")
+  file_anyway(tab)
   expect tab.is_focused(css("h2", text: "The climb"))
   expect tab.texts(css(".spent")) == ["£0 of £370"]
 }
@@ -41,7 +39,7 @@ test "filing is a gamble until the very last formula" {
   for week in 1..=4 { publish(tab, week) }
   book(tab, 0, 8, 0)
   publish(tab, 5)
-  pencil_in(tab)
+  pencil_in(tab, secret)
   expect tab.is_visible("Nothing rules this out, but that goes for 1 other too.")
   tab.click("File this formula")
   expect tab.has_text(css("dialog"), "It's one of 2 that still fit.")
@@ -56,7 +54,7 @@ test "filing is a gamble until the very last formula" {
 
 test "a formula that another tab drops during the question isn't filed" {
   (tab, other) = (open_tab("/"), open_tab("/"))
-  pencil_in(tab)
+  pencil_in(tab, secret)
   tab.click("Keep ½ of last week")
   tab.click("File this formula")
   for week in 1..=2 { publish(other, week) }
@@ -64,8 +62,7 @@ test "a formula that another tab drops during the question isn't filed" {
   expect tab.is_visible("Week 3 of 8")
 
   tab.click("Keep ¼ of last week")
-  tab.click("File this formula")
-  tab.click("File it")
+  file_anyway(tab)
   expect other.is_visible("The climb")
 }
 
@@ -146,10 +143,7 @@ test "the planner prices a wrong formula's own climb, and the real price waits f
 test "a right gamble is priced in the same words as a wrong one, and can go platinum" {
   (tab, wrong) = (open_tab("/"), open_tab("/", browser: "another"))
   gamble(wrong)
-  publish(tab, 1)
-  pencil_in(tab)
-  tab.click("File this formula")
-  tab.click("File it")
+  gamble(tab, secret)
   expect tab.has_text(css(".terms"), "By your formula it can be done for £280.")
   expect tab.texts(css(".spent")) == ["£0 of £370"]
   expect tab.texts(css(".terms"))[0].replace("£280", "£260") == wrong.texts(css(".terms"))[0]
@@ -162,13 +156,11 @@ test "a right gamble is priced in the same words as a wrong one, and can go plat
 
 test "a formula that needs more than the real chart gets more, and all of it can be spent" {
   tab = open_tab("/")
-  caps = ["Cap plays at 8", "Cap sales at 6", "Count all concerts"]
-  gamble_on(tab, "Plays 4, sales 4, concerts 2", caps, "¾")
+  gamble(tab, dear_formula)
   expect tab.has_text(css(".terms"), "done for £490") and tab.texts(css(".spent")) == ["£0 of £580"]
 
   book_sales(tab, [12, 12, 12, 12, 10])
-  tab.click("Release the single")
-  tab.click("Release it")
+  release_anyway(tab, "Release the single")
   tab.reload()
   expect tab.texts(css(".prize dd")) == ["1", "4 of 5", "£580", "£280"]
 }
@@ -258,21 +250,19 @@ test "a formula that's dropped is owned up to, and forecasts until the player sw
 
   tab.click("choose another")
   expect tab.is_visible("6,912 › 2,664 › 63")
-  caps = ["Cap plays at 6", "Count all sales", "Cap concerts at 6"]
-  pencil_in_all(tab, "Plays 2, sales 6, concerts 2", caps, "½")
+  pencil_in(tab, formula_of([2, 6, 2], [:six, :uncapped, :six], :half))
   tab.click("Plan with this formula")
   expect tab.count(css(".dropped-formula")) == 0 and tab.texts(css(".spent")) == ["£260 of £350"]
   expect tab.texts(css(".charted")) == ["#6"]
 
   open_notebook(tab)
-  filed_caps = ["Cap plays at 4", "Cap sales at 6", "Count all concerts"]
-  pencil_in_all(tab, "Plays 1, sales 8, concerts 1", filed_caps, "½")
+  pencil_in(tab, bad_formula)
   expect tab.is_disabled("Plan with this formula")
 
   open_plan(tab)
   for at, sales in [8, 9, 8, 0] { tab.type("Shop sales in week {at + 2}", "{sales}") }
   expect tab.texts(css(".expected")) == ["#4", "#3", "#2", "#7"]
-  for label in ["Release the single", "Release it"] { tab.click(label) }
+  release_anyway(tab, "Release the single")
   tab.reload()
   expect tab.texts(css(".reached")) == ["#6", "#4", "#3", "#2", "#7"]
   expect tab.is_visible("A silver disc") and tab.texts(css(".prize dd"))[2..] == ["£270", "£380"]

@@ -1,5 +1,5 @@
 import test_tabs { BrowserTab, css, open_tab, role, wait }
-import ../playing { book_sales, gamble, gamble_badly, gamble_on, release_week }
+import ../playing { book_sales, gamble, gamble_badly, release_anyway, release_week, secret }
 
 with test_tabs
 
@@ -49,8 +49,7 @@ test "a week that's out stays in its real order, whatever the formula says" {
 
 test "the results are the same, however the weeks are released" {
   tab = open_tab("/")
-  caps = ["Count all plays", "Cap sales at 6", "Cap concerts at 4"]
-  gamble_on(tab, "Plays 2, sales 6, concerts 2", caps, "¼")
+  gamble(tab, secret)
   book_sales(tab, [3, 5, 5, 6, 6])
   tab.type("Radio plays in week 5", "3")
 
@@ -78,8 +77,7 @@ test "a week is asked about just if its own forecast breaks its promise" {
   tab.click("Release the single")
   expect tab.has_text(css("dialog"), "This releases weeks 2 to 5 at once")
   tab.press("escape")
-  tab.click("Release week 2")
-  tab.click("Release it")
+  release_anyway(tab, "Release week 2")
   expect positions_out(tab) == ["#5", "#6"]
 }
 
@@ -201,14 +199,11 @@ test "weeks that fall short are asked about in turn, and the page says which are
   expect tab.texts(css(".expected"))[..2] == ["#6", "#5"]
   expect tab.texts(css(".margin"))[..2] == ["4 points short", "1 point short"]
 
-  for week in 1..=3 {
-    for label in ["Release week {week}", "Release it"] { tab.click(label) }
-  }
-
+  for week in 1..=3 { release_anyway(tab, "Release week {week}") }
   expect positions_out(tab) == ["#6", "#5", "#8"]
   expect tab.texts(css(".booked"))
     == ["Booked: 1 play, 2 sales", "Booked: 4 sales, 2 concerts", "Booked: nothing"]
   expect tab.is_visible("This releases weeks 4 and 5 at once, and ends the game.")
-  for label in ["Release week 4", "Release it"] { tab.click(label) }
+  release_anyway(tab, "Release week 4")
   expect tab.is_visible("This releases week 5, and ends the game.")
 }

@@ -1,5 +1,8 @@
 import test_tabs { css, open_tab, wait }
-import ../playing { book_sales, crack, gamble, pencil_in_all, publish }
+import ../playing {
+  book_sales, crack, file_anyway, formula_of, gamble, pencil_in, publish, release_anyway,
+  start_puzzle,
+}
 
 with test_tabs
 
@@ -58,8 +61,7 @@ test "a plan that's expected to break a promise is asked about first" {
   tab.press("escape")
   expect tab.is_visible("The climb")
 
-  tab.click("Release the single")
-  tab.click("Release it")
+  release_anyway(tab, "Release the single")
   expect tab.is_visible("The bargain bin")
 }
 
@@ -79,9 +81,8 @@ test "a wrong formula that no chart gave away gets gold, even at the lowest pric
   tab = open_tab("/")
   tab.resize(1366, 900)
   for week in 1..=4 { publish(tab, week) }
-  caps = ["Cap plays at 8", "Cap sales at 6", "Cap concerts at 4"]
-  pencil_in_all(tab, "Plays 2, sales 6, concerts 2", caps, "¼")
-  for label in ["File this formula", "File it"] { tab.click(label) }
+  pencil_in(tab, formula_of([2, 6, 2], [:eight, :six, :four], :quarter))
+  file_anyway(tab)
   expect tab.texts(css(".spent")) == ["£0 of £340"]
 
   book_sales(tab, [3, 5, 5, 6, 6])
@@ -96,15 +97,12 @@ test "a wrong formula that no chart gave away gets gold, even at the lowest pric
 test "the secret can be filed blind and still flop, and the last puzzle leads to the first" {
   tab = open_tab("/")
   tab.resize(1366, 900)
-  tab.click("Puzzle 1")
-  tab.type("Puzzle number", "999")
-  tab.click("Start")
-  caps = ["Cap plays at 6", "Cap sales at 6", "Cap concerts at 6"]
-  pencil_in_all(tab, "Plays 1, sales 8, concerts 1", caps, "¾")
-  for label in ["File this formula", "File it"] { tab.click(label) }
+  start_puzzle(tab, 999)
+  pencil_in(tab, formula_of([1, 8, 1], [:six, :six, :six], :three_quarters))
+  file_anyway(tab)
   expect tab.texts(css(".spent")) == ["£0 of £480"]
 
-  for label in ["Release the single", "Release it"] { tab.click(label) }
+  release_anyway(tab, "Release the single")
   expect tab.texts(css(".reached")) == ["#6", "#7", "#8", "#8", "#8"]
   expect tab.is_visible("The bargain bin") and tab.is_visible("You cracked it")
   expect tab.texts(css(".prize dd")) == ["0", "0 of 5", "£0", "£380"]

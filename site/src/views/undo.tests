@@ -1,6 +1,6 @@
 import test_tabs { BrowserTab, css, open_tab, role, wait }
 import ../playing {
-  book_sales, desk, gamble, last_six, messages, open_notebook, open_plan, publish,
+  book_sales, desk, gamble, last_six, messages, open_notebook, open_plan, publish, release_anyway,
 }
 
 with test_tabs
@@ -151,7 +151,7 @@ test "Undo leaves a published week, the filed formula and a week that's out as t
   expect climbing.texts(css(".booked")) == ["Booked: 3 sales"]
   expect climbing.texts(css(".filed .formula")) == [last_six[5]]
 
-  for label in ["Release the single", "Release it"] { climbing.click(label) }
+  release_anyway(climbing, "Release the single")
   expect climbing.is_visible("The bargain bin") and not climbing.is_visible("Undo")
 }
 

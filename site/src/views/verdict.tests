@@ -1,5 +1,5 @@
 import test_tabs { css, open_tab }
-import ../playing { book, pencil_in, publish }
+import ../playing { book, pencil_in, publish, secret }
 
 with test_tabs
 
@@ -10,7 +10,7 @@ test "the notebook says how many formulas match the marks" {
   tab.click("Cap plays at 8")
   expect tab.is_visible("So far, so good. Your marks match 12 formulas.")
 
-  pencil_in(tab)
+  pencil_in(tab, secret)
   expect tab.is_visible("Nothing rules this out, but that goes for 59 others too.")
 
   tab.click("Erase")
@@ -20,7 +20,7 @@ test "the notebook says how many formulas match the marks" {
 test "a dropped formula is answered with two songs, their sums and their chart" {
   tab = open_tab("/")
   for week in 1..=3 { publish(tab, week) }
-  pencil_in(tab)
+  pencil_in(tab, secret)
   tab.click("Keep ½ of last week")
 
   // In week 1 our single scored 40, and Launderette Waltz 46.
@@ -40,7 +40,7 @@ test "a formula that makes a tie is dropped if the newer song was on top" {
   tab = open_tab("/")
   book(tab, 7, 5, 0)
   publish(tab, 1)
-  pencil_in(tab)
+  pencil_in(tab, secret)
   tab.click("Cap plays at 6")
 
   // With only six of its plays counted, Launderette Waltz falls behind Glitter Tax.

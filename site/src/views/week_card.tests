@@ -1,5 +1,5 @@
 import test_tabs { BrowserTab, css, open_tab, wait }
-import ../playing { book_sales, gamble, gamble_on }
+import ../playing { book_sales, dear_formula, gamble, release_anyway }
 
 with test_tabs
 
@@ -22,8 +22,7 @@ test "the towers' scores can be read on a phone, and neither the dashed line nor
     book_sales(tab, [3, 5, 5, 6, 7])
   } else {
     // These scores run to three digits.
-    caps = ["Cap plays at 8", "Cap sales at 6", "Count all concerts"]
-    gamble_on(tab, "Plays 4, sales 4, concerts 2", caps, "¾")
+    gamble(tab, dear_formula)
     for week in 1..=5 { tab.type("Radio plays in week {week}", "8") }
   }
 
@@ -54,7 +53,7 @@ test "the plan leaves the browser's tab its name, and each tower names its own s
   expect tab.name_of(css(`[aria-label="Week 1"] .tower:has(.ours)`)) == "Told You So"
 
   for release in ["Release week 1", "Release the single"] {
-    for label in [release, "Release it"] { tab.click(label) }
+    release_anyway(tab, release)
     expect tab.title() == name
   }
 
