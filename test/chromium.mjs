@@ -9,6 +9,8 @@ import { extname, join } from "node:path"
 import { after } from "node:test"
 import { setTimeout as sleep } from "node:timers/promises"
 
+const saveKey = "weekly-chart"
+
 const types = { ".html": "text/html", ".js": "text/javascript", ".svg": "image/svg+xml" }
 const server = createServer(async (request, response) => {
   const path = join(process.env.SITE, request.url == "/" ? "index.html" : request.url)
@@ -63,7 +65,7 @@ export async function openTab(t, { width, height, isTouch = false, media = {}, s
   await tab.send("Emulation.setEmulatedMedia", { features })
   await tab.send("Emulation.setFocusEmulationEnabled", { enabled: true })
   if (save) {
-    const source = `localStorage["weekly-chart"] = ${JSON.stringify(JSON.stringify(save))}`
+    const source = `localStorage["${saveKey}"] = ${JSON.stringify(JSON.stringify(save))}`
     await tab.send("Page.enable")
     await tab.send("Page.addScriptToEvaluateOnNewDocument", { source })
   }
@@ -101,6 +103,10 @@ class Tab {
 
   texts(selector) {
     return this.run(all => [...document.querySelectorAll(all)].map(it => it.textContent), selector)
+  }
+
+  savedText() {
+    return this.run(key => localStorage[key], saveKey)
   }
 
   // Gives a function for how light each point of the window is, as WCAG measures it for contrast.

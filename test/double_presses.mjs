@@ -10,12 +10,12 @@ async function outcome(t, device, [save, ...buttons], press) {
   for (const button of buttons.slice(0, -1)) await tab.use(button)
   await press(tab, await tab.middleOf(buttons.at(-1)))
   await tab.settle()
-  return tab.run(() => ({
-    save: localStorage["weekly-chart"],
+  const shown = await tab.run(() => ({
     screen: document.body.innerText,
     selected: getSelection().toString(),
     focus: document.activeElement.cloneNode().outerHTML,
   }))
+  return { save: await tab.savedText(), ...shown }
 }
 
 describe("a double press does what a single press does", { concurrency: 6 }, () => {

@@ -56,7 +56,7 @@ describe("two presses within half a second put out one week", { concurrency: 4 }
         const saveAfter = async (name, madeAt) => {
           await press(tab, name, madeAt)
           await tab.settle()
-          return tab.run(() => localStorage["weekly-chart"])
+          return tab.savedText()
         }
 
         const madeAt = Date.now()

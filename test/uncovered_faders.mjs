@@ -9,16 +9,16 @@ async function pressOntoFader(tab, point) {
   const madeAt = Date.now()
   await tab.press(point, madeAt)
   await tab.settle()
-  const save = await tab.run(() => {
+  const save = await tab.savedText()
+  await tab.run(() => {
     const fader = document.querySelector(".fader input")
     if (fader) fader.style = "position: fixed; inset: 0; height: 100vh; z-index: 9"
-    return localStorage["weekly-chart"]
   })
 
   // A second press is seldom just where the first was.
   await tab.press({ x: point.x + 15, y: point.y - 10 }, madeAt + 450, 2)
   await tab.settle()
-  assert.equal(await tab.run(() => localStorage["weekly-chart"]), save)
+  assert.equal(await tab.savedText(), save)
 }
 
 describe("a double press's second half never moves a fader", { concurrency: 8 }, () => {

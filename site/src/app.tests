@@ -1,10 +1,16 @@
 import test_tabs { BrowserTab, css, open_tab, role, wait }
 import ./playing {
-  book, find_the_secret, gamble, gamble_badly, open_notebook, publish, release_anyway, style_of,
+  book, book_sales, dear_formula, find_the_secret, gamble, gamble_badly, near_miss, open_notebook,
+  publish, release_anyway, release_week, style_of,
 }
 import ./rules/chart { rank }
+import ./rules/figures { Amount, Figures }
+import ./rules/formula { Formula }
+import ./rules/guess { Guess }
+import ./rules/helpers { did }
 import ./rules/plan { even_plan }
 import ./rules/puzzle { deal }
+import ./saves { Save, open_on, saved_text, store }
 
 with test_tabs
 
@@ -83,33 +89,28 @@ test "a game survives a reload, and a second tab follows it" {
   expect other.texts(css(".title")) == tab.texts(css(".title"))
 }
 
-// Two formulas that fit one even week of puzzle 1. Their own budgets are £350 and £580, and earlier
-// versions gave both £370.
-const cheap_formula = `{"weights":{"plays":2,"sales":6,"concerts":2},`
-  + `"caps":{"plays":"uncapped","sales":"uncapped","concerts":"four"},"linger":"quarter"}`
+fn sales_only(amounts: [Amount]) -> List<Figures> { amounts.map(sales => did(0, sales, 0)) }
 
-const dear_formula = `{"weights":{"plays":4,"sales":4,"concerts":2},`
-  + `"caps":{"plays":"eight","sales":"six","concerts":"uncapped"},"linger":"three_quarters"}`
+// Opens a gamble in puzzle 1, as the first versions saved it. They gave any formula £370.
+fn open_old_save(formula: Formula, sales: [Amount], is_released: Bool = false) -> BrowserTab {
+  var save = Save {
+    puzzle: 1,
+    published: [did(4, 4, 4)],
+    plan: did(4, 4, 4),
+    guess: Guess.of(formula),
+    filed: formula,
+    campaign: sales_only(sales),
+  }
 
-// Opens such a game, as those versions saved it.
-fn open_old_save(formula: Str, sales: [Int], is_released: Bool = false) -> BrowserTab {
-  plan = `{"plays":4,"sales":4,"concerts":4}`
-  weeks = sales.map(amount => `{"plays":0,"sales":` + "{amount}" + `,"concerts":0}`).join(",")
-  save = `{"puzzle":1,"published":[PLAN],"plan":PLAN,"guess":FORMULA,"filed":FORMULA,`
-    + if is_released { `"campaign":[WEEKS],"released":[WEEKS]}` } else { `"campaign":[WEEKS]}` }
-
+  if is_released { save.released = save.campaign }
   tab = open_tab("/")
-  tab.store(
-    :local,
-    "weekly-chart",
-    save.replace("PLAN", plan).replace("FORMULA", formula).replace("WEEKS", weeks),
-  )
+  store(tab, save)
   tab.reload()
   tab
 }
 
 test "a finished game that the first version saved opens on the same result" {
-  tab = open_old_save(cheap_formula, [3, 5, 5, 6, 7], is_released: true)
+  tab = open_old_save(near_miss, [3, 5, 5, 6, 7], is_released: true)
   expect tab.is_visible("A silver disc")
   expect tab.texts(css(".prize dd")) == ["1", "4 of 5", "£260", "£280"]
   expect tab.texts(css(".reached")) == ["#5", "#4", "#3", "#1", "#2"]
@@ -117,13 +118,13 @@ test "a finished game that the first version saved opens on the same result" {
 }
 
 test "a single that was out stays out, though it cost more than its budget now is" {
-  tab = open_old_save(cheap_formula, [5, 6, 6, 8, 12], is_released: true)
+  tab = open_old_save(near_miss, [5, 6, 6, 8, 12], is_released: true)
   expect tab.is_visible("A silver disc")
   expect tab.texts(css(".prize dd")) == ["1", "4 of 5", "£370", "£280"]
 }
 
 test "a climb that was being planned keeps its bookings, and gets its own formula's budget" {
-  tab = open_old_save(cheap_formula, [5, 6, 6, 8, 12])
+  tab = open_old_save(near_miss, [5, 6, 6, 8, 12])
   expect List.filled_by(5, at => tab.value("Shop sales in week {at + 1}"))
     == ["5", "6", "6", "8", "12"]
   expect tab.is_visible("£370 of £350") and tab.is_visible("£20 over")
@@ -150,9 +151,8 @@ test "a release that didn't count doesn't end the game, now that the budget is l
 
 // In the first version, a frozen tab could release its campaign into the next puzzle's save.
 test "a release that was saved before any filing doesn't skip the climb" {
-  weeks = List.filled(5, `{"plays":0,"sales":3,"concerts":0}`).join(",")
   tab = open_tab("/")
-  tab.store(:local, "weekly-chart", `{"released":[WEEKS]}`.replace("WEEKS", weeks))
+  store(tab, Save { released: sales_only([3, 3, 3, 3, 3]) })
   gamble(tab)
   expect tab.is_visible("The climb") and tab.texts(css(".spent")) == ["£0 of £350"]
 }
@@ -161,8 +161,7 @@ test "a release that was saved before any filing doesn't skip the climb" {
 test "the browser deals the puzzles that the tests have pinned" {
   tab = open_tab("/")
   for number in [2, 500, 999] {
-    plans = List.filled(8, `{"plays":4,"sales":4,"concerts":4}`).join(",")
-    tab.store(:local, "weekly-chart", "\{\"puzzle\":{number},\"published\":[{plans}]\}")
+    store(tab, Save { puzzle: number, published: List.filled(8, did(4, 4, 4)) })
 
     puzzle = deal(number)
     entries = rank(puzzle.spring.entries_after(List.filled(8, even_plan)), puzzle.secret).entries
@@ -171,11 +170,43 @@ test "the browser deals the puzzles that the tests have pinned" {
   }
 }
 
+// A game with every key, to the letter.
+const whole_save = `{"puzzle":1,"published":[{"plays":4,"sales":4,"concerts":4}],`
+  + `"plan":{"plays":4,"sales":4,"concerts":4},`
+  + `"guess":{"weights":{"plays":2,"sales":6,"concerts":2},`
+  + `"caps":{"plays":"uncapped","sales":"six","concerts":"four"},"linger":"quarter"},`
+  + `"filed":{"weights":{"plays":2,"sales":6,"concerts":2},`
+  + `"caps":{"plays":"uncapped","sales":"uncapped","concerts":"four"},"linger":"quarter"},`
+  + `"switched_to":{"weights":{"plays":2,"sales":6,"concerts":2},`
+  + `"caps":{"plays":"uncapped","sales":"six","concerts":"four"},"linger":"quarter"},`
+  + `"campaign":[{"plays":0,"sales":3,"concerts":0},{"plays":0,"sales":5,"concerts":0},`
+  + `{"plays":0,"sales":5,"concerts":0},{"plays":0,"sales":6,"concerts":0},`
+  + `{"plays":0,"sales":7,"concerts":0}],`
+  + `"weeks_out":[{"weights":{"plays":2,"sales":6,"concerts":2},`
+  + `"caps":{"plays":"uncapped","sales":"uncapped","concerts":"four"},"linger":"quarter"}],`
+  + `"released":[{"plays":0,"sales":3,"concerts":0},{"plays":0,"sales":5,"concerts":0},`
+  + `{"plays":0,"sales":5,"concerts":0},{"plays":0,"sales":6,"concerts":0},`
+  + `{"plays":0,"sales":7,"concerts":0}],"is_release_final":true}`
+
+test "a game opens from the form that players' browsers hold, and is saved in that form" {
+  tab = open_on(whole_save)
+  expect tab.is_visible("A silver disc") and tab.texts(css(".surprise")).last() == "As forecast"
+
+  played = open_tab("/", browser: "another")
+  gamble(played)
+  book_sales(played, [3, 5, 5, 6, 7])
+  release_week(played, 1)
+  open_notebook(played)
+  for label in ["Cap sales at 6", "Plan with this formula"] { played.click(label) }
+  release_anyway(played, "Release the single")
+  expect saved_text(played) == whole_save
+}
+
 test "a saved plan that breaks the budget isn't loaded" {
   tab = open_tab("/")
-  tab.store(:local, "weekly-chart", `{"published":[{"plays":4,"sales":4,"concerts":4}]}`)
+  store(tab, Save { published: [did(4, 4, 4)] })
   expect tab.is_visible("Week 2 of 8")
-  tab.store(:local, "weekly-chart", `{"published":[{"plays":12,"sales":12,"concerts":12}]}`)
+  store(tab, Save { published: [did(12, 12, 12)] })
   tab.reload()
   expect tab.is_visible("Week 1 of 8")
 }

@@ -1,21 +1,21 @@
 // The saved game. A move that can't be taken back has to stay made, whatever another tab does.
-import test_tabs { BrowserTab, css, open_blank_tab, open_tab, wait }
+import test_tabs { BrowserTab, css, open_tab, wait }
 import ./playing {
   book_sales, crack, dropped_move, file_anyway, gamble, last_six, lost_save, messages,
   open_notebook, release_anyway, secret, start_puzzle,
 }
+import ./rules/helpers { did }
+import ./saves { Part, Save, open_on, save_key, save_of, saved_text, store, store_text }
 
 with test_tabs
 
-fn save_of(tab: BrowserTab) -> Text? { tab.stored(:local, "weekly-chart") }
-
 // Plays on in another tab while this one is frozen, so that it goes on showing the game as it was.
 // Returns what the other tab saved.
-fn behind_the_back_of(tab: BrowserTab, play: fn(BrowserTab)) -> Text? {
+fn behind_the_back_of(tab: BrowserTab, play: fn(BrowserTab)) -> Save {
   other = open_tab("/", browser: "elsewhere")
-  other.store(:local, "weekly-chart", save_of(tab))
+  store_text(other, saved_text(tab))
   play(other)
-  tab.store(:local, "weekly-chart", save_of(other), is_heard: false)
+  store(tab, save_of(other), is_heard: false)
   save_of(other)
 }
 
@@ -237,7 +237,7 @@ test "a tab whose saves fail isn't mistaken for one that has fallen behind" {
 test "the message about a dropped move stays until this tab makes one that counts" {
   (tab, other) = (open_tab("/"), open_tab("/"))
   for number in [2, 3] {
-    tab.store(:local, "weekly-chart", "\{\"puzzle\":{number}\}", is_heard: false)
+    store(tab, Save { puzzle: number }, is_heard: false)
     tab.type("Concerts this week", "1")
     wait(1s)
     expect messages(tab) == [dropped_move] and tab.value("Concerts this week") == "4"
@@ -302,30 +302,21 @@ fn make(tab: BrowserTab, press: Press) {
   }
 }
 
-// Each of these turns a save into one that another tab could have left, differing in one part.
-const differences: List<(Text, Text)> = [
-  (`"puzzle":1`, `"puzzle":2`),
-  (`"published":[{"plays":4`, `"published":[{"plays":3`),
-  (`"plan":{"plays":4`, `"plan":{"plays":3`),
-  (`"guess":{"weights":{"plays":2,"sales":6`, `"guess":{"weights":{"plays":3,"sales":5`),
-  (`"campaign":[{"plays":0`, `"campaign":[{"plays":1`),
-]
-
 test "a press changes the game that's on the screen, or else changes none and says so" {
   set_time_limit(120s)
   press = Press.all[each(0..Press.all.size)]
   tab = open_tab("/")
   play_up_to(tab, press)
-  on_screen = save_of(tab) else panic("moves have been made")
+  on_screen = save_of(tab)
 
-  for (ours, theirs) in differences {
-    newest = on_screen.replace(ours, theirs)
+  for part in Part.all {
+    newest = on_screen.differing_in(part)
     expect newest != on_screen
-    tab.store(:local, "weekly-chart", newest, is_heard: false)
+    store(tab, newest, is_heard: false)
     make(tab, press)
     expect save_of(tab) == newest and messages(tab) == [dropped_move]
 
-    tab.store(:local, "weekly-chart", on_screen)
+    store(tab, on_screen)
     tab.reload()
   }
 
@@ -372,18 +363,13 @@ test "nor past a warning that only comes once the chooser is open" {
 
   // Another tab begins a game, which this one hears of either at once or at the first press.
   // Hearing doesn't take the focus from a field, where the warning then shows before any press.
-  begun = `{"published":[{"plays":4,"sales":4,"concerts":4}]}`
-  tab.store(:local, "weekly-chart", begun, is_heard: control == "Start" and each(false, true))
+  begun = Save { published: [did(4, 4, 4)] }
+  store(tab, begun, is_heard: control == "Start" and each(false, true))
   press_enter_twice(tab, each(false, true))
   expect save_of(tab) == begun and tab.is_visible("The game that you're playing will be lost.")
 }
 
-fn open_on(save: Str?) -> BrowserTab {
-  tab = open_blank_tab()
-  tab.store(:local, "weekly-chart", save)
-  tab.visit("/")
-  tab
-}
+fn set_aside_text(tab: BrowserTab) -> Text? { tab.stored(:local, "{save_key}.unread") }
 
 test "a save that can't be read is owned up to until the first move, and its text is kept" {
   tab = open_on(`{"puzzle":57,`)
@@ -394,7 +380,7 @@ test "a save that can't be read is owned up to until the first move, and its tex
   expect messages(tab).is_empty()
   tab.reload()
   expect messages(tab).is_empty() and tab.is_checked("Cap sales at 6")
-  expect tab.stored(:local, "weekly-chart.unread") == `{"puzzle":57,`
+  expect set_aside_text(tab) == `{"puzzle":57,`
 }
 
 test "the page says that a game is fresh if, and only if, it stands in for one that was saved" {
@@ -402,13 +388,13 @@ test "the page says that a game is fresh if, and only if, it stands in for one t
   tab = open_on(none)
   expect messages(tab).is_empty()
   for save in damaged[..] + ["\{\}", `{"puzzle":57}`] {
-    tab.store(:local, "weekly-chart", save)
+    store_text(tab, save)
     tab.reload()
     expect messages(tab) == if damaged.has(save) { [lost_save] } else { [] }
   }
 
   // A tab that's open when its save is damaged still has the game.
-  tab.store(:local, "weekly-chart", damaged[0])
+  store_text(tab, damaged[0])
   expect tab.is_visible("Puzzle 57") and messages(tab).is_empty()
 }
 
@@ -427,8 +413,7 @@ test "only a move ends that message, even one that changes nothing or can't be s
   expect messages(tab).is_empty() and tab.is_visible("Puzzle 1")
   tab.reload()
   expect messages(tab).is_empty() == not is_full
-  expect tab.stored(:local, if is_full { "weekly-chart" } else { "weekly-chart.unread" })
-    == "damaged"
+  expect (if is_full { saved_text(tab) } else { set_aside_text(tab) }) == "damaged"
 }
 
 test "a double press that finds the game changed is dropped whole, as a single one is" {
@@ -438,13 +423,13 @@ test "a double press that finds the game changed is dropped whole, as a single o
   crack(tab)
   book_sales(tab, [3, 5, 6, 6, 6])
   tab.type("Radio plays in week 5", "3")
-  climbing = save_of(tab) else panic("moves have been made")
-  (at_the_desk, _) = climbing.cut_text(`,"filed"`)
-  on_screen = if button.starts_with("Release") { climbing } else { "{at_the_desk}\}" }
-  tab.store(:local, "weekly-chart", on_screen)
+  climbing = save_of(tab)
+  at_the_desk = Save { ..climbing, filed: none, campaign: none }
+  on_screen = if button.starts_with("Release") { climbing } else { at_the_desk }
+  store(tab, on_screen)
 
-  newest = on_screen.replace(`"plan":{"plays":0`, `"plan":{"plays":1`)
-  tab.store(:local, "weekly-chart", newest, is_heard: false)
+  newest = on_screen.differing_in(:plan)
+  store(tab, newest, is_heard: false)
   tab.double_click(button)
   expect save_of(tab) == newest and messages(tab) == [dropped_move]
   wait(1s)

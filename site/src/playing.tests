@@ -2,6 +2,7 @@
 import test_tabs { BrowserTab, css, open_blank_tab, wait }
 import ./rules/figures { PerChannel }
 import ./rules/formula { Cap, Formula, Linger, Weight }
+import ./saves { Save, store }
 
 // The weights and the caps are for plays, sales and concerts.
 pub fn formula_of(weights: [Weight], caps: [Cap], linger: Linger) -> Formula {
@@ -125,7 +126,7 @@ pub fn gamble(tab: BrowserTab, formula: Formula = near_miss) {
 }
 
 pub fn gamble_badly(tab: BrowserTab) {
-  tab.store(:local, "weekly-chart", `{"puzzle":2}`)
+  store(tab, Save { puzzle: 2 })
   gamble(tab, bad_formula)
 }
 

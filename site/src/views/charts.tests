@@ -4,6 +4,7 @@ import ../playing {
   book_sales, file_anyway, gamble, last_six, open_notebook, open_plan, pencil_in, publish,
   release_anyway, release_week, secret, shortlist,
 }
+import ../saves { save_of, store }
 
 with test_tabs
 
@@ -72,7 +73,7 @@ test "a week that was never published isn't left on show, whichever tab files" {
   tab.click("Coming up")
   if each(false, true) {
     gamble(other)
-    tab.store(:local, "weekly-chart", other.stored(:local, "weekly-chart"), is_heard: false)
+    store(tab, save_of(other), is_heard: false)
     tab.click("Erase")
   } else {
     file_anyway(tab)

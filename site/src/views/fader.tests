@@ -1,5 +1,6 @@
-import test_tabs { BrowserTab, css, open_tab, wait }
+import test_tabs { BrowserTab, css, wait }
 import ../playing { book_sales, climb_week, desk, gamble, messages, open_touch_tab }
+import ../saves { saved_text }
 
 with test_tabs
 
@@ -76,13 +77,13 @@ test "no swipe that the browser takes for scrolling changes the game, the faders
   if is_climbing { gamble(tab) }
   fader = if is_climbing { "Shop sales in week 3" } else { sales }
   tab.type(fader, "6")
-  (save, screen) = (tab.stored(:local, "weekly-chart"), tab.screen())
+  (save, screen) = (saved_text(tab), tab.screen())
 
   // The thumb is halfway.
   for along in [0.25, 0.5, 0.7] {
     for swipe in swipes {
       _ = touch(tab, fader, along, swipe)
-      expect (tab.stored(:local, "weekly-chart"), tab.screen()) == (save, screen)
+      expect (saved_text(tab), tab.screen()) == (save, screen)
     }
   }
 

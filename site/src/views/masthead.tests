@@ -3,6 +3,7 @@ import test_tabs { css, open_tab, role, wait }
 import ../playing { book_sales, file_anyway, gamble, pencil_in, publish, secret }
 import ../rules/figures { silence }
 import ../rules/progress { Move, Progress, play }
+import ../saves { saved_text, store_text }
 
 with test_tabs
 
@@ -62,12 +63,12 @@ test "there's a warning if, and only if, starting again would change an unfinish
   }
 
   tab = open_tab("/")
-  tab.store(:local, "weekly-chart", json.encode(saved))
+  store_text(tab, json.encode(saved))
   tab.click("Puzzle 1")
   is_warned = tab.is_visible("The game that you're playing will be lost.")
   tab.type("Puzzle number", "1")
   tab.click("Start")
-  expect is_warned == (tab.stored(:local, "weekly-chart") != json.encode(saved))
+  expect is_warned == (saved_text(tab) != json.encode(saved))
 }
 
 test "only a real puzzle number is accepted" {

@@ -1,5 +1,6 @@
 import test_tabs { BrowserTab, css, open_tab, wait }
 import ../playing { dropped_move, gamble, lost_save, messages }
+import ../saves { save_of, store, store_text }
 
 with test_tabs
 
@@ -16,7 +17,7 @@ test "the message about a lost save stays in view on any screen, and above the c
   (width, height) = each((320, 568), (640, 360), (1280, 800))
   tab = open_tab("/")
   tab.resize(width, height)
-  tab.store(:local, "weekly-chart", "damaged")
+  store_text(tab, "damaged")
   expect is_in_view(tab, width, height, "Puzzle 1")
   tab.scroll_by(css("h1"), 0.0, 5000.0)
   expect is_in_view(tab, width, height, "File this formula")
@@ -33,16 +34,14 @@ test "so does the message about a dropped move, wherever the press was" {
   tab = open_tab("/")
   tab.resize(width, height)
   tab.click("Puzzle 1")
-  tab.store(:local, "weekly-chart", `{"guess":{"caps":{"sales":"six"}}}`, is_heard: false)
+  store_text(tab, `{"guess":{"caps":{"sales":"six"}}}`, is_heard: false)
   tab.click("Start")
   expect messages(tab) == [dropped_move] and tab.count(css("dialog .toast")) == 1
   expect is_in_view(tab, width, height, css("dialog form"))
   tab.click("Cancel")
 
   gamble(tab)
-  planned = tab.stored(:local, "weekly-chart") else panic("moves have been made")
-  rebooked = planned.replace(`"campaign":[{"plays":0`, `"campaign":[{"plays":1`)
-  tab.store(:local, "weekly-chart", rebooked, is_heard: false)
+  store(tab, save_of(tab).differing_in(:campaign), is_heard: false)
   tab.focus("Concerts in week 5")
   tab.press("right")
   expect messages(tab) == [dropped_move] and is_in_view(tab, width, height, "Concerts in week 5")

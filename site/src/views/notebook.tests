@@ -1,6 +1,7 @@
 import test_tabs { BrowserTab, css, open_tab, wait }
 import ../playing { publish, style_of }
 import ../rules/formula { all_weights }
+import ../saves { Save, store }
 
 with test_tabs
 
@@ -20,7 +21,7 @@ test "before the first chart, the notebook is the same whatever the secret is" {
   first = notebook_contents(tab)
   expect first.has("Plays 2, sales 6, concerts 2: 192 left")
   for number in 2..=6 {
-    tab.store(:local, "weekly-chart", "\{\"puzzle\":{number}\}")
+    store(tab, Save { puzzle: number })
     expect tab.is_visible("Puzzle {number}") and notebook_contents(tab) == first
   }
 

@@ -1,5 +1,6 @@
 import test_tabs { css, open_tab }
 import ../playing { book, publish }
+import ../saves { Save, store }
 
 with test_tabs
 
@@ -51,7 +52,7 @@ test "a plan that teaches nothing can be swapped for one that does" {
 
 test "the desk says so when no plan would help" {
   tab = open_tab("/")
-  tab.store(:local, "weekly-chart", `{"puzzle":18}`)
+  store(tab, Save { puzzle: 18 })
   for week in 1..=7 { publish(tab, week) }
   tab.click("Find a better test")
   expect tab.has_text(css(".advice"), "No plan splits them this week")
