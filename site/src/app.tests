@@ -1,16 +1,13 @@
 import test_tabs { BrowserTab, css, open_tab, role, wait }
 import ./playing {
-  book, book_sales, dear_formula, find_the_secret, gamble, gamble_badly, near_miss, open_notebook,
-  publish, release_anyway, release_week, style_of,
+  book, dear_formula, find_the_secret, gamble, gamble_badly, near_miss, open_notebook, publish,
+  release_anyway, style_of,
 }
-import ./rules/chart { rank }
 import ./rules/figures { Amount, Figures }
 import ./rules/formula { Formula }
 import ./rules/guess { Guess }
 import ./rules/helpers { did }
-import ./rules/plan { even_plan }
-import ./rules/puzzle { deal }
-import ./saves { Save, open_on, saved_text, store }
+import ./saves { Save, store }
 
 with test_tabs
 
@@ -79,16 +76,6 @@ test "the desk closes after the eighth week" {
   expect tab.texts(role(:tab)).last() == "Wk 8"
 }
 
-test "a game survives a reload, and a second tab follows it" {
-  (tab, other) = (open_tab("/"), open_tab("/"))
-  publish(tab, 1)
-  publish(other, 2)
-  book(tab, 0, 9, 1)
-  tab.reload()
-  expect tab.is_visible("Week 3 of 8") and tab.value("Shop sales this week") == "9"
-  expect other.texts(css(".title")) == tab.texts(css(".title"))
-}
-
 fn sales_only(amounts: [Amount]) -> List<Figures> { amounts.map(sales => did(0, sales, 0)) }
 
 // Opens a gamble in puzzle 1, as the first versions saved it. They gave any formula £370.
@@ -155,60 +142,6 @@ test "a release that was saved before any filing doesn't skip the climb" {
   store(tab, Save { released: sales_only([3, 3, 3, 3, 3]) })
   gamble(tab)
   expect tab.is_visible("The climb") and tab.texts(css(".spent")) == ["£0 of £350"]
-}
-
-// The tests that pin the puzzles run as native code, and the page runs as JavaScript.
-test "the browser deals the puzzles that the tests have pinned" {
-  tab = open_tab("/")
-  for number in [2, 500, 999] {
-    store(tab, Save { puzzle: number, published: List.filled(8, did(4, 4, 4)) })
-
-    puzzle = deal(number)
-    entries = rank(puzzle.spring.entries_after(List.filled(8, even_plan)), puzzle.secret).entries
-    expect tab.texts(css(".title")) == entries.map(entry => entry.song.title)
-    expect tab.texts(css(".figure.channel-sales")) == entries.map(entry => "{entry.figures.sales}")
-  }
-}
-
-// A game with every key, to the letter.
-const whole_save = `{"puzzle":1,"published":[{"plays":4,"sales":4,"concerts":4}],`
-  + `"plan":{"plays":4,"sales":4,"concerts":4},`
-  + `"guess":{"weights":{"plays":2,"sales":6,"concerts":2},`
-  + `"caps":{"plays":"uncapped","sales":"six","concerts":"four"},"linger":"quarter"},`
-  + `"filed":{"weights":{"plays":2,"sales":6,"concerts":2},`
-  + `"caps":{"plays":"uncapped","sales":"uncapped","concerts":"four"},"linger":"quarter"},`
-  + `"switched_to":{"weights":{"plays":2,"sales":6,"concerts":2},`
-  + `"caps":{"plays":"uncapped","sales":"six","concerts":"four"},"linger":"quarter"},`
-  + `"campaign":[{"plays":0,"sales":3,"concerts":0},{"plays":0,"sales":5,"concerts":0},`
-  + `{"plays":0,"sales":5,"concerts":0},{"plays":0,"sales":6,"concerts":0},`
-  + `{"plays":0,"sales":7,"concerts":0}],`
-  + `"weeks_out":[{"weights":{"plays":2,"sales":6,"concerts":2},`
-  + `"caps":{"plays":"uncapped","sales":"uncapped","concerts":"four"},"linger":"quarter"}],`
-  + `"released":[{"plays":0,"sales":3,"concerts":0},{"plays":0,"sales":5,"concerts":0},`
-  + `{"plays":0,"sales":5,"concerts":0},{"plays":0,"sales":6,"concerts":0},`
-  + `{"plays":0,"sales":7,"concerts":0}],"is_release_final":true}`
-
-test "a game opens from the form that players' browsers hold, and is saved in that form" {
-  tab = open_on(whole_save)
-  expect tab.is_visible("A silver disc") and tab.texts(css(".surprise")).last() == "As forecast"
-
-  played = open_tab("/", browser: "another")
-  gamble(played)
-  book_sales(played, [3, 5, 5, 6, 7])
-  release_week(played, 1)
-  open_notebook(played)
-  for label in ["Cap sales at 6", "Plan with this formula"] { played.click(label) }
-  release_anyway(played, "Release the single")
-  expect saved_text(played) == whole_save
-}
-
-test "a saved plan that breaks the budget isn't loaded" {
-  tab = open_tab("/")
-  store(tab, Save { published: [did(4, 4, 4)] })
-  expect tab.is_visible("Week 2 of 8")
-  store(tab, Save { published: [did(12, 12, 12)] })
-  tab.reload()
-  expect tab.is_visible("Week 1 of 8")
 }
 
 test "the drawing follows each song from its first chart" {

@@ -137,6 +137,11 @@ pub fn start_puzzle(tab: BrowserTab, number: Int, from: Int = 1) {
   tab.click("Start")
 }
 
+pub fn start_next_puzzle(tab: BrowserTab) {
+  tab.click("Puzzle 1")
+  tab.click("Start")
+}
+
 pub fn open_notebook(tab: BrowserTab) { tab.click("Notebook and charts") }
 
 pub fn open_plan(tab: BrowserTab) { tab.click("The plan") }

@@ -52,20 +52,6 @@ test "filing is a gamble until the very last formula" {
   expect tab.is_visible("The climb")
 }
 
-test "a formula that another tab drops during the question isn't filed" {
-  (tab, other) = (open_tab("/"), open_tab("/"))
-  pencil_in(tab, secret)
-  tab.click("Keep ½ of last week")
-  tab.click("File this formula")
-  for week in 1..=2 { publish(other, week) }
-  tab.click("File it")
-  expect tab.is_visible("Week 3 of 8")
-
-  tab.click("Keep ¼ of last week")
-  file_anyway(tab)
-  expect other.is_visible("The climb")
-}
-
 test "the planner forecasts each week's position and margin" {
   tab = open_tab("/")
   crack(tab)

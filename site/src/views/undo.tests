@@ -2,6 +2,7 @@ import test_tabs { BrowserTab, css, open_tab, role, wait }
 import ../playing {
   book_sales, desk, gamble, last_six, messages, open_notebook, open_plan, publish, release_anyway,
 }
+import ../saves { open_on }
 
 with test_tabs
 
@@ -217,4 +218,14 @@ test "Undo is within reach of the desk, the notebook and the plan, on any screen
     (total, button) = (tab.bounding_box(css(".running-total")), tab.bounding_box("Undo"))
     expect total.x + total.width < button.x and button.y < total.y < button.y + total.height
   }
+}
+
+test "Undo works in a tab whose saves fail, and after a save that couldn't be read" {
+  tab = open_on(each(`{"puzzle":1}`, "damaged"))
+  tab.set_storage_full(each(false, true))
+  for label in ["Cap sales at 4", "Cap sales at 6", "Undo"] { tab.click(label) }
+  expect tab.is_checked("Cap sales at 4")
+  tab.click("Undo")
+  expect not tab.is_checked("Cap sales at 4") and tab.is_disabled("Undo")
+  expect messages(tab) == ["Undid a pencil mark for the cap on sales"]
 }
