@@ -1,10 +1,81 @@
 // Publishing, filing and releasing can't be taken back, so a second press mustn't do any of them.
-import test_tabs { BrowserTab, open_tab, wait }
-import ./playing { book_sales, crack, dropped_move, file_anyway, messages, pencil_in, secret }
+import test_tabs { BrowserTab, css, open_tab, wait }
+import ./playing {
+  book_sales, crack, dropped_move, file_anyway, gamble, messages, pencil_in, positions_out, secret,
+}
 import ./rules/helpers { did }
 import ./saves { Save, save_of, store }
 
 with test_tabs
+
+test "a double click publishes only one week" {
+  tab = open_tab("/")
+  tab.double_click(css(".desk .primary"))
+  wait(1s)
+  expect tab.is_visible("Week 2 of 8")
+}
+
+test "Publish rests while the chart counts down, and then takes a press again" {
+  tab = open_tab("/")
+  tab.resize(1366, 900)
+  for (week, left) in [(2, "1,368"), (2, "1,368"), (3, "60")] {
+    tab.click(css(".desk .primary"))
+    expect tab.is_visible("Week {week} of 8") and tab.texts(css(".remaining b")) == [left]
+    wait(650ms)
+  }
+}
+
+test "a double click, or Enter twice, releases one week on any screen" {
+  set_time_limit(120s)
+  tab = open_tab("/")
+  tab.resize(each(360, 1366), 740)
+  gamble(tab)
+  book_sales(tab, [3, 5, 5, 6, 7])
+  is_by_keyboard = each(false, true)
+  for week in 1..=5 {
+    expect positions_out(tab).size == week - 1
+    if is_by_keyboard {
+      tab.focus("Release week {week}")
+      for _ in 0..2 { tab.press("enter") }
+    } else {
+      tab.double_click("Release week {week}")
+    }
+
+    wait(1s)
+    expect tab.count(css("dialog")) == 0 and not tab.overflows_horizontally(css("html"))
+  }
+
+  expect tab.is_visible("A silver disc")
+}
+
+test "so does answering the question twice" {
+  tab = open_tab("/")
+  gamble(tab)
+  book_sales(tab, [0, 12])
+  tab.click("Release week 1")
+  if each(false, true) {
+    tab.focus("Release it")
+    for _ in 0..2 { tab.press("enter") }
+    expect tab.is_focused(css("#news-1"))
+  } else {
+    tab.double_click("Release it")
+  }
+
+  expect positions_out(tab) == ["#6"]
+}
+
+test "a release is ignored for half a second after another, and no longer" {
+  tab = open_tab("/")
+  gamble(tab)
+  book_sales(tab, [3, 5, 5, 6, 7])
+  tab.click("Release week 1")
+  wait(490ms)
+  tab.click("Release week 2")
+  expect positions_out(tab) == ["#5"]
+  wait(20ms)
+  tab.click("Release week 2")
+  expect positions_out(tab) == ["#5", "#4"]
+}
 
 test "a double press that finds the game changed is dropped whole, as a single one is" {
   set_time_limit(120s)

@@ -1,6 +1,9 @@
 // A frozen tab has missed another's save, so it shows the game as it was. Its next move is dropped.
 import test_tabs { BrowserTab, css, open_tab, wait }
-import ./playing { book, book_sales, dropped_move, file_anyway, gamble, last_six, messages, open_notebook, pencil_in, publish, release_anyway, release_week, secret, start_next_puzzle }
+import ./playing {
+  book, book_sales, dropped_move, file_anyway, gamble, last_six, messages, open_notebook, pencil_in,
+  publish, release_anyway, release_week, secret, start_next_puzzle,
+}
 import ./saves { Part, Save, save_of, saved_text, store, store_text }
 
 with test_tabs

@@ -1,6 +1,9 @@
 // Another tab can play on while this one is asking a question. A yes then makes no move.
 import test_tabs { css, open_tab }
-import ./playing { book_sales, crack, dropped_move, file_anyway, gamble, messages, open_notebook, pencil_in, publish, secret, start_next_puzzle, start_puzzle }
+import ./playing {
+  book_sales, crack, dropped_move, file_anyway, gamble, messages, open_notebook, pencil_in, publish,
+  secret, start_next_puzzle, start_puzzle,
+}
 import ./saves { save_of }
 
 with test_tabs

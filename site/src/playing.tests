@@ -162,6 +162,8 @@ pub const last_six: List<Text> = [
 
 pub fn shortlist(tab: BrowserTab) -> List<Text> { tab.texts(css(".shortlist .formula")) }
 
+pub fn positions_out(tab: BrowserTab) -> List<Text> { tab.texts(css(".charted")) }
+
 pub fn style_of(tab: BrowserTab, target: Str) -> Text { tab.attribute(target, "style") else "" }
 
 pub const lost_save = "Your saved game couldn't be read, so this is a fresh one."

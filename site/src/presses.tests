@@ -82,3 +82,61 @@ test "a fader can be grabbed twice at once, or straight after a button that's el
     expect tab.value(fader) == "{amount}"
   }
 }
+
+test "a double click on the release doesn't start the next puzzle" {
+  tab = open_tab("/")
+  tab.resize(1366, 800)
+  gamble(tab)
+  book_sales(tab, [3, 5, 5, 6, 7])
+
+  // The button for the next puzzle appears under this point.
+  tab.point_at("Release the single", 100.0, 40.0)
+  tab.double_click("Release the single")
+  expect tab.is_visible("A silver disc")
+}
+
+// A test can only see what's selected by copying it into a field. With nothing selected, the
+// clipboard keeps what it had, even from another run, so that's set first.
+fn selected_by(tab: BrowserTab, act: fn()) -> Text {
+  tab.click("Puzzle 1")
+  tab.type("Puzzle number", "nothing")
+  for key in ["ctrl+a", "ctrl+c", "escape"] { tab.press(key) }
+  act()
+  tab.press("ctrl+c")
+  tab.click("Puzzle 1")
+  tab.focus("Puzzle number")
+  for key in ["ctrl+a", "ctrl+v"] { tab.press(key) }
+  pasted = tab.value("Puzzle number")
+  tab.press("escape")
+  pasted
+}
+
+test "the second half of a double click selects no text, and moves no fader" {
+  set_time_limit(120s)
+
+  // The screens take turns, since they share the clipboard.
+  for (width, height) in [(360, 740), (844, 390), (1366, 768)] {
+    tab = open_tab("/", browser: "{width} wide")
+    tab.resize(width, height)
+    gamble(tab)
+    book_sales(tab, [3, 5, 5, 6, 7])
+    by_releasing = selected_by(tab, () => {
+      tab.double_click("Release week 1")
+      wait(1s)
+      tab.click("Release week 2")
+    })
+
+    expect by_releasing == "nothing" and tab.texts(css(".spent")) == ["£260 of £350"]
+
+    // A card's text can still be selected on purpose.
+    by_dragging = selected_by(tab, () => {
+      tab.point_at(css("#news-2 .charted"), 1.0, 25.0)
+      tab.pointer_down()
+      tab.point_at(css("#news-2 .charted"), 100.0, 25.0)
+      tab.pointer_up()
+    })
+
+    expect by_dragging == "#4"
+    tab.close()
+  }
+}

@@ -1,12 +1,50 @@
-// The notebook and the published charts, during the climb.
 import test_tabs { css, open_tab, role }
 import ../playing {
-  book_sales, file_anyway, gamble, last_six, open_notebook, open_plan, pencil_in, publish,
+  book, book_sales, file_anyway, gamble, last_six, open_notebook, open_plan, pencil_in, publish,
   release_anyway, release_week, secret, shortlist,
 }
 import ../saves { save_of, store }
 
 with test_tabs
+
+test "each week's chart shows how the songs moved, and stays on its tab" {
+  tab = open_tab("/")
+  publish(tab, 1)
+  book(tab, 6, 6, 0)
+  publish(tab, 2)
+
+  // The scores are 58, 49, 41, 26 and 20.
+  expect tab.texts(css(".title"))[..3] == ["Test Pressing", "Launderette Waltz", "Glitter Tax"]
+  expect tab.texts(css(".movement")) == ["▲2", "▼1", "▼1", "=", "new"]
+
+  tab.click(role(:tab, "Wk 1"))
+  expect tab.texts(css(".title"))[2] == "Test Pressing"
+  expect tab.texts(css(".movement")).all(movement => movement == "new")
+
+  tab.click("Coming up")
+  expect tab.texts(css(".title")).last() == "Polite Thunder"
+  publish(tab, 3)
+  expect tab.attribute(role(:tab, "Wk 3"), "aria-selected") == "true"
+}
+
+test "each chart has a headline, with the formulas that it ruled out" {
+  tab = open_tab("/")
+  expect tab.texts(css(".news")) == ["Here's what everyone has booked for week 1."]
+  headlines = [
+    "enters at No. 3. This chart rules out 5,544 formulas.",
+    "climbs to No. 1. This chart rules out 1,308 formulas.",
+    "slips to No. 2. This chart rules out 42 formulas.",
+    "holds at No. 2. This chart rules out 12 formulas.",
+    "holds at No. 2. This chart rules out nothing new.",
+  ]
+
+  for at, headline in headlines {
+    publish(tab, at + 1)
+    expect tab.texts(css(".news")) == ["Test Pressing {headline}"]
+  }
+}
+
+// During the climb
 
 test "the notebook goes on, and each week that's out drops formulas" {
   tab = open_tab("/")

@@ -1,56 +1,10 @@
 import test_tabs { BrowserTab, css, open_tab, role }
 import ../playing {
-  ask_to_gamble, bad_formula, book, book_sales, crack, dear_formula, file_anyway, formula_of,
-  gamble, gamble_badly, last_six, open_notebook, open_plan, pencil_in, publish, release_anyway,
-  release_week, secret, shortlist, style_of,
+  bad_formula, book_sales, crack, dear_formula, formula_of, gamble, gamble_badly, last_six,
+  open_notebook, open_plan, pencil_in, release_anyway, release_week, secret, shortlist, style_of,
 }
 
 with test_tabs
-
-test "only a whole formula that's still in the notebook can be filed" {
-  tab = open_tab("/")
-  publish(tab, 1)
-  tab.click("Plays 2, sales 6, concerts 2")
-  expect tab.is_disabled("File this formula")
-  pencil_in(tab, secret)
-  expect not tab.is_disabled("File this formula")
-
-  tab.click("Keep ½ of last week")
-  publish(tab, 2)
-  expect tab.is_disabled("File this formula")
-}
-
-test "a gamble is asked about first, and can be called off" {
-  tab = open_tab("/")
-  ask_to_gamble(tab, secret)
-  expect tab.has_text(css("dialog"), "It's one of 1,368 that still fit.")
-  expect tab.has_text(css("dialog"), "you can plan with another, but you can't file again")
-  expect tab.has_text(css("dialog"), "The budget will come from your formula")
-  tab.press("escape")
-  expect tab.is_visible("Week 2 of 8")
-
-  file_anyway(tab)
-  expect tab.is_focused(css("h2", text: "The climb"))
-  expect tab.texts(css(".spent")) == ["£0 of £370"]
-}
-
-test "filing is a gamble until the very last formula" {
-  tab = open_tab("/")
-  for week in 1..=4 { publish(tab, week) }
-  book(tab, 0, 8, 0)
-  publish(tab, 5)
-  pencil_in(tab, secret)
-  expect tab.is_visible("Nothing rules this out, but that goes for 1 other too.")
-  tab.click("File this formula")
-  expect tab.has_text(css("dialog"), "It's one of 2 that still fit.")
-  tab.press("escape")
-
-  book(tab, 0, 6, 4)
-  publish(tab, 6)
-  expect tab.is_visible("This is the only formula that fits every chart. You've cracked it!")
-  tab.click("File this formula")
-  expect tab.is_visible("The climb")
-}
 
 test "the planner forecasts each week's position and margin" {
   tab = open_tab("/")

@@ -1,9 +1,9 @@
-import test_tabs { BrowserTab, css, open_tab, role, wait }
-import ../playing { book_sales, gamble, gamble_badly, release_anyway, release_week, secret }
+import test_tabs { css, open_tab, role }
+import ../playing {
+  book_sales, gamble, gamble_badly, positions_out, release_anyway, release_week, secret,
+}
 
 with test_tabs
-
-fn positions_out(tab: BrowserTab) -> List<Text> { tab.texts(css(".charted")) }
 
 test "a week that's out shows its real chart with no scores, and can't be rebooked" {
   tab = open_tab("/")
@@ -88,104 +88,6 @@ test "nothing is released while a later week takes the total over the budget" {
   tab.click("Release week 1")
   tab.type("Concerts in week 5", "1")
   expect tab.is_disabled("Release week 2") and tab.is_disabled("Release the single")
-}
-
-test "a double click, or Enter twice, releases one week on any screen" {
-  set_time_limit(120s)
-  tab = open_tab("/")
-  tab.resize(each(360, 1366), 740)
-  gamble(tab)
-  book_sales(tab, [3, 5, 5, 6, 7])
-  is_by_keyboard = each(false, true)
-  for week in 1..=5 {
-    expect positions_out(tab).size == week - 1
-    if is_by_keyboard {
-      tab.focus("Release week {week}")
-      for _ in 0..2 { tab.press("enter") }
-    } else {
-      tab.double_click("Release week {week}")
-    }
-
-    wait(1s)
-    expect tab.count(css("dialog")) == 0 and not tab.overflows_horizontally(css("html"))
-  }
-
-  expect tab.is_visible("A silver disc")
-}
-
-test "so does answering the question twice" {
-  tab = open_tab("/")
-  gamble(tab)
-  book_sales(tab, [0, 12])
-  tab.click("Release week 1")
-  if each(false, true) {
-    tab.focus("Release it")
-    for _ in 0..2 { tab.press("enter") }
-    expect tab.is_focused(css("#news-1"))
-  } else {
-    tab.double_click("Release it")
-  }
-
-  expect positions_out(tab) == ["#6"]
-}
-
-test "a release is ignored for half a second after another, and no longer" {
-  tab = open_tab("/")
-  gamble(tab)
-  book_sales(tab, [3, 5, 5, 6, 7])
-  tab.click("Release week 1")
-  wait(490ms)
-  tab.click("Release week 2")
-  expect positions_out(tab) == ["#5"]
-  wait(20ms)
-  tab.click("Release week 2")
-  expect positions_out(tab) == ["#5", "#4"]
-}
-
-// A test can only see what's selected by copying it into a field. With nothing selected, the
-// clipboard keeps what it had, even from another run, so that's set first.
-fn selected_by(tab: BrowserTab, act: fn()) -> Text {
-  tab.click("Puzzle 1")
-  tab.type("Puzzle number", "nothing")
-  for key in ["ctrl+a", "ctrl+c", "escape"] { tab.press(key) }
-  act()
-  tab.press("ctrl+c")
-  tab.click("Puzzle 1")
-  tab.focus("Puzzle number")
-  for key in ["ctrl+a", "ctrl+v"] { tab.press(key) }
-  pasted = tab.value("Puzzle number")
-  tab.press("escape")
-  pasted
-}
-
-test "the second half of a double click selects no text, and moves no fader" {
-  set_time_limit(120s)
-
-  // The screens take turns, since they share the clipboard.
-  for (width, height) in [(360, 740), (844, 390), (1366, 768)] {
-    tab = open_tab("/", browser: "{width} wide")
-    tab.resize(width, height)
-    gamble(tab)
-    book_sales(tab, [3, 5, 5, 6, 7])
-    by_releasing = selected_by(tab, () => {
-      tab.double_click("Release week 1")
-      wait(1s)
-      tab.click("Release week 2")
-    })
-
-    expect by_releasing == "nothing" and tab.texts(css(".spent")) == ["£260 of £350"]
-
-    // A card's text can still be selected on purpose.
-    by_dragging = selected_by(tab, () => {
-      tab.point_at(css("#news-2 .charted"), 1.0, 25.0)
-      tab.pointer_down()
-      tab.point_at(css("#news-2 .charted"), 100.0, 25.0)
-      tab.pointer_up()
-    })
-
-    expect by_dragging == "#4"
-    tab.close()
-  }
 }
 
 test "weeks that fall short are asked about in turn, and the page says which are left" {

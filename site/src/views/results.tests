@@ -65,18 +65,6 @@ test "a plan that's expected to break a promise is asked about first" {
   expect tab.is_visible("The bargain bin")
 }
 
-test "a double click on the release doesn't start the next puzzle" {
-  tab = open_tab("/")
-  tab.resize(1366, 800)
-  gamble(tab)
-  book_sales(tab, [3, 5, 5, 6, 7])
-
-  // The button for the next puzzle appears under this point.
-  tab.point_at("Release the single", 100.0, 40.0)
-  tab.double_click("Release the single")
-  expect tab.is_visible("A silver disc")
-}
-
 test "a wrong formula that no chart gave away gets gold, even at the lowest price" {
   tab = open_tab("/")
   tab.resize(1366, 900)
