@@ -65,7 +65,7 @@ for (const theme of ["light", "dark"]) {
     for (const [one, other] of pairs) assert.ok(difference(picture, one, picture, other) >= 100)
   })
 
-  test(`so do the climb's faders in a ${theme} theme`, async t => {
+  test(`the climb's faders show in a ${theme} theme`, async t => {
     const amounts = [0, 3, 5, 7, 12]
     const tab = await openInTheme(t, theme, saves.climbing(amounts))
     assert.deepEqual(await thumbs(tab), amounts.flatMap(sales => [0, sales, 0]))

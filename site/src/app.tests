@@ -50,7 +50,7 @@ test "random clicks and reloads break neither the notebook nor the planner" {
   wander(planner)
 }
 
-test "nor a climb that's under way, with a formula that has been dropped" {
+test "random clicks and reloads don't break a climb whose formula has been dropped" {
   set_time_limit(120s)
   tab = open_tab("/")
   gamble_badly(tab)

@@ -48,7 +48,7 @@ test "a double click, or Enter twice, releases one week on any screen" {
   expect tab.is_visible("A silver disc")
 }
 
-test "so does answering the question twice" {
+test "answering a release's question twice puts out one week" {
   tab = open_tab("/")
   gamble(tab)
   book_sales(tab, [0, 12])
@@ -129,7 +129,7 @@ test "Enter, pressed twice or held, doesn't get past any question or warning" {
   }
 }
 
-test "nor past a warning that only comes once the chooser is open" {
+test "Enter, twice or held, doesn't get past a warning that only comes once the chooser is open" {
   tab = open_tab("/")
   tab.click("Puzzle 1")
   control = each("Puzzle number", "Start")

@@ -59,7 +59,7 @@ test "no campaign is cheaper than the one that's found" {
 }
 
 // Any formula can be filed in week 1, and it then sets the budget.
-test "nor is one cheaper by a formula that isn't the secret" (
+test "no campaign is cheaper than the one that's found for a formula that isn't the secret" (
   number: PuzzleNumber,
   filed: Formula,
 ) {

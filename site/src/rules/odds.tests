@@ -26,7 +26,7 @@ test "the odds are those that ranking every chart gives" (
   }
 }
 
-test "so are they with the whole notebook, for a plan that's close to the rivals'" {
+test "the whole notebook's odds agree with the charts, for a plan that's close to the rivals'" {
   (season, formulas) = (deal(1).autumn, all_formulas())
   campaign: Campaign = [did(3, 2, 4), did(4, 2, 6), did(5, 5, 3), did(6, 6, 4), did(6, 6, 6)]
   odds = Odds(season, formulas)

@@ -9,7 +9,7 @@ test "each formula that's left would have shown the player the same, and a dropp
   expect public_trial(sample_formula, season, plans) != shown
 }
 
-test "so would each that's left once a week of the second single is out" {
+test "once a week of the second single is out, just the formulas left would have shown the same" {
   (puzzle, plans, weeks_out) = (deal(1), [even_plan], [did(0, 3, 0)])
   shown = notebook_after(1, plans, weeks_out)
   expect shown.counts_by_week() == [6912, 1368, 18]

@@ -41,7 +41,7 @@ test "a swipe that begins on one of the climb's faders only scrolls" {
   expect climb_week(tab, 2) == "0, 5, 0"
 }
 
-test "so does one at the desk, where a sideways drag and a tap each make one change" {
+test "at the desk, a swipe only scrolls, and a sideways drag and a tap each make one change" {
   tab = open_touch_tab(390, 844)
   expect touch(tab, sales, 0.95, [(0.0, -200.0)]) > 100.0
   expect desk(tab) == "4, 4, 4" and tab.is_disabled("Undo")

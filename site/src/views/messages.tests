@@ -29,7 +29,7 @@ test "the message about a lost save stays in view on any screen, and above the c
   expect messages(tab) == [lost_save]
 }
 
-test "so does the message about a dropped move, wherever the press was" {
+test "the message about a dropped move stays in view on any screen, wherever the press was" {
   (width, height) = each((320, 568), (640, 360), (1280, 800))
   tab = open_tab("/")
   tab.resize(width, height)
