@@ -7,7 +7,7 @@ import ./views/desk { Desk }
 import ./views/help { Premise }
 import ./views/masthead { Masthead }
 import ./views/messages { Messages }
-import ./views/notebook { Notebook }
+import ./views/notebook { NotebookPanel }
 import ./views/planner { Planner }
 import ./views/results { Results }
 import ./views/undo { Undo }
@@ -31,7 +31,7 @@ view Page() {
         if game.week == 1 { <div class="narrow-only"><Premise/></div> }
         <Desk/>
         <Charts/>
-        <Notebook/>
+        <NotebookPanel/>
       </main>
     }
     <Messages/>

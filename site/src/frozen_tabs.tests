@@ -152,7 +152,7 @@ type Press =
   | climb_fader
   | switch
   | release_week
-  | release
+  | release_the_rest
   | play_on
   | start
 
@@ -160,13 +160,16 @@ type Press =
 fn play_up_to(tab: BrowserTab, press: Press) {
   for next_week in 1..=4 { publish(tab, next_week) }
   pencil_in(tab, secret)
-  if press is :climb_fader | :switch | :release_week | :release | :play_on { make(tab, :file) }
+  if press is :climb_fader | :switch | :release_week | :release_the_rest | :play_on {
+    make(tab, :file)
+  }
+
   if press is :switch {
     open_notebook(tab)
     make(tab, :pencil)
   }
 
-  if press is :play_on { make(tab, :release) }
+  if press is :play_on { make(tab, :release_the_rest) }
   wait(2s)
 }
 
@@ -185,7 +188,7 @@ fn make(tab: BrowserTab, press: Press) {
       tab.click("Plan with this formula")
     }
     :release_week => release_anyway(tab, "Release week 1")
-    :release => release_anyway(tab, "Release the single")
+    :release_the_rest => release_anyway(tab, "Release the single")
     :play_on => tab.click("Play puzzle 2")
     :start => start_next_puzzle(tab)
   }

@@ -36,7 +36,7 @@ fn play(seen: Progress, move: Move) -> ignorable Bool {
   if is_made { @history.record(move, seen, @shown) }
 
   // A double press mustn't put out a second week, or make the move that its first half couldn't.
-  if move is :publish | :release_week or (move is :file | :release and not is_made) {
+  if move is :publish | :release_week or (move is :file | :release_the_rest and not is_made) {
     presses.pause_final_steps()
   }
 
@@ -178,4 +178,4 @@ pub fn release_week(seen: Progress) -> Bool {
   play(seen, :release_week)
 }
 
-pub fn release(seen: Progress) { play(seen, :release) }
+pub fn release_the_rest(seen: Progress) { play(seen, :release_the_rest) }

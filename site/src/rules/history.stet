@@ -25,7 +25,7 @@ pub fn History.new() -> History { History {} }
 // Takes note of a move that turned the game from `was` into `now`.
 pub fn History.record(edit self, move: Move, was: Progress, now: Progress) {
   spec is_change =
-    move is not :start(_) | :publish | :file | :switch_formula | :release_week | :release
+    move is not :start(_) | :publish | :file | :switch_formula | :release_week | :release_the_rest
   spec count = old @changes.size
   spec goes_on =
     old @is_latest_fresh and count > 0 and is_one_fader(old @changes[count - 1].move, move)
@@ -59,7 +59,7 @@ pub fn History.record(edit self, move: Move, was: Progress, now: Progress) {
   claim if not is_change and move is not :start(_) {
     @changes == old @changes.filter(change => match change.move {
       :book(_, _) | :use_plan(_) => now.filed == was.filed and now.published.size < 8
-      :book_campaign(week, _, _) => week > now.weeks_out.size
+      :book_campaign(week, _, _) => week > now.formulas_out.size
       else => true
     })
   }
@@ -138,8 +138,8 @@ pub proof fn undo_touches_nothing_else(change: Change, game: Progress) {
     bookings(undone.plan) <= 12
       and (undone.puzzle, undone.published, undone.filed, undone.switched_to)
         == (game.puzzle, game.published, game.filed, game.switched_to)
-      and (undone.weeks_out, undone.released, undone.is_release_final)
-        == (game.weeks_out, game.released, game.is_release_final)
+      and (undone.formulas_out, undone.released, undone.is_release_final)
+        == (game.formulas_out, game.released, game.is_release_final)
       and (undone.plan == game.plan or change.move is :book(_, _) | :use_plan(_))
       and (undone.guess == game.guess or change.way_back is :use_guess(_))
       and every at in 0..5 {
@@ -147,7 +147,7 @@ pub proof fn undo_touches_nothing_else(change: Change, game: Progress) {
           undone.campaign[at].get(channel) == game.campaign[at].get(channel)
             or (change.move is :book_campaign(week, moved, _)
               and (week, moved) == (at + 1, channel)
-              and week > game.weeks_out.size)
+              and week > game.formulas_out.size)
         }
       }
   }
@@ -156,7 +156,7 @@ pub proof fn undo_touches_nothing_else(change: Change, game: Progress) {
 // Undo can reach back past publishing, filing, switching and releasing, since they alter neither
 // the bookings nor the marks.
 pub proof fn other_moves_leave_what_undo_restores(game: Progress, move: Move) {
-  require move is :publish | :file | :switch_formula | :release_week | :release
+  require move is :publish | :file | :switch_formula | :release_week | :release_the_rest
   claim if after(game, move) returns now {
     (now.plan, now.guess, now.campaign) == (game.plan, game.guess, game.campaign)
   }
@@ -170,7 +170,7 @@ fn way_back_from(move: Move, game: Progress) -> Move? {
     :pencil_in(_) | :pick(_) | :erase | :use_guess(_) => :use_guess(game.guess)
     :book_campaign(week, channel, _) =>
       :book_campaign(week, channel, game.campaign[week - 1].get(channel))
-    :start(_) | :publish | :file | :switch_formula | :release_week | :release => none
+    :start(_) | :publish | :file | :switch_formula | :release_week | :release_the_rest => none
   }
 }
 
@@ -188,7 +188,7 @@ fn is_one_fader(first: Move, second: Move) -> Bool {
 fn is_made_final(change: Change, was: Progress, now: Progress) -> Bool {
   match change.way_back {
     :use_plan(_) => now.filed != was.filed or now.published.size >= spring_weeks
-    :book_campaign(week, _, _) => week <= now.weeks_out.size
+    :book_campaign(week, _, _) => week <= now.formulas_out.size
     else => false
   }
 }

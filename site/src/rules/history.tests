@@ -101,13 +101,13 @@ fn move_for(step: Step, game: Progress) -> Move? {
   match step {
     :desk(channel, few) if is_desk_open => :book(channel, few * 4)
     :better_test(few) if is_desk_open => :use_plan(did(4, few * 2, 4))
-    :climb(week, channel, few) if game.filed is not none and week >= game.weeks_out.size =>
+    :climb(week, channel, few) if game.filed is not none and week >= game.formulas_out.size =>
       :book_campaign(week + 1, channel, few)
     :mark(linger) => :pencil_in(:linger(linger))
     :pick => :pick(deal(1).secret)
     :erase => :erase
     :switch if game.filed is not none => :switch_formula
-    :play_on if game.filed is not none and game.weeks_out.size < 4 => :release_week
+    :play_on if game.filed is not none and game.formulas_out.size < 4 => :release_week
     :play_on if game.filed is none and game.guess.formula() == deal(1).secret => :file
     :play_on if is_desk_open => :publish
     else => none
@@ -126,7 +126,7 @@ fn fader_of(move: Move) -> Text {
 }
 
 fn Run.can_be_undone(self, game: Progress) -> Bool {
-  out = game.weeks_out.size
+  out = game.formulas_out.size
   @was.guess != @now.guess
     or @was.campaign[out..] != @now.campaign[out..]
     or (@was.plan != @now.plan and game.filed is none and game.published.size < 8)
@@ -164,8 +164,8 @@ test "Undo follows a plain model that compares whole games" (steps: Steps) {
       sitting.undo()
       now = sitting.game
       expect parts_of(now) == runs[at].undone_in(was)
-      expect (now.published, now.filed, now.switched_to, now.weeks_out)
-        == (was.published, was.filed, was.switched_to, was.weeks_out)
+      expect (now.published, now.filed, now.switched_to, now.formulas_out)
+        == (was.published, was.filed, was.switched_to, was.formulas_out)
       runs.truncate(at)
       last_fader = ""
     }

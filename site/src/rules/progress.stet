@@ -10,9 +10,9 @@ import ./plan { Plan, even_plan, rebalance }
 import ./puzzle { PuzzleNumber, autumn_weeks, spring_weeks }
 import ./replay { climb_after, dropped_stays_dropped, notebook_after, outcome_after }
 
-// Each of the second single's weeks that came out by itself, as the formula that forecast it. The
-// last week is never here, since it ends the game.
-pub type WeeksOut = List<Formula> where it.size < autumn_weeks
+// The formula that forecast each of the second single's weeks that came out by itself. The last
+// week is never here, since it ends the game.
+pub type FormulasOut = List<Formula> where it.size < autumn_weeks
 
 pub type Progress {
   pub readonly puzzle: PuzzleNumber = 1,
@@ -23,7 +23,7 @@ pub type Progress {
   // The formula that forecasts use in place of the filed one, if the player has switched.
   pub readonly switched_to: Formula? = none,
   pub readonly campaign: Campaign = no_campaign,
-  pub readonly weeks_out: WeeksOut = [],
+  pub readonly formulas_out: FormulasOut = [],
   // The whole campaign, once its last week is out.
   pub readonly released: Campaign? = none,
   // Releasing sets this. Earlier versions didn't, so it's false in the games that they finished.
@@ -31,7 +31,8 @@ pub type Progress {
 }
   claim every method { takes_nothing_back(old self, self) }
 
-pub Progress is Json
+// Players' saves have this key.
+pub Progress is Json { formulas_out as "weeks_out" }
 
 // A published week stays as it was. Filing ends the first single's run. A week of the second that's
 // out keeps its bookings, right into the results, and its last week ends the game.
@@ -39,12 +40,12 @@ spec fn takes_nothing_back(was: Progress, now: Progress) -> Bool {
   now.puzzle == was.puzzle
     and was.published.is_prefix_of(now.published)
     and (if was.has_filed() { now.published == was.published and now.filed == was.filed })
-    and was.weeks_out.is_prefix_of(now.weeks_out)
-    and now.campaign[..was.weeks_out.size] == was.campaign[..was.weeks_out.size]
+    and was.formulas_out.is_prefix_of(now.formulas_out)
+    and now.campaign[..was.formulas_out.size] == was.campaign[..was.formulas_out.size]
     and (if not was.has_released() and now.has_released() { now.released == now.campaign })
     and (if was.has_released() {
       now.released == was.released
-        and now.weeks_out == was.weeks_out
+        and now.formulas_out == was.formulas_out
         and now.switched_to == was.switched_to
         and now.campaign == was.campaign
         and now.outcome() == was.outcome()
@@ -59,7 +60,7 @@ fn Progress.has_filed(self) -> Bool { climb_after(@puzzle, @published, @filed) i
 fn Progress.has_released(self) -> Bool { @outcome() is not none }
 
 // What was booked in the second single's weeks that are out, while it's still climbing.
-pub fn Progress.bookings_out(self) -> List<Figures> { @campaign[..@weeks_out.size] }
+pub fn Progress.bookings_out(self) -> List<Figures> { @campaign[..@formulas_out.size] }
 
 pub fn Progress.formula_in_use(self) -> Formula? {
   claim result == if @switched_to is none { @filed } else { @switched_to }
@@ -69,7 +70,7 @@ pub fn Progress.formula_in_use(self) -> Formula? {
 
 // The formula that forecasts a week of the second single, or that did when the week was released.
 pub fn Progress.formula_for(self, week: Int) -> Formula? {
-  if @weeks_out.get(week - 1) is some(formula) { formula } else { @formula_in_use() }
+  if @formulas_out.get(week - 1) is some(formula) { formula } else { @formula_in_use() }
 }
 
 // The results, once the last week is out.
@@ -110,8 +111,7 @@ pub type Move =
   | switch_formula
   | book_campaign(week: Int, channel: Channel, amount: Amount)
   | release_week
-  // This releases all the weeks that are left.
-  | release
+  | release_the_rest
 
 // This is the only way to change a game. `shown` is the game that the player was looking at, which
 // isn't the saved one if another tab has played on. In that case this returns false.
@@ -126,8 +126,9 @@ pub fn play(edit saved: Progress, shown: Progress, move: Move) -> Bool {
   // Each step that can't be taken back is only ever taken by its own move.
   claim if move is not :start(_) | :publish { saved.published == old saved.published }
   claim if move is not :start(_) | :file { saved.filed == old saved.filed }
-  claim if move is not :start(_) | :release_week { saved.weeks_out == old saved.weeks_out }
-  spec is_last_release = move == :release or (move == :release_week and shown.weeks_out.size == 4)
+  claim if move is not :start(_) | :release_week { saved.formulas_out == old saved.formulas_out }
+  spec is_last_release =
+    move == :release_the_rest or (move == :release_week and shown.formulas_out.size == 4)
   claim if not is_last_release {
     saved.released is none or saved.released == old saved.released
   }
@@ -156,8 +157,8 @@ pub fn play(edit saved: Progress, shown: Progress, move: Move) -> Bool {
   // Releasing a week adds just that week, and only while all five are within the budget.
   claim if move == :release_week and not is_last_release {
     if is_as_shown and not shown.has_released() and shown.can_afford(shown.campaign) {
-      saved.weeks_out.size == shown.weeks_out.size + 1
-        and saved == Progress { ..shown, weeks_out: saved.weeks_out }
+      saved.formulas_out.size == shown.formulas_out.size + 1
+        and saved == Progress { ..shown, formulas_out: saved.formulas_out }
     } else {
       identical(saved, old saved)
     }
@@ -178,7 +179,7 @@ pub fn play(edit saved: Progress, shown: Progress, move: Move) -> Bool {
           .has(formula) {
       saved == Progress { ..shown, switched_to: formula } and every week in 1..=5 {
         saved.formula_for(week)
-          == if week > shown.weeks_out.size { formula } else { shown.formula_for(week) }
+          == if week > shown.formulas_out.size { formula } else { shown.formula_for(week) }
       }
     } else {
       identical(saved, old saved)
@@ -187,7 +188,7 @@ pub fn play(edit saved: Progress, shown: Progress, move: Move) -> Bool {
 
   // The weeks to come can still be rebooked.
   claim if move is :book_campaign(week, channel, amount) and is_as_shown {
-    if week > shown.weeks_out.size and not shown.has_released() {
+    if week > shown.formulas_out.size and not shown.has_released() {
       saved.campaign[week - 1].get(channel) == amount
     } else {
       identical(saved, old saved)
@@ -217,7 +218,7 @@ pub fn play(edit saved: Progress, shown: Progress, move: Move) -> Bool {
     :switch_formula => saved.switch_formula()
     :book_campaign(week, channel, amount) => saved.book_campaign(week, channel, amount)
     :release_week => saved.release_week()
-    :release => saved.release()
+    :release_the_rest => saved.release_the_rest()
   }
 
   true
@@ -274,19 +275,19 @@ fn Progress.switch_formula(edit self) {
 }
 
 fn Progress.book_campaign(edit self, week: Int, channel: Channel, amount: Amount) {
-  if week <= @weeks_out.size or @has_released() { return }
+  if week <= @formulas_out.size or @has_released() { return }
   @campaign[week - 1].set(channel, amount)
 }
 
 fn Progress.release_week(edit self) {
-  if @weeks_out.size == autumn_weeks - 1 {
-    @release()
+  if @formulas_out.size == autumn_weeks - 1 {
+    @release_the_rest()
   } else if @can_release() and @formula_in_use() is some(formula) {
-    @weeks_out.push(formula)
+    @formulas_out.push(formula)
   }
 }
 
-fn Progress.release(edit self) {
+fn Progress.release_the_rest(edit self) {
   if not @can_release() { return }
   @released = @campaign
   @is_release_final = true

@@ -21,7 +21,7 @@ test "a ninth week isn't saved" { expect after_weeks(9).published.size == 8 }
 test "once the single is out, no move changes the game" {
   var progress = Progress(1)
   pencil_and_file(edit progress, sample_formula)
-  make(edit progress, :release)
+  make(edit progress, :release_the_rest)
 
   make(edit progress, :publish)
   pencil_and_file(edit progress, deal(1).secret)
@@ -36,10 +36,10 @@ test "the whole budget can be spent, and no more" {
 
   // That's 31 bookings, and the budget is 30.
   progress.campaign = [did(0, 3, 0), did(0, 5, 0), did(0, 5, 0), did(0, 6, 0), did(6, 6, 0)]
-  make(edit progress, :release)
+  make(edit progress, :release_the_rest)
   expect progress.outcome() is none
   make(edit progress, :book_campaign(5, :plays, 5))
-  make(edit progress, :release)
+  make(edit progress, :release_the_rest)
   expect progress.outcome()?.award() == :gold
 }
 
@@ -51,7 +51,7 @@ test "weeks come out in turn, keep their bookings, and wait while the five are o
 
   // That would be 31 bookings, and the budget is 30.
   for week in [2, 5] { make(edit progress, :book_campaign(week, :plays, 1)) }
-  for move in [Move.release_week, :release] { make(edit progress, move) }
+  for move in [Move.release_week, :release_the_rest] { make(edit progress, move) }
   expect progress.bookings_out() == [did(0, 6, 0), did(0, 6, 0)] and progress.outcome() is none
 
   make(edit progress, :book_campaign(3, :sales, 5))
@@ -77,7 +77,7 @@ test "a switch needs a formula that both singles' charts allow, and leaves the f
     expect progress.formula_in_use() == deal(1).secret and progress.filed == filed
   }
 
-  make(edit progress, :release)
+  make(edit progress, :release_the_rest)
   expect progress.formula_for(2) == filed and progress.formula_for(3) == deal(1).secret
 }
 
@@ -154,7 +154,7 @@ test "a climb follows a plain model, and ends the same in turn as all at once" (
 
   var in_turn = copy progress
   for _ in forecasts.size..5 { make(edit in_turn, :release_week) }
-  make(edit progress, :release)
+  make(edit progress, :release_the_rest)
   expect progress.outcome() == in_turn.outcome()
   expect (progress.outcome() is not none) == (cost(booked) <= budget)
   for week in 1..=5 {

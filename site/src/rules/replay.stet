@@ -68,25 +68,25 @@ pub fn climb_after(number: PuzzleNumber, plans: [Plan], filed: Formula?) -> Clim
   public_climb(puzzle.secret, puzzle.spring, plans, formula, puzzle.autumn)
 }
 
-// The notebook once these weeks of the second single are out. It has their real charts, and they're
-// all that the page knows of that run.
-pub fn notebook_after(number: PuzzleNumber, plans: [Plan], weeks_out: [Figures]) -> Notebook {
+// The notebook once the second single's weeks with these bookings are out. It has their real
+// charts, and they're all that the page knows of that run.
+pub fn notebook_after(number: PuzzleNumber, plans: [Plan], bookings_out: [Figures]) -> Notebook {
   spec dealt = deal(number)
-  claim result == public_notebook(dealt.secret, dealt.spring, plans, dealt.autumn, weeks_out)
+  claim result == public_notebook(dealt.secret, dealt.spring, plans, dealt.autumn, bookings_out)
   claim if trial_after(number, plans) returns trial {
     result.first_charts == trial.notebook.first_charts
   }
 
-  claim result.second_charts.size == weeks_out.size
+  claim result.second_charts.size == bookings_out.size
   claim every at, chart in result.second_charts {
-    chart == chart_after(dealt.autumn, weeks_out[..at + 1], dealt.secret)
+    chart == chart_after(dealt.autumn, bookings_out[..at + 1], dealt.secret)
   }
 
   // However the money is spent, the right answer is never lost.
   claim result.candidates.has(dealt.secret)
 
   puzzle = deal(number)
-  public_notebook(puzzle.secret, puzzle.spring, plans, puzzle.autumn, weeks_out)
+  public_notebook(puzzle.secret, puzzle.spring, plans, puzzle.autumn, bookings_out)
 }
 
 // This gives the secret away, so it's only for a single whose last week is out.
@@ -119,21 +119,21 @@ fn public_notebook(
   spring: Season,
   plans: [Plan],
   autumn: Season,
-  weeks_out: [Figures],
+  bookings_out: [Figures],
 ) -> Notebook {
   claim result.first_charts == replay(secret, spring, plans).notebook.first_charts
-  claim result.second_charts.size == weeks_out.size
+  claim result.second_charts.size == bookings_out.size
   claim every at, chart in result.second_charts {
-    chart == chart_after(autumn, weeks_out[..at + 1], secret)
+    chart == chart_after(autumn, bookings_out[..at + 1], secret)
       and is_in_order(chart, secret)
-      and is_permutation(chart.entries, autumn.entries_after(weeks_out[..at + 1]))
+      and is_permutation(chart.entries, autumn.entries_after(bookings_out[..at + 1]))
   }
 
   claim result.candidates.has(secret)
 
   var notebook = replay(secret, spring, plans).notebook
-  for week in 1..=weeks_out.size {
-    notebook.record(:second, chart_after(autumn, weeks_out[..week], secret))
+  for week in 1..=bookings_out.size {
+    notebook.record(:second, chart_after(autumn, bookings_out[..week], secret))
   }
 
   notebook
@@ -190,10 +190,10 @@ pub proof fn releasing_tells_only_positions(
   plans: [Plan],
   filed: Formula,
   autumn: Season,
-  weeks_out: [Figures],
+  bookings_out: [Figures],
 ) {
-  claim if public_notebook(secret, spring, plans, autumn, weeks_out) returns notebook
-      and public_notebook(other, spring, plans, autumn, weeks_out) returns other_notebook
+  claim if public_notebook(secret, spring, plans, autumn, bookings_out) returns notebook
+      and public_notebook(other, spring, plans, autumn, bookings_out) returns other_notebook
       and public_trial(secret, spring, plans) returns trial
       and public_trial(other, spring, plans) returns other_trial
       and public_climb(secret, spring, plans, filed, autumn) returns climb
@@ -206,11 +206,11 @@ pub proof fn releasing_tells_only_positions(
   only_positions_tell(secret, other, spring, plans)
 
   // Each week, both charts have the same songs, and both are in the other formula's order.
-  if public_notebook(secret, spring, plans, autumn, weeks_out) returns real
-      and public_notebook(other, spring, plans, autumn, weeks_out) returns imagined
+  if public_notebook(secret, spring, plans, autumn, bookings_out) returns real
+      and public_notebook(other, spring, plans, autumn, bookings_out) returns imagined
       and real.candidates.has(other) {
     prove every at, chart in real.second_charts { chart == imagined.second_charts[at] } by {
-      prove is_permutation(chart.entries, autumn.entries_after(weeks_out[..at + 1]))
+      prove is_permutation(chart.entries, autumn.entries_after(bookings_out[..at + 1]))
       one_order_fits(chart, imagined.second_charts[at], other)
     }
   }

@@ -10,12 +10,12 @@ test "each formula that's left would have shown the player the same, and a dropp
 }
 
 test "once a week of the second single is out, just the formulas left would have shown the same" {
-  (puzzle, plans, weeks_out) = (deal(1), [even_plan], [did(0, 3, 0)])
-  shown = notebook_after(1, plans, weeks_out)
+  (puzzle, plans, bookings_out) = (deal(1), [even_plan], [did(0, 3, 0)])
+  shown = notebook_after(1, plans, bookings_out)
   expect shown.counts_by_week() == [6912, 1368, 18]
   for at, other in trial_after(1, plans).notebook.candidates {
     if at % 50 != 0 and not shown.candidates.has(other) { continue }
-    otherwise = public_notebook(other, puzzle.spring, plans, puzzle.autumn, weeks_out)
+    otherwise = public_notebook(other, puzzle.spring, plans, puzzle.autumn, bookings_out)
     expect (otherwise == shown) == shown.candidates.has(other)
   }
 }

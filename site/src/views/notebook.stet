@@ -8,7 +8,7 @@ import ./verdict { VerdictNote }
 import ./weights { WeightTriangle }
 
 // During the climb, `on.switch` hears when the penciled formula has taken over the forecasts.
-pub view Notebook(on.switch) {
+pub view NotebookPanel(on.switch) {
   <section class="panel notebook" aria-labelledby="notebook-title" tabindex="-1">
     <header>
       <h2 id="notebook-title">"The notebook"</h2>

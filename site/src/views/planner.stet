@@ -11,7 +11,7 @@ import ../rules/puzzle { autumn_weeks }
 import ./charts { Charts }
 import ./desk { Single }
 import ./formula_text { FormulaText }
-import ./notebook { Notebook }
+import ./notebook { NotebookPanel }
 import ./objection { Evidence }
 import ./releasing { ReleaseTheRest }
 import ./scored_charts { ScoredCharts }
@@ -51,7 +51,7 @@ pub view Planner(climb: Climb) {
       </tabs.Tabs>
       <tabs.Panel id="pages" class="sheet sheet-{@sheet.name}">
         match @sheet {
-          :plan => <Plan
+          :plan => <PlanSheet
             climb={climb}
             formula={@formula}
             odds={@odds}
@@ -59,7 +59,7 @@ pub view Planner(climb: Climb) {
             on.rethink={turn_to(:notebook)}
           />
           :notebook => {
-            <Notebook on.switch={turn_to(:plan)}/>
+            <NotebookPanel on.switch={turn_to(:plan)}/>
             <Charts/>
           }
         }
@@ -68,7 +68,7 @@ pub view Planner(climb: Climb) {
   </main>
 }
 
-view Plan(climb: Climb, formula: Formula, odds: Odds, charts: List<Chart>, on.rethink) {
+view PlanSheet(climb: Climb, formula: Formula, odds: Odds, charts: List<Chart>, on.rethink) {
   live top_score =
     charts[game.weeks_out..].map(chart => chart.entries[0].score(formula)).max() else 0
 

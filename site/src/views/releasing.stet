@@ -50,7 +50,7 @@ pub view ReleaseTheRest(climb: Climb, are_kept: [Bool]) {
     >
       "Release the single"
     </button>
-    <small>"This releases {weeks_left()}, and ends the game."</small>
+    <small>"This releases {the_rest_text()}, and ends the game."</small>
   </div>
 }
 
@@ -60,17 +60,17 @@ action release_the_rest(is_breaking_a_promise: Bool, pressed_at: F64) {
   seen = game.shown
   if is_breaking_a_promise {
     detail = "By your forecast, this plan breaks a promise that's still to come. This releases "
-      + "{weeks_left()}, with no chance to rebook."
+      + "{the_rest_text()}, with no chance to rebook."
     if not await dialog.confirm("Release it anyway?", detail, accept: "Release it") { return }
   } else if presses.is_too_soon(pressed_at) {
     return
   }
 
-  game.release(seen)
+  game.release_the_rest(seen)
   Window.focus("stage-title")
 }
 
-fn weeks_left() -> Text {
+fn the_rest_text() -> Text {
   match game.weeks_out {
     0 => "all five weeks at once"
     3 => "weeks 4 and 5 at once"
