@@ -1,12 +1,11 @@
 // Where the player spends the week's budget on the first single.
 import ../game
-import ../rules/chart { Song }
 import ../rules/figures { Channel, bookings, pounds }
 import ../rules/plan { weekly_budget }
 import ../rules/puzzle { spring_weeks }
 import ./fader { Fader }
 import ./outlook { Outlook }
-import ./sleeve { Sleeve }
+import ./single { Single }
 
 pub view Desk() {
   <section class="panel desk dark" aria-labelledby="stage-title" tabindex="-1">
@@ -21,13 +20,6 @@ pub view Desk() {
       <p>"The single has run its course. File your best formula from the notebook."</p>
     }
   </section>
-}
-
-pub view Single(song: Song, caption: Str) {
-  <div class="single">
-    <Sleeve song={song} size={52}/>
-    <p><b>{song.title}</b><small>{caption}</small></p>
-  </div>
 }
 
 view Bookings() {

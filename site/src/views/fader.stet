@@ -1,6 +1,6 @@
-import icons { Icon }
 import ../presses
 import ../rules/figures { Amount, Channel, max_amount }
+import ./channel_icon { ChannelIcon }
 
 // A browser's slider moves as soon as a finger lands, before it's known whether that finger has
 // come to scroll. So what the slider reports is only booked while the grip is `free`.
@@ -80,12 +80,4 @@ pub view Fader(channel: Channel, label: Str, amount: Amount, on.slide: Amount) {
       on.touchcancel={@grip = :free}
     />
   </label>
-}
-
-pub view ChannelIcon(channel: Channel) {
-  match channel {
-    :plays => <Icon name={icons.radio}/>
-    :sales => <Icon name={icons.store}/>
-    :concerts => <Icon name={icons.mic_vocal}/>
-  }
 }

@@ -9,13 +9,14 @@ import ../rules/formula { Formula }
 import ../rules/odds { Odds }
 import ../rules/puzzle { autumn_weeks }
 import ./charts { Charts }
-import ./desk { Single }
 import ./formula_text { FormulaText }
 import ./notebook { NotebookPanel }
 import ./objection { Evidence }
+import ./promises { odds_text }
 import ./releasing { ReleaseTheRest }
 import ./scored_charts { ScoredCharts }
-import ./week_card { WeekCard, odds_text }
+import ./single { Single }
+import ./week_card { WeekCard }
 import ./week_out { WeekOut }
 
 table Sheet | label: Str {

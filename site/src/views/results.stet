@@ -9,8 +9,8 @@ import ../rules/puzzle { autumn_weeks }
 import ./disc { Disc }
 import ./formula_text { FormulaText, figures_text }
 import ./objection { Evidence }
+import ./promises { promise_text }
 import ./scored_charts { ScoredCharts }
-import ./week_card { promise_text }
 
 pub view Results(outcome: Outcome) {
   live charts = outcome.charts()

@@ -8,6 +8,7 @@ import ../rules/figures { Channel }
 import ../rules/formula { Formula }
 import ../rules/odds { Odds }
 import ./fader { Fader }
+import ./promises { odds_text, promise_text }
 import ./releasing { ReleaseWeek }
 import ./sleeve { Sleeve }
 
@@ -60,14 +61,6 @@ pub view WeekCard(
       <ReleaseWeek climb={climb} week={week} forecast={@position}/>
     }
   </section>
-}
-
-pub fn promise_text(week: Int) -> Text {
-  if promise_for(week) == 1 { "Be No. 1" } else { "Be in the top {promise_for(week)}" }
-}
-
-pub fn odds_text(keeping: Int) -> Text {
-  "{keeping.with_commas()} of {game.notebook.candidates.size.with_commas()}"
 }
 
 const width = 176

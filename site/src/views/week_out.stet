@@ -2,8 +2,8 @@
 import ../rules/campaign { keeps_promise }
 import ../rules/chart { Chart, Song }
 import ./formula_text { figures_text }
+import ./promises { promise_text }
 import ./sleeve { Sleeve }
-import ./week_card { promise_text }
 
 pub view WeekOut(single: Song, week: Int, chart: Chart) {
   live position = chart.position_of(single) else panic("the single is on all its charts")

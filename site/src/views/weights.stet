@@ -3,7 +3,7 @@
 import ../game
 import ../rules/figures { Channel }
 import ../rules/formula { Weights, all_formulas, all_weights, max_weight }
-import ./fader { ChannelIcon }
+import ./channel_icon { ChannelIcon }
 
 const formulas_per_record = all_formulas().size / all_weights().size
 
