@@ -20,22 +20,24 @@ view Page() {
     on.mousedown={if presses.is_second_half(event) { event.prevent_default() }}
   >
     <Masthead/>
-    if game.outcome is none { <Undo/> }
-    if game.outcome is some(outcome) {
-      <Results outcome={outcome}/>
-    } else if game.climb is some(climb) {
-      <Planner climb={climb}/>
-    } else {
-      <main class="workbench">
-        // On a phone, the premise's place beside the chart is far down the page.
-        if game.week == 1 { <div class="narrow-only"><Premise/></div> }
-        <Desk/>
-        <Charts/>
-        <NotebookPanel/>
-      </main>
+    if game.stage is not :results(_) { <Undo/> }
+    match game.stage {
+      :trial => <Workbench/>
+      :climb(climb) => <Planner climb={climb}/>
+      :results(outcome) => <Results outcome={outcome}/>
     }
     <Messages/>
     <tooltips.Tooltips/>
     <dialog.ConfirmDialog/>
   </div>
+}
+
+view Workbench() {
+  <main class="workbench">
+    // On a phone, the premise's place beside the chart is far down the page.
+    if game.week == 1 { <div class="narrow-only"><Premise/></div> }
+    <Desk/>
+    <Charts/>
+    <NotebookPanel/>
+  </main>
 }

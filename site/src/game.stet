@@ -1,6 +1,7 @@
 // The game that's being played. It's saved after every change, and is the same in every tab.
 import storage
 import ./presses
+import ./rules/climb { Climb, Outcome }
 import ./rules/figures { Amount, Channel }
 import ./rules/formula { Formula }
 import ./rules/guess { Mark }
@@ -77,6 +78,14 @@ pub fn undo() {
 pub live number = @saved.value.puzzle
 pub live next_number = PuzzleNumber.of(@number + 1) else 1
 pub live has_begun = @shown != Progress(@number)
+
+pub type Stage = trial | climb(Climb) | results(Outcome)
+
+pub live stage: Stage = match (@outcome, @climb) {
+  (some(outcome), _) => :results(outcome)
+  (none, some(climb)) => :climb(climb)
+  (none, none) => :trial
+}
 
 pub fn start(chosen: PuzzleNumber) -> ignorable Bool {
   @picked_week = none
@@ -155,8 +164,9 @@ pub fn file(seen: Progress) {
 
 live filed = @saved.value.filed
 pub live campaign = @saved.value.campaign
-pub live climb = climb_after(@number, @published, @filed)
-pub live outcome = @shown.outcome()
+live climb = climb_after(@number, @published, @filed)
+live outcome = @shown.outcome()
+pub live is_over_budget = @climb is some(climb) and not climb.can_afford(@campaign)
 
 live bookings_out = @saved.value.bookings_out()
 pub live weeks_out = @bookings_out.size

@@ -33,6 +33,8 @@ pub fn Climb.new(season: Season, filed: Formula, weeks_saved: Size) -> Climb {
 
 pub fn Climb.least_cost(self) -> Int { cost(@cheapest) }
 
+pub fn Climb.can_afford(self, campaign: Campaign) -> Bool { cost(campaign) <= @budget }
+
 // Everything is revealed once the second single has run. `cheapest` is by the secret.
 pub data Outcome {
   secret: Formula,

@@ -93,7 +93,7 @@ pub fn Progress.outcome(self) -> Outcome? {
 }
 
 fn Progress.can_afford(self, campaign: Campaign) -> Bool {
-  climb_after(@puzzle, @published, @filed) is some(climb) and cost(campaign) <= climb.budget
+  climb_after(@puzzle, @published, @filed) is some(climb) and climb.can_afford(campaign)
 }
 
 fn Progress.can_release(self) -> Bool { not @has_released() and @can_afford(@campaign) }

@@ -16,7 +16,7 @@ pub view Charts() {
       <h2 id="charts-title">"The weekly chart"</h2>
       <p>"Scores are secret. Ties go to the older release."</p>
     </header>
-    if game.climb is none {
+    if game.stage is :trial {
       <Weeks count={min(game.week, spring_weeks)}/>
     } else if @singles.is_empty() {
       <p class="news">"You filed before any chart was published. Release a week to see one."</p>
@@ -88,7 +88,7 @@ view Weeks(count: Int) {
 }
 
 fn news(single: WhichSingle, week: Int) -> Text {
-  song = if single == :second and game.climb is some(climb) {
+  song = if single == :second and game.stage is :climb(climb) {
     climb.season.single
   } else {
     game.trial.season.single

@@ -5,20 +5,6 @@ import ../game
 import ../rules/puzzle { PuzzleNumber, last_puzzle }
 import ./help { Help }
 
-table Stage | label: Str {
-  trial     | "Crack it"
-  climb     | "Plan the climb"
-  results   | "Results"
-}
-
-live stage: Stage = if game.outcome is not none {
-  :results
-} else if game.climb is not none {
-  :climb
-} else {
-  :trial
-}
-
 pub view Masthead() {
   var is_helping = false
   var is_choosing = false
@@ -26,11 +12,9 @@ pub view Masthead() {
   <header class="masthead dark">
     <h1>"Cracking the " <span>"Weekly Chart"</span></h1>
     <ol aria-label="Stages">
-      for step in Stage.all {
-        <li aria-current={if step == @stage { "step" } else { "false" }}>
-          {step.label}
-        </li>
-      }
+      <Step label="Crack it" is_current={game.stage is :trial}/>
+      <Step label="Plan the climb" is_current={game.stage is :climb(_)}/>
+      <Step label="Results" is_current={game.stage is :results(_)}/>
     </ol>
     <div class="row">
       <button class="ghost" on.click={@is_helping = true}>
@@ -45,6 +29,12 @@ pub view Masthead() {
   if @is_choosing { <Chooser on.close={@is_choosing = false}/> }
 }
 
+view Step(label: Str, is_current: Bool) {
+  <li aria-current={if is_current { "step" } else { "false" }}>
+    {label}
+  </li>
+}
+
 view Chooser(on.close) {
   var chosen: PuzzleNumber? = game.next_number
 
@@ -57,7 +47,7 @@ view Chooser(on.close) {
     <h2 id="chooser-title">"Start a puzzle"</h2>
     <form on.submit={start()}>
       // The warning takes the focus, so that a second Enter starts nothing.
-      if game.has_begun and @stage != :results {
+      if game.has_begun and game.stage is not :results(_) {
         <p class="alert warning" tabindex="-1" autofocus>
           "The game that you're playing will be lost."
         </p>

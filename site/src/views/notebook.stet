@@ -24,7 +24,7 @@ pub view NotebookPanel(on.switch) {
     <Shortlist/>
     <footer>
       <button disabled={game.guess.marks().is_empty()} on.click={game.erase()}>"Erase"</button>
-      if game.climb is none {
+      if game.stage is :trial {
         <button
           class="primary big"
           disabled={not game.is_guess_usable}

@@ -98,7 +98,7 @@ view PlanSheet(climb: Climb, formula: Formula, odds: Odds, charts: List<Chart>, 
       }
       ". Reach the dashed line to keep that week's promise."
     </p>
-    <p class="running-total" class.over={cost(game.campaign) > climb.budget} aria-hidden="true">
+    <p class="running-total" class.over={game.is_over_budget} aria-hidden="true">
       "{pounds(cost(game.campaign))} of {pounds(climb.budget)}"
     </p>
   </div>
@@ -160,17 +160,17 @@ view Briefing(climb: Climb, formula: Formula, odds: Odds, are_kept: List<Bool>) 
         " formulas in the notebook would keep every coming promise."
       </p>
     </div>
-    <ReleaseTheRest climb={climb} are_kept={are_kept[game.weeks_out..]}/>
+    <ReleaseTheRest are_kept={are_kept[game.weeks_out..]}/>
   </section>
 }
 
 view Budget(climb: Climb, has_switched: Bool) {
   live spent = cost(game.campaign)
 
-  <div class="budget" class.over={@spent > climb.budget}>
+  <div class="budget" class.over={game.is_over_budget}>
     <p>
       <b class="spent">"{pounds(@spent)} of {pounds(climb.budget)}"</b>
-      if @spent > climb.budget { <span>"{pounds(@spent - climb.budget)} over"</span> }
+      if game.is_over_budget { <span>"{pounds(@spent - climb.budget)} over"</span> }
     </p>
     <div class="meter" style.--filled="{min(@spent * 100 / climb.budget, 100)}%"></div>
     <small class="terms">

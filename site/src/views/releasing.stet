@@ -2,30 +2,26 @@
 import widgets/dialog
 import ../game
 import ../presses
-import ../rules/campaign { cost, promise_for }
-import ../rules/climb { Climb }
 import ../rules/puzzle { autumn_weeks }
-
-fn is_over_budget(climb: Climb) -> Bool { cost(game.campaign) > climb.budget }
 
 // Each week has a button of its own, which goes once it's pressed. So a second Enter finds the
 // focus on the news.
-pub view ReleaseWeek(climb: Climb, week: Int, forecast: Int) {
+pub view ReleaseWeek(week: Int, forecast: Int, is_kept: Bool) {
   <button
     class="primary"
-    disabled={is_over_budget(climb)}
-    on.click={release_week(week, forecast, event.time_stamp)}
+    disabled={game.is_over_budget}
+    on.click={release_week(week, forecast, is_kept, event.time_stamp)}
   >
     "Release week {week}"
   </button>
 }
 
-action release_week(week: Int, forecast: Int, pressed_at: F64) {
+action release_week(week: Int, forecast: Int, is_kept: Bool, pressed_at: F64) {
   skip if running
 
   // Another tab may play on while the player is being asked.
   seen = game.shown
-  if forecast > promise_for(week) {
+  if not is_kept {
     detail =
       "Your forecast is No. {forecast}, which breaks this week's promise. Once a week is out, "
         + "its bookings are final."
@@ -41,11 +37,11 @@ action release_week(week: Int, forecast: Int, pressed_at: F64) {
 }
 
 // `are_kept` has the forecast for each promise that's still to come.
-pub view ReleaseTheRest(climb: Climb, are_kept: [Bool]) {
+pub view ReleaseTheRest(are_kept: [Bool]) {
   <div class="rest">
     <button
       class="big"
-      disabled={is_over_budget(climb)}
+      disabled={game.is_over_budget}
       on.click={release_the_rest(are_kept.has(false), event.time_stamp)}
     >
       "Release the single"

@@ -1,6 +1,6 @@
 // The last stage: how the second single really did, and what the secret was.
 import ../game
-import ../rules/campaign { cost, position_after, promise_for }
+import ../rules/campaign { cost, keeps_promise, position_after }
 import ../rules/chart { Chart }
 import ../rules/climb { Award, Outcome }
 import ../rules/figures { pounds }
@@ -18,7 +18,9 @@ pub view Results(outcome: Outcome) {
   <main class="briefed">
     <Prize outcome={outcome}/>
     <ol class="countdown">
-      for week in 1..=autumn_weeks { <WeekResult outcome={outcome} week={week}/> }
+      for at, chart in @charts key at {
+        <WeekResult outcome={outcome} week={at + 1} chart={chart}/>
+      }
     </ol>
     <Reveal outcome={outcome} charts={@charts}/>
     <ScoredCharts
@@ -65,10 +67,10 @@ fn play_on() {
   Window.focus("stage-title")
 }
 
-view WeekResult(outcome: Outcome, week: Int) {
+view WeekResult(outcome: Outcome, week: Int, chart: Chart) {
   live real = position_after(outcome.season, outcome.campaign[..week], outcome.secret)
   live expected = position_after(outcome.season, outcome.campaign[..week], game.formula_for(week))
-  live is_kept = @real <= promise_for(week)
+  live is_kept = keeps_promise(chart, outcome.season.single, week)
 
   <li class="panel" class.kept={@is_kept} style.--week={week}>
     <h3>"Week {week}"</h3>

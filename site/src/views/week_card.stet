@@ -1,7 +1,7 @@
 // A coming week of the second single's campaign, as the formula in use expects it to go.
 import ../game
 import ../presses
-import ../rules/campaign { position_after, promise_for, score_needed }
+import ../rules/campaign { keeps_promise, position_after, score_needed }
 import ../rules/chart { Chart, Entry }
 import ../rules/climb { Climb }
 import ../rules/figures { Channel }
@@ -22,11 +22,12 @@ pub view WeekCard(
   top_score: Int,
 ) {
   live position = position_after(climb.season, game.campaign[..week], formula)
+  live is_kept = keeps_promise(chart, climb.season.single, week)
   live needed = score_needed(climb.season, week, formula)
   live keeping = odds.keeping(game.campaign, week, week)
   live short = @needed - formula.score(game.campaign[..week])
 
-  <section class="panel week" class.kept={@position <= promise_for(week)} aria-label="Week {week}">
+  <section class="panel week" class.kept={@is_kept} aria-label="Week {week}">
     <header>
       <h2>"Week {week} " <small>"Forecast"</small></h2>
       <p>{promise_text(week)}</p>
@@ -58,7 +59,7 @@ pub view WeekCard(
       }
     </div>
     if week == game.weeks_out + 1 {
-      <ReleaseWeek climb={climb} week={week} forecast={@position}/>
+      <ReleaseWeek week={week} forecast={@position} is_kept={@is_kept}/>
     }
   </section>
 }
