@@ -14,6 +14,9 @@ limits site
   only site/src/rules/progress may use site/src/rules/replay.outcome_after
   only site/src/game may use site/src/rules/progress.stet, site/src/rules/history.stet
 
+  // No view can make a final move without the guard against a double press.
+  only site/src/final_moves may use site/src/game.publish, site/src/game.file, site/src/game.release_week, site/src/game.release_the_rest
+
   // A climb only comes from filing a formula that's still in the notebook.
   only site/src/rules/replay may use site/src/rules/trial.stet
   only site/src/rules/trial may use site/src/rules/climb.Climb.new

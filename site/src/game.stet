@@ -1,6 +1,5 @@
 // The game that's being played. It's saved after every change, and is the same in every tab.
 import storage
-import ./presses
 import ./rules/climb { Climb, Outcome }
 import ./rules/figures { Amount, Channel }
 import ./rules/formula { Formula }
@@ -20,8 +19,7 @@ fn follow_other_tab() {
   @undone = none
 }
 
-// The game as this tab shows it. A view that asks a question before a move keeps this from before
-// it asks, since another tab may play on meanwhile.
+// The game as this tab shows it. A final move is passed this as `seen`, from before any question.
 pub live shown = @saved.value
 
 // Whether the game is a fresh one that stands in for a save that couldn't be read.
@@ -35,12 +33,6 @@ pub var dropped_moves = 0
 fn play(seen: Progress, move: Move) -> ignorable Bool {
   is_made = save_move(seen, move)
   if is_made { @history.record(move, seen, @shown) }
-
-  // A double press mustn't put out a second week, or make the move that its first half couldn't.
-  if move is :publish | :release_week or (move is :file | :release_the_rest and not is_made) {
-    presses.pause_final_steps()
-  }
-
   is_made
 }
 
@@ -108,14 +100,9 @@ pub fn book(channel: Channel, amount: Amount) { play(@shown, :book(channel, amou
 
 pub fn use_plan(chosen: Plan) { play(@shown, :use_plan(chosen)) }
 
-// The sleep lets the chart finish its countdown.
-pub action publish(pressed_at: F64) {
-  skip if running
-
-  if presses.is_too_soon(pressed_at) { return }
-  play(@shown, :publish)
+pub fn publish(seen: Progress) -> Bool {
   @picked_week = none
-  await sleep(800ms)
+  play(seen, :publish)
 }
 
 // The notebook
@@ -155,7 +142,7 @@ pub fn pick(formula: Formula) { play(@shown, :pick(formula)) }
 
 pub fn erase() { play(@shown, :erase) }
 
-pub fn file(seen: Progress) {
+pub fn file(seen: Progress) -> Bool {
   @picked_week = none
   play(seen, :file)
 }
@@ -188,4 +175,4 @@ pub fn release_week(seen: Progress) -> Bool {
   play(seen, :release_week)
 }
 
-pub fn release_the_rest(seen: Progress) { play(seen, :release_the_rest) }
+pub fn release_the_rest(seen: Progress) -> Bool { play(seen, :release_the_rest) }

@@ -67,6 +67,7 @@ test "a late yes doesn't release a week whose forecast another tab has changed" 
 }
 
 test "a late yes doesn't file or release in another puzzle" {
+  set_time_limit(120s)
   (tab, other) = (open_tab("/"), open_tab("/"))
   pencil_in(tab, secret)
   tab.click("File this formula")

@@ -3,7 +3,7 @@ import browser
 
 // Presses are timed by when they were made, in milliseconds, since a busy page may get to them much
 // later.
-const double_press_time = 500.0
+pub const double_press_time = 500.0
 
 // How many pixels apart a double press's two halves can be.
 const double_press_reach = 48.0
@@ -24,14 +24,6 @@ pub fn is_second_half(event: PointerEvent) -> Bool {
     and (event.client_x - first.client_x).hypot(event.client_y - first.client_y)
       <= double_press_reach
 }
-
-// A press that was made before this time takes no step that's final.
-var paused_until = 0.0
-
-// The press that's being handled was made by now, so this covers half a second from that too.
-pub fn pause_final_steps() { @paused_until = window.performance.now() + double_press_time }
-
-pub fn is_too_soon(pressed_at: F64) -> Bool { pressed_at < @paused_until }
 
 // Whether the page is still moving, as it is after a flick.
 pub var is_scrolling = false

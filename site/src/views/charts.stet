@@ -1,5 +1,6 @@
 // The published charts, with a tab for each week. During the climb, they can be either single's.
 import widgets/tabs
+import ../final_moves
 import ../game
 import ../rules/chart { Song }
 import ../rules/notebook { WhichSingle }
@@ -63,7 +64,7 @@ view Weeks(count: Int) {
     if game.shown_week <= @charts.size {
       <ChartTable
         key={(game.shown_single, game.shown_week)}
-        is_counting_down={game.publish.running}
+        is_counting_down={final_moves.publish_week.running}
         lines={ranked_lines(@charts, game.shown_week, none)}
         label="The chart for week {game.shown_week}"
         disputed={@disputed}

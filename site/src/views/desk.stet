@@ -1,4 +1,5 @@
 // Where the player spends the week's budget on the first single.
+import ../final_moves
 import ../game
 import ../rules/figures { Channel, bookings, pounds }
 import ../rules/plan { weekly_budget }
@@ -38,7 +39,7 @@ view Bookings() {
     </p>
   </div>
   <Outlook key="{game.number} {game.week}"/>
-  <button class="primary big" on.click={game.publish(event.time_stamp)}>
+  <button class="primary big" on.click={final_moves.publish_week(event.time_stamp)}>
     "Publish week {game.week}"
   </button>
 }

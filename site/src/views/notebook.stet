@@ -1,7 +1,6 @@
 // The notebook shows what's still possible, and is also the form that the formula is filled in on.
-import widgets/dialog
+import ../final_moves { Question }
 import ../game
-import ../presses
 import ./blanks { Blanks }
 import ./shortlist { Shortlist }
 import ./verdict { VerdictNote }
@@ -28,7 +27,7 @@ pub view NotebookPanel(on.switch) {
         <button
           class="primary big"
           disabled={not game.is_guess_usable}
-          on.click={file(event.time_stamp)}
+          on.click={final_moves.file_or_release(:file, event.time_stamp, gamble_question())}
         >
           "File this formula"
         </button>
@@ -47,24 +46,14 @@ pub view NotebookPanel(on.switch) {
   </section>
 }
 
-action file(pressed_at: F64) {
-  skip if running
-
-  // Another tab may play on while the player is being asked.
-  seen = game.shown
+fn gamble_question() -> Question? {
   left = game.notebook.candidates.size
-  if left > 1 {
-    detail = "It's one of {left.with_commas()} that still fit. Filing ends the first single's run. "
-      + "The second's charts will drop more, and you can plan with another, but you can't file again. "
-      + "The budget will come from your formula, so a wrong one may leave you short, and can't go "
-      + "platinum."
-    if not await dialog.confirm("Take the gamble?", detail, accept: "File it") { return }
-  } else if presses.is_too_soon(pressed_at) {
-    return
-  }
-
-  game.file(seen)
-  Window.focus("stage-title")
+  if left <= 1 { return none }
+  detail = "It's one of {left.with_commas()} that still fit. Filing ends the first single's run. "
+    + "The second's charts will drop more, and you can plan with another, but you can't file again. "
+    + "The budget will come from your formula, so a wrong one may leave you short, and can't go "
+    + "platinum."
+  Question { title: "Take the gamble?", detail, accept: "File it" }
 }
 
 view Remaining(count: Int) {
