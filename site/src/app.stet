@@ -13,11 +13,10 @@ import ./views/results { Results }
 import ./views/undo { Undo }
 
 view Page() {
-  // A double press's second half mustn't take the focus, or select what the first has uncovered.
   <div
     class="page"
     on.pointerup={presses.note_lift(event)}
-    on.mousedown={if presses.is_second_half(event) { event.prevent_default() }}
+    on.mousedown={presses.stop_second_half(event)}
   >
     <Masthead/>
     if game.stage is not :results(_) { <Undo/> }

@@ -1,4 +1,10 @@
-// What came just before a press, which can show that the player didn't aim it at what it landed on.
+// Tells the presses that the player aimed from those that only landed on something.
+//
+// A double press can do harm in three ways, and each has one guard:
+// - Its second half lands on what the first uncovered. That's `is_second_half`, for the whole page.
+// - It makes a second move that can't be taken back. That's the pause in final_moves.stet.
+// - It selects text on the plan's cards, with no button involved. That's
+//   `stop_selecting_by_clicks`.
 import browser
 
 // Presses are timed by when they were made, in milliseconds, since a busy page may get to them much
@@ -13,16 +19,31 @@ const double_press_reach = 48.0
 var first_half: PointerEvent? = none
 
 pub fn note_lift(event: PointerEvent) {
-  target = browser.event_of(event.handle)?.target_element else return
-  if target.matches("button, button *, dialog") { @first_half = event }
+  if is_on(event, "button, button *, dialog") { @first_half = event }
 }
 
-// Stet drops a second click by itself, but not what happens as the pointer goes down.
 pub fn is_second_half(event: PointerEvent) -> Bool {
   first = @first_half else return false
   event.time_stamp - first.time_stamp <= double_press_time
     and (event.client_x - first.client_x).hypot(event.client_y - first.client_y)
       <= double_press_reach
+}
+
+// Stet drops a second click by itself, but it's the mousedown that moves a fader, takes the focus
+// and selects text. A finger moves a fader without one, so Fader asks about fingers itself.
+pub fn stop_second_half(mousedown: PointerEvent) {
+  if is_second_half(mousedown) { mousedown.prevent_default() }
+}
+
+// A drag still selects. A fader is left its mousedown, so that it can be grabbed again at once.
+pub fn stop_selecting_by_clicks(mousedown: PointerEvent) {
+  if mousedown.click_count > 1 and not is_on(mousedown, ".fader, .fader *") {
+    mousedown.prevent_default()
+  }
+}
+
+fn is_on(event: PointerEvent, selector: Str) -> Bool {
+  browser.event_of(event.handle)?.target_element?.matches(selector) else false
 }
 
 // Whether the page is still moving, as it is after a flick.

@@ -1,6 +1,7 @@
 // The second stage, where the player plans the second single's climb and releases it.
 import widgets/tabs
 import ../game
+import ../presses
 import ../rules/campaign { cost, expected_charts, keeps_promise }
 import ../rules/chart { Chart }
 import ../rules/climb { Climb, cushion }
@@ -73,8 +74,7 @@ view PlanSheet(climb: Climb, formula: Formula, odds: Odds, charts: List<Chart>, 
   live top_score =
     charts[game.weeks_out..].map(chart => chart.entries[0].score(formula)).max() else 0
 
-  // The second half of a double click on a release would select whatever took the button's place.
-  <div class="weeks" on.mousedown={if event.click_count > 1 { event.prevent_default() }}>
+  <div class="weeks" on.mousedown={presses.stop_selecting_by_clicks(event)}>
     for at, chart in charts[..game.weeks_out] key at {
       <WeekOut single={climb.season.single} week={at + 1} chart={chart}/>
     }

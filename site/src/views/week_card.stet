@@ -1,6 +1,5 @@
 // A coming week of the second single's campaign, as the formula in use expects it to go.
 import ../game
-import ../presses
 import ../rules/campaign { keeps_promise, position_after, score_needed }
 import ../rules/chart { Chart, Entry }
 import ../rules/climb { Climb }
@@ -47,8 +46,7 @@ pub view WeekCard(
       <b class="odds">{odds_text(@keeping)}</b>
       " formulas would keep the promise"
     </p>
-    // The planner ignores a double click, but a fader can be grabbed again at once.
-    <div on.mousedown={if not presses.is_second_half(event) { event.stop_propagation() }}>
+    <div>
       for channel in Channel.all {
         <Fader
           channel={channel}
