@@ -102,8 +102,13 @@ fn History.add(edit self, take change: Change, now: Progress) {
     _ = @changes.pop()
   }
 
-  @is_latest_fresh = change.way_back != way_back_from(change.move, now)
-  if @is_latest_fresh { @changes.push(change) }
+  // A way back holds all that its move can alter. So if the one to the game as it is now is the
+  // same, the change came to nothing, as when a fader is dragged back to where it began.
+  came_to_nothing = change.way_back == way_back_from(change.move, now)
+  if not came_to_nothing { @changes.push(change) }
+
+  // The change before one that's forgotten isn't fresh, or the fader's next move could join it.
+  @is_latest_fresh = not came_to_nothing
 }
 
 // Removes the latest change, whose way back is then the move to make.

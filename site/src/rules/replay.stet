@@ -162,27 +162,9 @@ pub proof fn only_positions_tell(secret: Formula, other: Formula, season: Season
   }
 }
 
-// Filing tells the player nothing more. Whatever they file, the planner would have been given
-// exactly the same if any other formula in the notebook had been the secret.
-pub proof fn filing_tells_nothing(
-  secret: Formula,
-  other: Formula,
-  spring: Season,
-  plans: [Plan],
-  filed: Formula,
-  autumn: Season,
-) {
-  claim if public_trial(secret, spring, plans) returns trial
-      and public_climb(secret, spring, plans, filed, autumn) returns shown
-      and public_climb(other, spring, plans, filed, autumn) returns otherwise {
-    if trial.notebook.candidates.has(other) { shown == otherwise }
-  }
-
-  only_positions_tell(secret, other, spring, plans)
-}
-
-// Nor does releasing a week tell more than its positions. If any other formula that's still in the
-// notebook had been the secret, the page would have been given exactly the same of both singles.
+// Filing tells the player nothing, and a week that's out tells only its positions. If any other
+// formula that's still in the notebook had been the secret, the page would have been given exactly
+// the same of both singles. With no week out, this is about the climb as it opens.
 pub proof fn releasing_tells_only_positions(
   secret: Formula,
   other: Formula,

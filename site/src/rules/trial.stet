@@ -1,5 +1,6 @@
 // The first single's run, in which each week is an experiment on the chart.
-import ./chart { counting_gives_the_position, is_in_order, one_order_fits, rank }
+import ./campaign { chart_after }
+import ./chart { is_in_order, one_order_fits }
 import ./climb { Climb }
 import ./figures { Figures }
 import ./formula { Formula }
@@ -49,10 +50,6 @@ pub fn Trial.publish(edit self, plan: Plan) {
     @spent == old @spent + [plan]
   }
 
-  claim if old @weeks_left() > 0 {
-    is_permutation(@notebook.first_charts[@spent.size - 1].entries, @season.entries_after(@spent))
-  }
-
   // The single comes where the forecast's way of counting says that the secret would put it.
   claim if old @weeks_left() > 0 {
     @notebook.first_charts[@spent.size - 1].position_of(@season.single)
@@ -61,14 +58,7 @@ pub fn Trial.publish(edit self, plan: Plan) {
 
   if @weeks_left() == 0 { return }
   @spent.push(plan)
-  chart = rank(@season.entries_after(@spent), @secret)
-  proof counting_gives_the_position(
-    chart,
-    @season.single_after(@spent),
-    @season.rivals_in(@spent.size),
-    @secret,
-  )
-  @notebook.record(:first, chart)
+  @notebook.record(:first, chart_after(@season, @spent, @secret))
 }
 
 // Ends the experiments. The label accepts any formula that the notebook hasn't dropped.
