@@ -120,85 +120,20 @@ pub fn play(edit saved: Progress, shown: Progress, move: Move) -> Bool {
   spec is_as_shown = old saved == shown
   claim result == is_as_shown
   claim if not is_as_shown { identical(saved, old saved) }
-  claim if move is not :start(_) { takes_nothing_back(old saved, saved) }
   claim if is_as_shown and move is :start(puzzle) { saved == Progress { puzzle } }
+  claim if move is not :start(_) { takes_nothing_back(old saved, saved) }
 
-  // Each step that can't be taken back is only ever taken by its own move.
-  claim if move is not :start(_) | :publish { saved.published == old saved.published }
-  claim if move is not :start(_) | :file { saved.filed == old saved.filed }
-  claim if move is not :start(_) | :release_week { saved.formulas_out == old saved.formulas_out }
-  spec is_last_release =
-    move == :release_the_rest or (move == :release_week and shown.formulas_out.size == 4)
-  claim if not is_last_release {
-    saved.released is none or saved.released == old saved.released
-  }
-
-  // Whatever an old save holds, the game doesn't end until the player releases the last week.
-  claim if not is_last_release and not old saved.has_released() { not saved.has_released() }
-
-  claim if move == :publish {
-    if is_as_shown and shown.published.size < 8 and not shown.has_filed() {
-      saved.published == shown.published + [shown.plan]
-    } else {
-      identical(saved, old saved)
-    }
-  }
-
-  claim if move == :file {
-    if is_as_shown
-        and not shown.has_filed()
-        and climb_after(shown.puzzle, shown.published, shown.guess.formula()) is not none {
-      saved.filed == shown.guess.formula() and saved.has_filed()
-    } else {
-      identical(saved, old saved)
-    }
-  }
-
-  // Releasing a week adds just that week, and only while all five are within the budget.
-  claim if move == :release_week and not is_last_release {
-    if is_as_shown and not shown.has_released() and shown.can_afford(shown.campaign) {
-      saved.formulas_out.size == shown.formulas_out.size + 1
-        and saved == Progress { ..shown, formulas_out: saved.formulas_out }
-    } else {
-      identical(saved, old saved)
-    }
-  }
-
-  // Pencil marks change no forecast, and a week is released with the one that the player had.
-  claim if move is not :start(_) | :file | :switch_formula {
-    every week in 1..=5 { saved.formula_for(week) == old saved.formula_for(week) }
-  }
-
-  // Switching changes nothing but the formula for the weeks to come.
-  claim if move == :switch_formula {
-    if is_as_shown
-        and shown.has_filed()
-        and not shown.has_released()
-        and shown.guess.formula() is some(formula)
-        and notebook_after(shown.puzzle, shown.published, shown.bookings_out()).candidates
-          .has(formula) {
-      saved == Progress { ..shown, switched_to: formula } and every week in 1..=5 {
-        saved.formula_for(week)
-          == if week > shown.formulas_out.size { formula } else { shown.formula_for(week) }
-      }
-    } else {
-      identical(saved, old saved)
-    }
-  }
+  // Each of these says what its own move does, and that no other move does that.
+  spec plays_on = is_as_shown and move is not :start(_)
+  claim if plays_on { publishes_by_the_rules(old saved, move, saved) }
+  claim if plays_on { files_by_the_rules(old saved, move, saved) }
+  claim if plays_on { switches_by_the_rules(old saved, move, saved) }
+  claim if plays_on { releases_by_the_rules(old saved, move, saved) }
 
   // The weeks to come can still be rebooked.
-  claim if move is :book_campaign(week, channel, amount) and is_as_shown {
+  claim if is_as_shown and move is :book_campaign(week, channel, amount) {
     if week > shown.formulas_out.size and not shown.has_released() {
       saved.campaign[week - 1].get(channel) == amount
-    } else {
-      identical(saved, old saved)
-    }
-  }
-
-  claim if is_last_release {
-    if is_as_shown and not shown.has_released() and shown.can_afford(shown.campaign) {
-      saved.released == shown.campaign
-        and (if saved.outcome() returns outcome { outcome?.campaign == shown.campaign })
     } else {
       identical(saved, old saved)
     }
@@ -222,6 +157,70 @@ pub fn play(edit saved: Progress, shown: Progress, move: Move) -> Bool {
   }
 
   true
+}
+
+// Publishing adds the desk's plan as a week, until there are eight or a formula has been filed.
+spec fn publishes_by_the_rules(was: Progress, move: Move, now: Progress) -> Bool {
+  if move != :publish {
+    now.published == was.published
+  } else if was.published.size < 8 and not was.has_filed() {
+    now.published == was.published + [was.plan]
+  } else {
+    identical(now, was)
+  }
+}
+
+// Filing records the penciled formula, once, if it's still in the notebook.
+spec fn files_by_the_rules(was: Progress, move: Move, now: Progress) -> Bool {
+  if move != :file {
+    now.filed == was.filed
+  } else if not was.has_filed()
+      and climb_after(was.puzzle, was.published, was.guess.formula()) is not none {
+    now.filed == was.guess.formula() and now.has_filed()
+  } else {
+    identical(now, was)
+  }
+}
+
+// Switching changes nothing but the formula for the weeks to come. Pencil marks change no forecast,
+// and a week is released with the one that the player had.
+spec fn switches_by_the_rules(was: Progress, move: Move, now: Progress) -> Bool {
+  if move != :switch_formula {
+    move == :file or every week in 1..=5 { now.formula_for(week) == was.formula_for(week) }
+  } else if was.has_filed()
+      and not was.has_released()
+      and was.guess.formula() is some(formula)
+      and notebook_after(was.puzzle, was.published, was.bookings_out()).candidates.has(formula) {
+    now == Progress { ..was, switched_to: formula } and every week in 1..=5 {
+      now.formula_for(week)
+        == if week > was.formulas_out.size { formula } else { was.formula_for(week) }
+    }
+  } else {
+    identical(now, was)
+  }
+}
+
+// Releasing puts out the next week or all the rest, and only while all five are within the budget.
+spec fn releases_by_the_rules(was: Progress, move: Move, now: Progress) -> Bool {
+  if move is not :release_week | :release_the_rest {
+    now.formulas_out == was.formulas_out and does_not_end(was, now)
+  } else if was.has_released() or not was.can_afford(was.campaign) {
+    identical(now, was)
+  } else if move == :release_week and was.formulas_out.size < 4 {
+    now.formulas_out.size == was.formulas_out.size + 1
+      and now == Progress { ..was, formulas_out: now.formulas_out }
+      and does_not_end(was, now)
+  } else {
+    now.formulas_out == was.formulas_out
+      and now.released == was.campaign
+      and (if now.outcome() returns outcome { outcome?.campaign == was.campaign })
+  }
+}
+
+// Whatever an old save holds, the game doesn't end until the player releases the last week.
+spec fn does_not_end(was: Progress, now: Progress) -> Bool {
+  (now.released is none or now.released == was.released)
+    and (if not was.has_released() { not now.has_released() })
 }
 
 // The game once a move has been made in it, for claims to speak of.
