@@ -7,6 +7,7 @@
     "Roboto Condensed", sans-serif-condensed, sans-serif;
   --font-hand: "Iowan Old Style", Georgia, "Liberation Serif", serif;
   --vinyl: #1d1a20;
+  --recess: #0e0c10;
   --paper: light-dark(#fffdf7, #221e26);
   --page-margin: max(clamp(0.6rem, 2vw, 1.25rem), 50vw - 46rem);
   --undo-room: 0px;
@@ -121,6 +122,38 @@ button.big {
   font: 700 1.2rem var(--font-heading);
   letter-spacing: 0.04em;
   text-transform: uppercase;
+}
+
+/* Draws a bar in an element's background, with --filled of it in --bar-color. */
+.filled-bar {
+  --bar-ink: var(--bar-color);
+  --bar: linear-gradient(
+      var(--bar-direction, to right),
+      var(--bar-ink) var(--filled),
+      var(--bar-unfilled, var(--border)) var(--filled)
+    )
+    var(--bar-place, bottom / 100% 4px) no-repeat;
+  background: var(--bar);
+}
+
+/* A contrast theme would take the gradient away. Opting out leaves the text to be colored too. */
+@media (forced-colors: active) {
+  .filled-bar {
+    --bar-ink: Highlight;
+    --foreground: CanvasText;
+    --muted-foreground: CanvasText;
+    forced-color-adjust: none;
+    color: CanvasText;
+  }
+}
+
+.edged-note {
+  display: grid;
+  gap: 0.4rem;
+  padding: 0.55rem 0.7rem;
+  border-left: 4px solid var(--ours);
+  border-radius: 4px;
+  background: var(--ours-soft);
 }
 
 .toasts {

@@ -89,11 +89,11 @@ mark {
 }
 
 .figure {
+  --bar-color: var(--channel);
+  --bar-direction: to left;
   display: inline-block;
   width: 3.2rem;
   padding-bottom: 6px;
-  background: linear-gradient(to left, var(--channel) var(--filled), var(--border) var(--filled))
-    bottom / 100% 4px no-repeat;
   font-weight: 700;
   text-align: end;
 }
@@ -154,13 +154,5 @@ mark {
 
   .figure {
     width: 1.7rem;
-  }
-}
-
-@media (forced-colors: active) {
-  .figure {
-    forced-color-adjust: none;
-    --channel: Highlight;
-    color: CanvasText;
   }
 }

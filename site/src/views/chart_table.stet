@@ -109,7 +109,10 @@ view Billing(song: Song, is_disputed: Bool) {
 view Figure(channel: Channel, line: Line) {
   amount = line.figures.get(channel)
 
-  <span class="figure channel-{channel.name}" style.--filled="{amount * 100 / max_amount}%">
+  <span
+    class="figure filled-bar channel-{channel.name}"
+    style.--filled="{amount * 100 / max_amount}%"
+  >
     "{amount}"
   </span>
 }

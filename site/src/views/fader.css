@@ -20,6 +20,9 @@ b {
 }
 
 input {
+  --bar-color: var(--channel);
+  --bar-unfilled: #7775;
+  --bar-place: center / 100% 6px;
   grid-column: 1 / -1;
   width: 100%;
   height: 1.9rem;
@@ -30,8 +33,6 @@ input {
   border: 0;
   border-radius: 0;
   appearance: none;
-  background: linear-gradient(to right, var(--channel) var(--filled), #7775 var(--filled))
-    center / 100% 6px no-repeat;
   cursor: pointer;
 }
 
@@ -65,14 +66,12 @@ input::-moz-range-thumb {
   box-shadow: 0 1px 4px #0009;
 }
 
-/* A contrast theme would take away the gradients and the shadow, which are all that's drawn. */
+/* In a contrast theme, a thin line shows the rest of the track, and the thumb has its colors. */
 @media (forced-colors: active) {
-  input {
-    forced-color-adjust: none;
+  .fader input {
+    --bar-unfilled: transparent;
     outline-color: CanvasText;
-    background:
-      linear-gradient(to right, Highlight var(--filled), transparent 0) center / 100% 6px no-repeat,
-      linear-gradient(CanvasText 0 0) center / 100% 2px no-repeat;
+    background: var(--bar), linear-gradient(CanvasText 0 0) center / 100% 2px no-repeat;
   }
 
   input::-webkit-slider-thumb {

@@ -66,6 +66,7 @@ pub view Fader(channel: Channel, label: Str, amount: Amount, on.slide: Amount) {
     <span><ChannelIcon channel={channel}/>{channel.label}</span>
     <b aria-hidden="true">"{amount}"</b>
     <input
+      class="filled-bar"
       type="range"
       aria-label={label}
       min="0"

@@ -3,7 +3,7 @@
   gap: 0.3rem;
   padding: 0.7rem;
   border-radius: 8px;
-  background: #0e0c10;
+  background: var(--recess);
 }
 
 svg {

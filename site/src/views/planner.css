@@ -29,15 +29,11 @@
 }
 
 .dropped-formula {
-  display: grid;
   grid-column: 1 / -1;
   grid-template-columns: repeat(auto-fit, minmax(min(18rem, 100%), 1fr));
   align-items: center;
   gap: 0.4rem 2rem;
   padding: 0.7rem;
-  border-left: 4px solid var(--ours);
-  border-radius: 4px;
-  background: var(--ours-soft);
 }
 
 .dropped-formula p {
@@ -74,7 +70,7 @@
 .filed {
   padding: 0.7rem;
   border-radius: 8px;
-  background: #0e0c10;
+  background: var(--recess);
 }
 
 /* This is for small screens, where the budget has scrolled away from the faders. */
@@ -108,9 +104,11 @@
 }
 
 .meter {
+  --bar-color: var(--meter);
+  --bar-unfilled: #7775;
+  --bar-place: center / 100% 100%;
   height: 8px;
   border-radius: 4px;
-  background: linear-gradient(to right, var(--meter) var(--filled), #7775 var(--filled));
 }
 
 @media (width < 75rem) {
@@ -143,12 +141,5 @@
     background: var(--meter);
     color: var(--vinyl);
     font-weight: 700;
-  }
-}
-
-@media (forced-colors: active) {
-  .meter {
-    forced-color-adjust: none;
-    --meter: Highlight;
   }
 }

@@ -116,7 +116,7 @@ view DroppedFormula(formula: Formula, on.rethink) {
   live found = game.notebook.objection_to(formula)
 
   if @found is some(objection) {
-    <div class="dropped-formula" role="alert">
+    <div class="dropped-formula edged-note" role="alert">
       <p>
         <b class="danger">"Your formula is out. "</b>
         "In the {objection.single.name} single's week {objection.week} it would swap these two. "
@@ -172,7 +172,7 @@ view Budget(climb: Climb, has_switched: Bool) {
       <b class="spent">"{pounds(@spent)} of {pounds(climb.budget)}"</b>
       if game.is_over_budget { <span>"{pounds(@spent - climb.budget)} over"</span> }
     </p>
-    <div class="meter" style.--filled="{min(@spent * 100 / climb.budget, 100)}%"></div>
+    <div class="meter filled-bar" style.--filled="{min(@spent * 100 / climb.budget, 100)}%"></div>
     <small class="terms">
       if has_switched { "By the formula that you filed " } else { "By your formula " }
       "it can be done for {pounds(climb.least_cost())}. You have {pounds(cushion)} "

@@ -70,13 +70,7 @@ dd {
 }
 
 .slip {
-  display: grid;
-  gap: 0.4rem;
   max-width: 32rem;
-  padding: 0.55rem 0.7rem;
-  border-left: 4px solid var(--ours);
-  border-radius: 4px;
-  background: var(--ours-soft);
 }
 
 @media (width < 75rem) {

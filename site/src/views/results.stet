@@ -100,7 +100,7 @@ view Reveal(outcome: Outcome, charts: List<Chart>) {
       <dd class="cheapest">{outcome.cheapest.map(figures_text).join(" › ")}</dd>
     </dl>
     if first_objection(:second, charts, outcome.filed) is some(objection) {
-      <div class="slip">
+      <div class="slip edged-note">
         <p>
           "The second single's week {objection.week} gave it away. "
           "The formula that you filed would have swapped these two:"

@@ -6,7 +6,7 @@ import ./formula_text { FormulaText }
 import ./objection { Evidence }
 
 pub view VerdictNote() {
-  <div class="verdict" class.refuted={game.objection is not none} role="status">
+  <div class="verdict edged-note" class.refuted={game.objection is not none} role="status">
     match game.verdict {
       :possible(count) => <p>{encouragement(count)}</p>
       :ruled_out(example, objection) => <Refutation example={example} objection={objection}/>

@@ -32,9 +32,8 @@ h2 small {
 
 /* This keeps its height whatever the numbers are, so that no fader moves while it's held. */
 .chance {
+  --bar-color: var(--success);
   padding-bottom: 7px;
-  background: linear-gradient(to right, var(--success) var(--filled), var(--border) var(--filled))
-    bottom / 100% 4px no-repeat;
   color: var(--muted-foreground);
   font-size: 0.8rem;
   line-height: 1.2;
@@ -79,13 +78,4 @@ svg {
   fill: var(--foreground);
   font-size: 13px;
   font-weight: 700;
-}
-
-@media (forced-colors: active) {
-  .chance {
-    forced-color-adjust: none;
-    --success: Highlight;
-    --foreground: CanvasText;
-    color: CanvasText;
-  }
 }

@@ -42,7 +42,7 @@ pub view WeekCard(
         }
       </span>
     </p>
-    <p class="chance" style.--filled="{@keeping * 100 / game.notebook.candidates.size}%">
+    <p class="chance filled-bar" style.--filled="{@keeping * 100 / game.notebook.candidates.size}%">
       <b class="odds">{odds_text(@keeping)}</b>
       " formulas would keep the promise"
     </p>

@@ -4,7 +4,7 @@
   padding: 0.8rem;
   border: 1px solid var(--gold);
   border-top: 4px solid var(--standing);
-  background: #0e0c10;
+  background: var(--recess);
 }
 
 .broken {
