@@ -1,6 +1,6 @@
-// What holds on every screen of the page.
+// Tests that go through the whole page, from one screen to the next.
 import test_tabs { BrowserTab, css, open_tab, wait }
-import ./playing { gamble, gamble_badly, open_notebook, release_anyway }
+import ./playing { desk, gamble, gamble_badly, last_six, open_notebook, publish, release_anyway }
 
 with test_tabs
 
@@ -57,4 +57,26 @@ test "random clicks and reloads don't break a climb whose formula has been dropp
   release_anyway(tab, "Release week 1")
   if each(false, true) { open_notebook(tab) }
   wander(tab)
+}
+
+test "the README's example plays as it's written" {
+  tab = open_tab("/")
+  expect tab.texts(css(".remaining")) == ["6,912 formulas fit"]
+  publish(tab, 1)
+  expect tab.has_text(css(".news"), "enters at No. 3.")
+  expect tab.texts(css(".remaining")) == ["1,368 formulas fit"]
+  for week in 2..=4 { publish(tab, week) }
+  expect tab.is_visible("6,912 › 1,368 › 60 › 18 › 6")
+
+  tab.click("Find a better test")
+  expect desk(tab) == "0, 8, 0"
+  publish(tab, 5)
+  expect tab.texts(css(".remaining")) == ["2 formulas fit"]
+
+  tab.type("Shop sales this week", "6")
+  tab.type("Concerts this week", "4")
+  publish(tab, 6)
+  expect tab.texts(css(".remaining")) == ["1 formula fits"]
+  for label in [last_six[3], "File this formula"] { tab.click(label) }
+  expect tab.is_visible("£0 of £320")
 }
